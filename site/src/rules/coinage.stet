@@ -1,0 +1,87 @@
+// All the money in the realm. Other files can change it only by the methods here.
+import ./calendar { coronation }
+import ./face { Face }
+import ./realm { Town, capital }
+import ./trade { Pennies, Spread }
+
+pub const pennies_per_town = 1000
+
+// The percentage of the capital's pennies that the mint melts down and strikes again, at each
+// issue and at the end of each year. It reaches no other town, which is why old pennies linger.
+const recoinage = 70
+
+// Issues are numbered in order, from the late queen's, which is 0.
+pub data Coin { number: Size, year: Int, portrait: Face }
+
+pub const mothers_coin = Coin {
+  number: 0,
+  year: 1488,
+  portrait: Face { hair: 11, eyes: 17, nose: 20, mouth: 12, chin: 9 },
+}
+
+// Whether a coin could be in a town by this year, if it left the mint in the year of its issue and
+// took one road a year.
+pub fn Coin.can_reach(self, town: Town, year: Int) -> Bool { year - @year >= town.roads_from_mint }
+
+pub data Issue { coin: Coin, spread: Spread }
+
+pub type Coinage { pub readonly year: Int, pub readonly issues: List<Issue> }
+  claim @issues.size > 0
+  claim every number, issue in @issues { issue.coin.number == number and issue.coin.year <= @year }
+  // No penny is anywhere before its issue, or sooner than the roads could have brought it there.
+  claim every issue in @issues {
+    every town: Town {
+      issue.spread.at(town) == 0 or issue.coin.can_reach(town, @year)
+    }
+  }
+
+pub fn Coinage.new() -> Coinage {
+  Coinage {
+    year: coronation,
+    issues: [Issue { coin: mothers_coin, spread: Spread.even(pennies_per_town) }],
+  }
+}
+
+pub fn Coinage.newest(self) -> Coin { @issues[@issues.size - 1].coin }
+
+pub fn Coinage.pennies_in(self, town: Town) -> Int { @issues.sum(issue => issue.spread.at(town)) }
+
+pub fn Coinage.strike(edit self, portrait: Face) {
+  claim @year == old @year
+  claim @newest() == Coin { number: old @issues.size, year: @year, portrait }
+
+  coin = Coin { number: @issues.size, year: @year, portrait }
+  @issues.push(Issue { coin, spread: Spread.even(0) })
+  @recoin()
+}
+
+pub fn Coinage.pass_year(edit self) {
+  claim @year == old @year + 1
+
+  @issues = @issues.map(issue => Issue { coin: issue.coin, spread: issue.spread.after_a_year() })
+  @year += 1
+  @recoin()
+}
+
+// Puts pennies that the queen has brought with her into a town's hands.
+pub fn Coinage.scatter(edit self, number: Size, town: Town, pennies: Pennies) {
+  proved require number < @issues.size and @issues[number].coin.can_reach(town, @year)
+
+  edit spread = @issues[number].spread
+  spread.set(town, spread.at(town) + pennies)
+}
+
+fn Coinage.recoin(edit self) {
+  melted: Pennies = @issues.sum(issue => issue.due_for_melting())
+  @issues = @issues.map(issue => issue.melted_down())
+  edit newest = @issues[@issues.size - 1].spread
+  newest.set(capital, newest.at(capital) + melted)
+}
+
+fn Issue.due_for_melting(self) -> Pennies { @spread.at(capital) * recoinage / 100 }
+
+fn Issue.melted_down(self) -> Issue {
+  var spread = @spread
+  spread.set(capital, spread.at(capital) - @due_for_melting())
+  Issue { coin: @coin, spread }
+}

@@ -1,0 +1,38 @@
+fn counts(coinage: Coinage, number: Size) -> List<Int> {
+  Town.all.map(town => Int(coinage.issues[number].spread.at(town)))
+}
+
+test "a new penny starts in the capital alone, in place of old ones" {
+  var coinage = Coinage()
+  coinage.strike(Face.even(3))
+  expect counts(coinage, 1) == [700, 0, 0, 0, 0, 0, 0, 0, 0]
+  expect counts(coinage, 0) == [300, 1000, 1000, 1000, 1000, 1000, 1000, 1000, 1000]
+}
+
+test "a new penny goes one road further each year" {
+  var coinage = Coinage()
+  coinage.strike(Face.even(3))
+  coinage.pass_year()
+  expect counts(coinage, 1) == [758, 168, 168, 168, 0, 0, 0, 0, 0]
+  for years in 1..=5 {
+    for town in Town.all {
+      if town.roads_from_mint < 3 {
+        expect (coinage.issues[1].spread.at(town) > 0) == (town.roads_from_mint <= years)
+      }
+    }
+
+    coinage.pass_year()
+  }
+}
+
+test "after thirty years the old queen lingers in the hills, and the realm is no richer" {
+  var coinage = Coinage()
+  for year in 0..30 {
+    if year % 5 == 0 { coinage.strike(Face.even(3)) }
+    coinage.pass_year()
+  }
+
+  expect coinage.issues[0].spread.at(:high_cold) > 300
+  expect coinage.issues[0].spread.at(capital) * 10 < coinage.issues[0].spread.at(:high_cold)
+  expect Town.all.sum(town => coinage.pennies_in(town)) == 9000
+}

@@ -1,0 +1,49 @@
+// The pennies that one person has handled.
+import json { Json }
+import random
+import ./coinage { Coin, Coinage }
+import ./realm { Town }
+
+pub const purse_size = 3
+
+// What someone does with money decides which of a town's pennies end up in their purse.
+pub table Habit | label: Str {
+  spender       | "Takes the newest coin"
+  earner        | "Takes whatever comes"
+  hoarder       | "Hoards the oldest coin"
+}
+
+pub Habit is Json
+
+// Only `Purse.new` makes one, so a purse never holds a penny that couldn't have got there.
+pub type Purse { pub readonly town: Town, pub readonly year: Int, pub readonly coins: List<Coin> }
+  claim every coin in @coins { coin.year <= @year and coin.can_reach(@town, @year) }
+
+pub fn Purse.new(money: Coinage, town: Town, habit: Habit, edit rng: random.Rng) -> Purse {
+  claim result.town == town and result.year == money.year
+
+  // Every penny in it is of an issue that's in that town now.
+  claim every coin in result.coins {
+    money.issues.any(issue => issue.coin == coin and issue.spread.at(town) > 0)
+  }
+
+  present = money.issues.filter(issue => issue.spread.at(town) > 0)
+  weights = present.map(issue => F64(issue.spread.at(town)))
+  var coins = List<Coin>()
+  for _ in 0..purse_size {
+    first = rng.weighted(weights) else break
+    second = rng.weighted(weights) else break
+    coins.push(present[habit.keeps(first, second)].coin)
+  }
+
+  Purse { town, year: money.year, coins }
+}
+
+// Of two pennies that pass through someone's hands, given by their order of issue, one is kept.
+fn Habit.keeps(self, first: Int, second: Int) -> Int {
+  match self {
+    :spender => max(first, second)
+    :earner => first
+    :hoarder => min(first, second)
+  }
+}
