@@ -1,0 +1,44 @@
+// One meeting between the queen and one of her subjects, and how it turns out.
+import ./face { Face, likeness }
+import ./judgment { backing, recognizes }
+import ./purse { Habit, Purse }
+
+pub type Errand = overhear | command | dispute
+pub type Outcome = won | lost | drawn
+
+pub data Encounter { errand: Errand, habit: Habit, purse: Purse, queen: Face, impostor: Face }
+
+pub fn Encounter.outcome(self) -> Outcome {
+  spec is_known = any coin in @purse.coins { likeness(coin.portrait, @queen) >= 80 }
+  claim if @errand == :overhear {
+    result == (if is_known { :lost } else { :won })
+  }
+
+  claim if @errand == :command {
+    result == (if is_known { :won } else { :lost })
+  }
+
+  claim if @errand == :dispute {
+    (result == :won) == (backing(@purse.coins, @queen, @impostor) == :queen)
+      and (result == :lost) == (backing(@purse.coins, @queen, @impostor) == :impostor)
+  }
+
+  match @errand {
+    :overhear => if recognizes(@purse.coins, @queen) { :lost } else { :won }
+    :command => if recognizes(@purse.coins, @queen) { :won } else { :lost }
+    :dispute => match backing(@purse.coins, @queen, @impostor) {
+      :queen => :won
+      :impostor => :lost
+      :neither => :drawn
+    }
+  }
+}
+
+pub fn Encounter.renown(self) -> Int { renown_for(@errand, @outcome()) }
+
+pub table renown_for(errand: Errand, outcome: Outcome) -> Int {
+  :dispute | :won  => 20
+  :dispute | :lost => -10
+  _        | :won  => 10
+  _        | _     => 0
+}

@@ -1,0 +1,51 @@
+// Everything that's left to chance in a reign. It all follows from one seed, so playing the same
+// moves again gives the same reign, and a reload can't deal a better hand.
+import random
+import ./aging { Life }
+import ./calendar { Year, coronation }
+import ./coinage { Coinage }
+import ./encounter { Errand }
+import ./face { Face, Feature }
+import ./purse { Habit, Purse }
+import ./realm { Town, town_count }
+
+// The number of the first issue under which the impostor is abroad.
+pub const impostors_debut = 3
+
+pub type Fortune { seed: u32, queen: Life, impostor: Life, fashions: List<Feature> }
+
+pub fn Fortune.new(seed: u32) -> Fortune {
+  var rng = random.new(seed)
+  (queen, impostor) = (Life.of_queen(edit rng), Life.of_impostor(edit rng))
+  Fortune { seed, queen, impostor, fashions: rng.sample(Feature.all, Feature.all.size) }
+}
+
+pub fn Fortune.queen_in(self, year: Year) -> Face { @queen.face_in(year) }
+
+pub fn Fortune.impostor_in(self, year: Year) -> Face { @impostor.face_in(year) }
+
+pub fn Fortune.fashion(self, issue: Size) -> Feature { @fashions[issue % @fashions.size] }
+
+// What each town needs of the queen under one issue, in the order of `Town.all`.
+pub fn Fortune.errands(self, issue: Size) -> List<Errand> {
+  disputes = if issue < impostors_debut { 0 } else if issue < impostors_debut + 2 { 1 } else { 2 }
+  var errands = List.filled_by(town_count, place => {
+    if place < disputes { Errand.dispute } else if place % 2 == 0 { :command } else { :overhear }
+  })
+
+  var rng = random.stream(@seed, 1000 + issue)
+  rng.shuffle(edit errands)
+  errands
+}
+
+pub fn Fortune.purse(self, money: Coinage, town: Town, habit: Habit) -> Purse {
+  person = Int(town) * Habit.all.size + Int(habit)
+  var rng = random.stream(@seed, (money.year - coronation + 2) * 1000 + person)
+  Purse(money, town, habit, edit rng)
+}
+
+test "the impostor claims more towns as the reign goes on" (seed: u32) {
+  fortune = Fortune(seed)
+  disputes = [1, 2, 3, 4, 5, 6].map(issue => fortune.errands(issue).count(it => it == :dispute))
+  expect disputes == [0, 0, 1, 1, 2, 2]
+}
