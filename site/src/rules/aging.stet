@@ -14,7 +14,7 @@ pub fn Life.of_queen(edit rng: random.Rng) -> Life {
 
 // The impostor is still young when the reign ends.
 pub fn Life.of_impostor(edit rng: random.Rng) -> Life {
-  Life { first: face_between(edit rng, 0, 2), last: face_between(edit rng, 3, 9) }
+  Life { first: face_between(edit rng, 0, 1), last: face_between(edit rng, 1, 4) }
 }
 
 fn face_between(edit rng: random.Rng, least: Wear, most: Wear) -> Face {

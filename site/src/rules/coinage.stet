@@ -4,11 +4,13 @@ import ./face { Face }
 import ./realm { Town, capital }
 import ./trade { Pennies, Spread }
 
-pub const pennies_per_town = 1000
+// The late queen left the realm short of coin, so the mint strikes some from new metal too.
+const inheritance_per_town = 300
+const new_metal = 400
 
 // The percentage of the capital's pennies that the mint melts down and strikes again, at each
 // issue and at the end of each year. It reaches no other town, which is why old pennies linger.
-const recoinage = 70
+const recoinage = 50
 
 // Issues are numbered in order, from the late queen's, which is 0.
 pub data Coin { number: Size, year: Int, portrait: Face }
@@ -21,7 +23,9 @@ pub const mothers_coin = Coin {
 
 // Whether a coin could be in a town by this year, if it left the mint in the year of its issue and
 // took one road a year.
-pub fn Coin.can_reach(self, town: Town, year: Int) -> Bool { year - @year >= town.roads_from_mint }
+pub spec fn Coin.can_reach(self, town: Town, year: Int) -> Bool {
+  year - @year >= town.roads_from_mint
+}
 
 pub data Issue { coin: Coin, spread: Spread }
 
@@ -38,7 +42,7 @@ pub type Coinage { pub readonly year: Int, pub readonly issues: List<Issue> }
 pub fn Coinage.new() -> Coinage {
   Coinage {
     year: coronation,
-    issues: [Issue { coin: mothers_coin, spread: Spread.even(pennies_per_town) }],
+    issues: [Issue { coin: mothers_coin, spread: Spread.even(inheritance_per_town) }],
   }
 }
 
@@ -49,6 +53,8 @@ pub fn Coinage.pennies_in(self, town: Town) -> Int { @issues.sum(issue => issue.
 pub fn Coinage.strike(edit self, portrait: Face) {
   claim @year == old @year
   claim @newest() == Coin { number: old @issues.size, year: @year, portrait }
+  claim @issues.size == old @issues.size + 1
+  claim every number, issue in old @issues { @issues[number].coin == issue.coin }
 
   coin = Coin { number: @issues.size, year: @year, portrait }
   @issues.push(Issue { coin, spread: Spread.even(0) })
@@ -66,6 +72,7 @@ pub fn Coinage.pass_year(edit self) {
 // Puts pennies that the queen has brought with her into a town's hands.
 pub fn Coinage.scatter(edit self, number: Size, town: Town, pennies: Pennies) {
   proved require number < @issues.size and @issues[number].coin.can_reach(town, @year)
+  claim @year == old @year
 
   edit spread = @issues[number].spread
   spread.set(town, spread.at(town) + pennies)
@@ -75,7 +82,7 @@ fn Coinage.recoin(edit self) {
   melted: Pennies = @issues.sum(issue => issue.due_for_melting())
   @issues = @issues.map(issue => issue.melted_down())
   edit newest = @issues[@issues.size - 1].spread
-  newest.set(capital, newest.at(capital) + melted)
+  newest.set(capital, newest.at(capital) + melted + new_metal)
 }
 
 fn Issue.due_for_melting(self) -> Pennies { @spread.at(capital) * recoinage / 100 }

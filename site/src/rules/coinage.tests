@@ -5,15 +5,15 @@ fn counts(coinage: Coinage, number: Size) -> List<Int> {
 test "a new penny starts in the capital alone, in place of old ones" {
   var coinage = Coinage()
   coinage.strike(Face.even(3))
-  expect counts(coinage, 1) == [700, 0, 0, 0, 0, 0, 0, 0, 0]
-  expect counts(coinage, 0) == [300, 1000, 1000, 1000, 1000, 1000, 1000, 1000, 1000]
+  expect counts(coinage, 1) == [550, 0, 0, 0, 0, 0, 0, 0, 0]
+  expect counts(coinage, 0) == [150, 300, 300, 300, 300, 300, 300, 300, 300]
 }
 
 test "a new penny goes one road further each year" {
   var coinage = Coinage()
   coinage.strike(Face.even(3))
   coinage.pass_year()
-  expect counts(coinage, 1) == [758, 168, 168, 168, 0, 0, 0, 0, 0]
+  expect counts(coinage, 1) == [683, 132, 132, 132, 0, 0, 0, 0, 0]
   for years in 1..=5 {
     for town in Town.all {
       if town.roads_from_mint < 3 {
@@ -25,14 +25,14 @@ test "a new penny goes one road further each year" {
   }
 }
 
-test "after thirty years the old queen lingers in the hills, and the realm is no richer" {
+test "after thirty years the old queen lingers in the hills, and no penny has gone astray" {
   var coinage = Coinage()
   for year in 0..30 {
     if year % 5 == 0 { coinage.strike(Face.even(3)) }
     coinage.pass_year()
   }
 
-  expect coinage.issues[0].spread.at(:high_cold) > 300
-  expect coinage.issues[0].spread.at(capital) * 10 < coinage.issues[0].spread.at(:high_cold)
-  expect Town.all.sum(town => coinage.pennies_in(town)) == 9000
+  expect coinage.issues[0].spread.at(:high_cold) * 10 > coinage.pennies_in(:high_cold)
+  expect coinage.issues[0].spread.at(capital) * 100 < coinage.pennies_in(capital)
+  expect Town.all.sum(town => coinage.pennies_in(town)) == 9 * 300 + 36 * 400
 }

@@ -13,11 +13,11 @@ fn new_pennies(town: Town, habit: Habit) -> Int {
   count
 }
 
-// Seven in ten of the capital's pennies are new, so the shares should be 91%, 70% and 49%.
+// Of the capital's 700 pennies 550 are new, so the shares should be 95%, 79% and 62%.
 test "spenders hold newer pennies than their town does, and hoarders older" {
-  expect 2630 < new_pennies(:crownbridge, :spender) < 2830
-  expect 2000 < new_pennies(:crownbridge, :earner) < 2200
-  expect 1370 < new_pennies(:crownbridge, :hoarder) < 1570
+  expect 2760 < new_pennies(:crownbridge, :spender) < 2960
+  expect 2260 < new_pennies(:crownbridge, :earner) < 2460
+  expect 1750 < new_pennies(:crownbridge, :hoarder) < 1950
 }
 
 expect new_pennies(:saltmouth, :spender) == 0

@@ -10,7 +10,7 @@ pub fn Spread.even(pennies: Pennies) -> Spread { Spread { counts: [pennies; town
 
 pub fn Spread.at(self, town: Town) -> Pennies { @counts[Int(town)] }
 
-pub fn Spread.total(self) -> Int { @counts.sum() }
+spec fn Spread.total(self) -> Int { @counts.sum() }
 
 pub fn Spread.set(edit self, town: Town, pennies: Pennies) {
   claim every other: Town {

@@ -1,0 +1,45 @@
+// Simple players, for tests that need a reign played to some point.
+import ./court { flattered }
+import ./face { Percent }
+import ./purse { Habit }
+import ./realm { Town }
+import ./reign { Move, Reign, Stage }
+
+// The next move of a queen who always flatters herself by the same percentage, and who always finds
+// an errand that she can win if there's one nearby.
+pub fn next_move(reign: Reign, flattery: Percent) -> Move {
+  match reign.stage {
+    :minting => :strike(flattered(reign.queen(), flattery))
+    :on_the_road => :travel(best_town(reign))
+    :in_town if reign.errands.has(reign.town) => :approach(winner(reign, reign.town) else :earner)
+    :in_town | :met => :ride_on
+    :at_assize | :ended => if reign.allows(:call_witness) { :call_witness } else { :hear_verdict }
+  }
+}
+
+fn best_town(reign: Reign) -> Town {
+  Town.all
+      .filter(town => reign.allows(:travel(town)))
+      .max_by(town => (winner(reign, town) is not none, not reign.friends.has(town)))
+    else reign.town
+}
+
+fn winner(reign: Reign, town: Town) -> Habit? {
+  errand = try reign.errands.get(town)
+  Habit.all.first_where(habit => reign.meeting(town, errand, habit).outcome() == :won)
+}
+
+pub fn moves_until(seed: u32, flattery: Percent, is_done: fn(Reign) -> Bool) -> List<Move> {
+  var reign = Reign(seed), moves = List<Move>()
+  while reign.stage != :ended and not is_done(reign) {
+    move = next_move(reign, flattery)
+    reign.play(move)
+    moves.push(move)
+  }
+
+  moves
+}
+
+pub fn whole_reign(seed: u32, flattery: Percent) -> Reign {
+  Reign.replay(seed, moves_until(seed, flattery, _ => false))
+}

@@ -1,0 +1,167 @@
+// A whole reign, and the moves that play it. Each year the queen goes to a town, meets someone
+// there and rides on. Every fifth year begins at the mint.
+import json { Json }
+import ./assize { Tally, choose_witness, crown_renown, tally }
+import ./calendar { Year, assize_year, coronation, years_per_issue }
+import ./coinage { Coin, Coinage }
+import ./court
+import ./encounter { Encounter, Errand }
+import ./face { Face }
+import ./fortune { Fortune }
+import ./purse { Habit }
+import ./realm { Town, are_neighbors, capital, town_count }
+
+pub const chest_size = 600
+
+pub type Stage = minting | on_the_road | in_town | met | at_assize | ended
+
+pub type Move =
+  | strike(Face)
+  | travel(Town)
+  | scatter
+  | approach(Habit)
+  | ride_on
+  | call_witness
+  | hear_verdict
+
+pub Move is Json
+
+pub type Reign {
+  pub readonly fortune: Fortune,
+  pub readonly money: Coinage = Coinage(),
+  pub readonly stage: Stage = :minting,
+  pub readonly town: Town = capital,
+  // The number of the issue that fills the queen's chest, unless it's empty.
+  pub readonly chest: Size? = none,
+  // What each town still needs of her before the next issue.
+  pub readonly errands: Map<Town, Errand> = Map(),
+  pub readonly friends: Set<Town> = Set(),
+  pub readonly encounters: List<Encounter> = [],
+  pub readonly witnesses: List<Encounter> = [],
+}
+  // The chest goes by road like any other penny. Until she has made the year's journey, it's a road
+  // short of where it could be.
+  claim if @chest is some(number) {
+    number < @money.issues.size
+      and @money.issues[number].coin.can_reach(@town, @money.year - journeys_left(@stage))
+  }
+
+spec fn journeys_left(stage: Stage) -> Int {
+  if stage is :in_town | :met { 0 } else { 1 }
+}
+
+pub fn Reign.new(seed: u32) -> Reign { Reign { fortune: Fortune(seed) } }
+
+pub fn Reign.replay(seed: u32, moves: [Move]) -> Reign {
+  var reign = Reign(seed)
+  for move in moves { reign.play(move) }
+  reign
+}
+
+pub fn Reign.year(self) -> Year { @money.year }
+
+pub fn Reign.queen(self) -> Face { @fortune.queen_in(@year()) }
+
+pub fn Reign.impostor(self) -> Face { @fortune.impostor_in(@year()) }
+
+// What would come of approaching this person now.
+pub fn Reign.meeting(self, town: Town, errand: Errand, habit: Habit) -> Encounter {
+  claim result.purse.town == town and result.purse.year == @money.year
+  claim result.queen == @queen() and result.impostor == @impostor() and result.errand == errand
+
+  purse = @fortune.purse(@money, town, habit)
+  Encounter { errand, habit, purse, queen: @queen(), impostor: @impostor() }
+}
+
+pub fn Reign.allows(self, move: Move) -> Bool {
+  match move {
+    :strike(_) => @stage == :minting
+    :travel(town) => @stage == :on_the_road and (town == @town or are_neighbors(@town, town))
+    :scatter => @stage == :in_town and @chest is not none
+    :approach(_) => @stage == :in_town and @errands.has(@town)
+    :ride_on => @stage == :met or (@stage == :in_town and not @errands.has(@town))
+    :call_witness => @stage == :at_assize and @witnesses.size < town_count
+    :hear_verdict => @stage == :at_assize and @witnesses.size == town_count
+  }
+}
+
+pub fn Reign.play(edit self, move: Move) {
+  claim if not old @allows(move) { identical(self, old self) }
+  claim @town == old @town or are_neighbors(old @town, @town)
+
+  if not @allows(move) { return }
+  match move {
+    :strike(portrait) => @strike(portrait)
+    :travel(town) => (@town, @stage) = (town, :in_town)
+    :scatter => @scatter()
+    :approach(habit) => @approach(habit)
+    :ride_on => @end_year()
+    :call_witness => @witnesses.push(@witness_from(Town.all[@witnesses.size]))
+    :hear_verdict => @stage = :ended
+  }
+}
+
+fn Reign.strike(edit self, portrait: Face) {
+  proved require @stage == :minting
+
+  @money.strike(portrait)
+  errands = @fortune.errands(@money.newest().number)
+  @errands = Map.of(Town.all, town => (town, errands[Int(town)]))
+  @stage = :on_the_road
+}
+
+fn Reign.scatter(edit self) {
+  number = @chest else panic("the chest is empty")
+  @money.scatter(number, @town, chest_size)
+  @chest = none
+}
+
+fn Reign.approach(edit self, habit: Habit) {
+  errand = @errands.swap_remove(@town) else panic("the town has no errand")
+  encounter = @meeting(@town, errand, habit)
+  match encounter.outcome() {
+    :won => @friends.add(@town)
+    :lost => @friends.swap_remove(@town)
+    :drawn => {}
+  }
+
+  @encounters.push(encounter)
+  @stage = :met
+}
+
+fn Reign.end_year(edit self) {
+  if @town == capital { @chest = @money.issues.size - 1 }
+  @money.pass_year()
+  @stage = :on_the_road
+  if (@money.year - coronation) % years_per_issue != 0 { return }
+
+  // A town where the impostor went unanswered is no longer a friend.
+  @friends = Set.of(Town.all.filter(town => @friends.has(town) and @errands.get(town) != :dispute))
+  @errands = Map()
+  @stage = if @money.year == assize_year { :at_assize } else { :minting }
+}
+
+fn Reign.witness_from(self, town: Town) -> Encounter {
+  choose_witness(Habit.all.map(habit => @meeting(town, :dispute, habit)), @friends.has(town))
+}
+
+pub fn Reign.tally(self) -> Tally { tally(@witnesses) }
+
+// The queen's own pennies, without her mother's.
+pub fn Reign.own_coins(self) -> List<Coin> { @money.issues[1..].map(issue => issue.coin) }
+
+pub fn Reign.delight_in(self, coin: Coin) -> Int {
+  court.delight(@fortune.queen_in(coin.year), coin.portrait, @fortune.fashion(coin.number))
+}
+
+pub data Renown { portraits: Int, errands: Int, crown: Int }
+
+pub fn Renown.total(self) -> Int { @portraits + @errands + @crown }
+
+pub fn Reign.renown(self) -> Renown {
+  Renown {
+    portraits: @own_coins().sum(coin => @delight_in(coin)),
+    errands: @encounters.sum(encounter => encounter.renown()),
+    crown: if @stage == :ended and @tally().keeps_crown() { crown_renown } else { 0 },
+  }
+}

@@ -1,0 +1,89 @@
+import ./face
+import ./players { next_move, whole_reign }
+
+const plain = Face.even(3)
+
+test "the queen travels only along a road, and a move out of turn does nothing" {
+  var reign = Reign.replay(1, [:travel(:saltmouth), :ride_on, :strike(plain), :strike(plain)])
+  expect reign.town == :crownbridge and reign.own_coins().size == 1
+  reign.play(:travel(:high_cold))
+  expect reign.stage == :on_the_road
+  reign.play(:travel(:saltmouth))
+  expect reign.town == :saltmouth and not reign.allows(:ride_on)
+}
+
+test "a town has one errand for each issue" {
+  reign = Reign.replay(1, [
+    :strike(plain),
+    :travel(:saltmouth),
+    :approach(:earner),
+    :ride_on,
+    :travel(:saltmouth),
+    :approach(:earner),
+  ])
+  expect reign.encounters.size == 1 and reign.allows(:ride_on) and reign.year() == 1502
+}
+
+test "a year in the capital fills the chest, which can be scattered once" {
+  var reign = Reign.replay(1, [:strike(plain), :travel(:crownbridge)])
+  expect not reign.allows(:scatter)
+  for move in [Move.approach(:earner), :ride_on, :travel(:fleecing), :scatter, :scatter] {
+    reign.play(move)
+  }
+
+  expect reign.chest is none
+  expect reign.money.issues[1].spread.at(:fleecing) == 132 + 600
+}
+
+test "a reign has six issues, thirty years and nine witnesses" (seed: u32, flattery: face.Percent) {
+  reign = whole_reign(seed, flattery)
+  expect reign.own_coins().map(coin => coin.year) == [1501, 1506, 1511, 1516, 1521, 1526]
+  expect reign.year() == 1531
+  expect reign.witnesses.map(witness => witness.purse.town) == Town.all
+  for encounter in reign.encounters + reign.witnesses { expect encounter.purse.coins.size == 3 }
+}
+
+test "a town is a friend if her last errand there went well, and she answered the impostor" (
+  seed: u32,
+) {
+  var reign = Reign(seed), friends = Set<Town>()
+  while reign.stage != :at_assize {
+    before = copy reign
+    reign.play(next_move(reign, 20))
+    if reign.stage == :met {
+      outcome = reign.encounters[reign.encounters.size - 1].outcome()
+      if outcome == :won { friends.add(reign.town) }
+      if outcome == :lost { friends.swap_remove(reign.town) }
+    } else if reign.stage is :minting | :at_assize {
+      for town, errand in before.errands {
+        if errand == :dispute { friends.swap_remove(town) }
+      }
+    }
+
+    expect reign.friends == friends
+  }
+}
+
+test "a friendly town sends the queen's best witness, and any other her worst" (seed: u32) {
+  reign = whole_reign(seed, 25)
+  for witness in reign.witnesses {
+    town = witness.purse.town
+    outcomes = Habit.all.map(habit => reign.meeting(town, :dispute, habit).outcome())
+    if reign.friends.has(town) {
+      expect (witness.outcome() == :won) == outcomes.has(:won)
+    } else {
+      expect (witness.outcome() == :lost) == outcomes.has(:lost)
+    }
+  }
+}
+
+fn crowns_kept(flattery: face.Percent) -> Size {
+  List
+    .filled_by(20, seed => whole_reign(u32(seed), flattery))
+    .count(reign => reign.tally().keeps_crown())
+}
+
+test "honesty usually keeps the crown, and unbroken vanity loses it" {
+  expect crowns_kept(0) >= 17
+  expect crowns_kept(70) <= 1
+}
