@@ -10,4 +10,4 @@ pub const assize_year = coronation + reign_length
 
 pub type Year = Int where coronation <= it <= assize_year
 
-pub fn queens_age(year: Year) -> Int { 28 + year - coronation }
+pub fn queens_age(year: Year) -> Int { 30 + year - coronation }
