@@ -1,5 +1,7 @@
 @import "stet/look";
 @import "./styles/figures.css";
+@import "./styles/frame.css";
+@import "./styles/mint.css";
 
 @palette { color: #d9a845; gray: warm }
 
@@ -9,13 +11,12 @@
   --font-heading: var(--font-sans);
   --font-size: 17px;
   --radius: 6px;
-  --baize: #14261f;
+  --baize: #12241d;
+  --panel: rgb(6 16 12 / 0.5);
+  --edge: rgb(230 184 76 / 0.25);
   --cream: #f3e8cf;
+  --faded: #bcc0a8;
+  --gold: #e6b84c;
+  --good: #9bdc9f;
+  --bad: #f4a08f;
 }
-
-body {
-  background: radial-gradient(ellipse at 50% 20%, #21402f, var(--baize) 75%) fixed var(--baize);
-  color: var(--cream);
-}
-
-.gallery { display: grid; grid-template-columns: repeat(5, 1fr); gap: 8px; }

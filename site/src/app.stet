@@ -1,16 +1,34 @@
-import ./art/penny { Cameo, Penny, SharedShapes }
-import ./rules/coinage { Coin, mothers_coin }
-import ./rules/face { Face }
+// The page: a bar along the top, and the screen for the stage that the reign has reached.
+import ./art/penny { SharedShapes }
+import ./game
+import ./rules/calendar { queens_age }
+import ./rules/reign { Reign }
+import ./screens/mint { Mint }
 
 view Page() {
-  <SharedShapes/>
-  <main class="gallery">
-    for wear in [0, 5, 10, 15, 20] { <Cameo face={Face.even(wear)} label="A queen"/> }
-    for number in 1..=5 {
-      <Penny coin={Coin { number, year: 1496 + 5 * number, portrait: Face.even(5 * number - 5) }}/>
+  <div class="page dark">
+    <SharedShapes/>
+    if game.current is some(reign) {
+      <TopBar reign={reign}/>
+      <Screen reign={reign} key={game.turn}/>
+    } else {
+      <button on.click={game.begin()}>"Take the crown"</button>
     }
-    <Penny coin={mothers_coin}/>
-    <Cameo face={Face.even(12)} label="A traveler" headwear={:hood}/>
-    <Cameo face={Face.even(1)} label="An impostor" headwear={:garland}/>
-  </main>
+  </div>
+}
+
+view TopBar(reign: Reign) {
+  <header class="top-bar">
+    <h1>"The Face on the Penny"</h1>
+    <dl>
+      <div><dt>"Year"</dt><dd>"{reign.year()}"</dd></div>
+      <div><dt>"Age"</dt><dd>"{queens_age(reign.year())}"</dd></div>
+      <div><dt>"Friends"</dt><dd>"{reign.friends.size} of 9"</dd></div>
+      <div><dt>"Renown"</dt><dd>"{reign.renown().total()}"</dd></div>
+    </dl>
+  </header>
+}
+
+view Screen(reign: Reign) {
+  if reign.stage == :minting { <Mint reign={reign}/> }
 }

@@ -1,7 +1,11 @@
-import test_tabs { css, open_tab }
+import test_tabs { open_tab }
+import ./pages { standing }
 
-test "a penny bears its queen's name and its year" with test_tabs {
+with test_tabs
+
+test "a reign begins at the mint in 1501" {
   tab = open_tab("/")
-  expect tab.texts(css(".issue-0 .legend")) == ["MAUD", "REGINA · 1488"]
-  expect tab.texts(css(".issue-2 .legend")) == ["ALDITH", "REGINA · 1506"]
+  tab.click("Take the crown")
+  expect standing(tab) == ["1501", "30", "0 of 9", "0"]
+  expect tab.is_visible("Strike this penny")
 }

@@ -20,7 +20,8 @@ fn blend(young: Str, aged: Str, wear: Wear) -> Text {
 // How strongly to draw a wrinkle that first shows at `onset` and deepens over eight notches.
 pub fn depth(wear: Wear, onset: Int) -> F64 { (F64(wear - onset) / 8.0).clamp(0.0, 1.0) }
 
-pub fn outline(face: Face) -> Text {
+// From the top of the forehead to the throat.
+pub fn profile(face: Face) -> Text {
   forehead = "M 20 -74 C 38 -68 47 -54 49 -38 C 50 -32 49 -27 48 -22 "
   nose = blend(
     "C 49 -12 55 -4 61 2 C 65 6 63 11 59 12 C 57 13 54 14 52 16",
@@ -37,8 +38,13 @@ pub fn outline(face: Face) -> Text {
     "C 52 46 58 51 56 58 C 55 64 51 66 47 67 C 50 78 42 87 32 88 C 30 92 31 97 34 102",
     face.chin,
   )
+
+  "{forehead}{nose}{mouth}{chin}"
+}
+
+pub fn outline(face: Face) -> Text {
   nape = blend("L -36 102 C -24 82 -20 60 -28 36", "L -46 102 C -42 82 -34 60 -34 36", face.chin)
-  "{forehead}{nose}{mouth}{chin}{nape}C -56 20 -62 -20 -54 -44 C -42 -74 -6 -82 20 -74 Z"
+  "{profile(face)}{nape}C -56 20 -62 -20 -54 -44 C -42 -74 -6 -82 20 -74 Z"
 }
 
 pub fn jawline(wear: Wear) -> Text {

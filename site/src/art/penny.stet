@@ -3,6 +3,9 @@ import ../rules/coinage { Coin }
 import ../rules/face { Face }
 import ./portrait { Headwear, Portrait }
 
+// Where the portrait sits on a penny that has a legend.
+pub const placement = "translate(6 0) scale(1.02)"
+
 pub fn name_of(coin: Coin) -> Text {
   if coin.number == 0 { "Your mother’s penny" } else { "The penny of {coin.year}" }
 }
@@ -46,12 +49,7 @@ pub view Disc(coin: Coin, has_legend: Bool = true) {
         <textPath href="#legend" startOffset="74%">"REGINA · {coin.year}"</textPath>
       </text>
     }
-    <g
-      class="relief"
-      transform={
-        if has_legend { "translate(6 0) scale(1.02)" } else { "translate(8 0) scale(1.08)" }
-      }
-    >
+    <g class="relief" transform={if has_legend { placement } else { "translate(8 0) scale(1.08)" }}>
       <Portrait face={coin.portrait}/>
     </g>
     <circle r="158" fill="url(#sheen)"/>

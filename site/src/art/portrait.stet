@@ -23,7 +23,7 @@ pub view Portrait(face: Face, headwear: Headwear = :crown) {
 }
 
 pub view Head(face: Face) {
-  <path class="skin" d={curves.outline(face)}/>
+  <path class="head skin" d={curves.outline(face)}/>
   <ellipse
     class="blush"
     cx="24"

@@ -1,0 +1,32 @@
+// The game in progress. Only its seed and its moves are saved, and the reign is played again from
+// those, so nothing in storage can put the realm in a state that the rules wouldn't reach.
+import json { Json }
+import storage
+import ./rules/reign { Move, Reign }
+
+// There's no seed until the first coronation.
+pub data Saved { seed: u32? = none, moves: List<Move> = [] }
+pub Saved is Json
+
+live slot = storage.slot("penny", Saved {})
+
+pub live current = @slot.value.seed.map(seed => Reign.replay(seed, @slot.value.moves))
+
+// This changes whenever there's a new screen to show, so that nothing on the last one carries over.
+pub live turn =
+  @current.map(reign => "{@slot.value.seed else 0} {reign.year()} {reign.stage.name}") else ""
+
+pub fn begin() {
+  seed = u32(Random.below(1_000_000_000))
+  @slot.set(Saved { seed })
+}
+
+pub fn play(move: Move) {
+  reign = @current else return
+  if reign.allows(move) { @slot.change(saved => saved.moves.push(move)) }
+}
+
+// A move changes the screen, so the second half of a double click would land on some other control.
+pub fn play_once(click: PointerEvent, move: Move) {
+  if click.click_count <= 1 { play(move) }
+}

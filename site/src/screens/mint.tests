@@ -1,0 +1,44 @@
+// With seed 7, the queen's hair, eyes, nose, mouth and chin go from 4, 2, 4, 4 and 4 in 1501 to 19,
+// 13, 13, 16 and 14 in 1531. Mouths are in fashion at the first issue.
+import test_tabs { css }
+import ../pages { open_reign, standing, text_of }
+
+with test_tabs
+
+test "the die starts as the truth, which lasts for eleven years" {
+  tab = open_reign(7)
+  expect Feature.all.map(feature => tab.value(feature.label)) == ["4", "2", "4", "4", "4"]
+  expect tab.texts(css(".figures dd")) == ["100%", "+0"]
+  expect text_of(tab, ".prospects figcaption") == "People will know you by it from 1501 to 1512."
+  expect tab.count(css(".bar")) == 31 and tab.count(css(".bar.passes")) == 12
+}
+
+test "flattery pays at once, and wears out sooner" {
+  tab = open_reign(7)
+  tab.click("A goddess")
+  expect tab.texts(css(".figures dd")) == ["82%", "+22"]
+  expect text_of(tab, ".prospects figcaption") == "People will know you by it from 1501 to 1503."
+  tab.click("Strike this penny")
+  expect standing(tab) == ["1501", "30", "0 of 9", "22"]
+}
+
+test "a slider redraws the penny, and leaves the mirror alone" {
+  tab = open_reign(7)
+  tab.type("Nose", "20")
+  tab.type("Mouth", "1")
+  expect tab.texts(css(".change")) == ["true", "true", "16 older", "3 younger", "true"]
+  expect tab.texts(css(".figures dd")) == ["81%", "−10"]
+
+  truth = Face { hair: 4, eyes: 2, nose: 4, mouth: 4, chin: 4 }
+  expect tab.attribute(css(".mirror .head"), "d") == curves.outline(truth)
+  expect tab.attribute(css(".die .head"), "d")
+    == curves.outline(Face { ..truth, nose: 20, mouth: 1 })
+}
+
+test "a penny that will never be like her says so" {
+  tab = open_reign(7)
+  tab.type("Nose", "20")
+  tab.type("Chin", "20")
+  tab.type("Hair", "0")
+  expect text_of(tab, ".prospects figcaption") == "Nobody will ever know you by this penny."
+}
