@@ -2,6 +2,7 @@
 @import "./styles/figures.css";
 @import "./styles/frame.css";
 @import "./styles/mint.css";
+@import "./styles/road.css";
 
 @palette { color: #d9a845; gray: warm }
 

@@ -4,6 +4,7 @@ import ./game
 import ./rules/calendar { queens_age }
 import ./rules/reign { Reign }
 import ./screens/mint { Mint }
+import ./screens/road { Road }
 
 view Page() {
   <div class="page dark">
@@ -30,5 +31,9 @@ view TopBar(reign: Reign) {
 }
 
 view Screen(reign: Reign) {
-  if reign.stage == :minting { <Mint reign={reign}/> }
+  match reign.stage {
+    :minting => <Mint reign={reign}/>
+    :on_the_road => <Road reign={reign}/>
+    else => {}
+  }
 }

@@ -2,7 +2,12 @@
 import json
 import test_tabs { BrowserTab, css, open_blank_tab }
 import ./game { Saved }
-import ./rules/reign { Move }
+import ./rules/face { Face, Percent }
+import ./rules/players { moves_until }
+import ./rules/reign { Move, Reign }
+
+// The first penny of seed 7, exactly as the queen looks.
+pub const true_penny = Move.strike(Face { hair: 4, eyes: 2, nose: 4, mouth: 4, chin: 4 })
 
 // Opens the page on a saved reign.
 pub fn open_reign(seed: u32, moves: [Move] = []) -> BrowserTab {
@@ -10,6 +15,11 @@ pub fn open_reign(seed: u32, moves: [Move] = []) -> BrowserTab {
   tab.store(:local, "penny", json.encode(Saved { seed, moves }))
   tab.visit("/")
   tab
+}
+
+// Opens the page on a reign that a simple player has played up to some point.
+pub fn open_played(seed: u32, flattery: Percent, until: fn(Reign) -> Bool) -> BrowserTab {
+  open_reign(seed, moves_until(seed, flattery, until))
 }
 
 // The text of the one element that matches.

@@ -1,7 +1,9 @@
 // Figures that help the queen to plan. None of them decides anything.
 import ./calendar { Year, assize_year }
 import ./face { Face, Percent, likeness }
-import ./judgment { recognition }
+import ./coinage { Coin, Coinage }
+import ./judgment { passes_for, recognition }
+import ./realm { Town }
 import ./reign { Reign }
 
 pub data Forecast { key year: Year, likeness: Percent }
@@ -34,4 +36,31 @@ test "a gap in the years splits a span" {
   likenesses: List<Percent> = [79, 80, 90, 79, 80, 60]
   forecasts = List.filled_by(6, i => Forecast { year: 1501 + i, likeness: likenesses[i] })
   expect passing_spans(forecasts) == [(1502, 1503), (1505, 1505)]
+}
+
+// The share of a town's pennies that would be taken for the queen's portrait today.
+pub fn share_like_queen(reign: Reign, town: Town) -> Percent {
+  share_of(reign.money, town, coin => passes_for(coin, reign.queen()))
+}
+
+pub fn share_of(money: Coinage, town: Town, counts: fn(Coin) -> Bool) -> Percent {
+  part = money.issues.sum(issue => if counts(issue.coin) { issue.spread.at(town) } else { 0 })
+  percent(part, money.pennies_in(town))
+}
+
+// Players take 0% and 100% for certainties, so nothing else is rounded to them.
+fn percent(part: Int, whole: Int) -> Percent {
+  require 0 <= part <= whole
+  claim (result == 0) == (part == 0)
+  claim (result == 100) == (0 < part == whole)
+
+  if part == 0 { return 0 }
+  if part == whole { return 100 }
+  ((part * 100 + whole / 2) / whole).clamp(1, 99)
+}
+
+expect [percent(1, 900), percent(2, 3), percent(899, 900)] == [1, 67, 99]
+
+pub fn commonest_coin(money: Coinage, town: Town) -> Coin {
+  money.issues.max_by(issue => issue.spread.at(town))?.coin else panic("there's always an issue")
 }

@@ -1,5 +1,7 @@
 // Small pieces that several screens share.
+import icons { Icon }
 import ../game
+import ../rules/encounter { Errand }
 import ../rules/reign { Move }
 
 pub fn signed(number: Int) -> Text {
@@ -14,4 +16,22 @@ pub view Title(children: view()) {
 
 pub view MoveButton(move: Move, children: view(), ...button) {
   <button on.click={game.play_once(event, move)} ...>children()</button>
+}
+
+pub fn need(errand: Errand?) -> Str {
+  match errand {
+    some(:overhear) => "Overhear the truth"
+    some(:command) => "Give an order"
+    some(:dispute) => "Face the impostor"
+    none => "Nothing more to do"
+  }
+}
+
+pub view ErrandIcon(errand: Errand?) {
+  match errand {
+    some(:overhear) => <span class="errand overhear"><Icon name={icons.ear}/></span>
+    some(:command) => <span class="errand command"><Icon name={icons.crown}/></span>
+    some(:dispute) => <span class="errand dispute"><Icon name={icons.swords}/></span>
+    none => <span class="errand"><Icon name={icons.check}/></span>
+  }
 }

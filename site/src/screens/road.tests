@@ -1,0 +1,35 @@
+import test_tabs { css }
+import ../pages { open_reign, text_of, true_penny }
+
+with test_tabs
+
+test "a new penny is only in the capital, so only there does the money look like her" {
+  tab = open_reign(7, [true_penny])
+
+  // The capital has 550 new pennies and 150 old ones.
+  expect tab.texts(css(".plaque small"))
+    == ["79 in 100 like you"] + List<Text>.filled(8, "0 in 100 like you")
+  expect tab.attribute(css("#crownbridge .arc.issue-1"), "stroke-dasharray") == "78.6 100"
+  expect tab.count(css(".marker .metal.issue-1")) == 1
+    and tab.count(css(".marker .metal.issue-0")) == 8
+  expect tab.texts(css(".issues strong")) == ["49%", "100%"]
+  expect tab.count(css(".traffic")) == 3
+  expect text_of(tab, ".deadline") == "5 years until the next penny."
+}
+
+test "a year later it has reached the next towns, and no others" {
+  tab = open_reign(7, [true_penny, :travel(:saltmouth), :approach(:earner), :ride_on])
+
+  // Saltmouth has 132 new pennies among 396, and so have the other two.
+  expect tab.texts(css(".plaque small"))[1..]
+    == List<Text>.filled(3, "33 in 100 like you") + List<Text>.filled(5, "0 in 100 like you")
+  expect tab.texts(css(".destination strong")) == ["Crownbridge", "Stay in Saltmouth", "Fleecing"]
+  expect tab.texts(css(".destination .need"))
+    == ["Give an order", "Nothing more to do", "Give an order"]
+  expect tab.count(css("#saltmouth .here")) == 1
+}
+
+test "only towns along a road can be chosen on the map" {
+  tab = open_reign(7, [true_penny])
+  expect tab.count(css(".marker:enabled")) == 4 and tab.is_disabled(css("#high_cold"))
+}
