@@ -3,6 +3,7 @@
 @import "./styles/frame.css";
 @import "./styles/mint.css";
 @import "./styles/road.css";
+@import "./styles/town.css";
 
 @palette { color: #d9a845; gray: warm }
 

@@ -3,8 +3,10 @@ import ./art/penny { SharedShapes }
 import ./game
 import ./rules/calendar { queens_age }
 import ./rules/reign { Reign }
+import ./screens/meeting { Meeting }
 import ./screens/mint { Mint }
 import ./screens/road { Road }
+import ./screens/town { Arrival }
 
 view Page() {
   <div class="page dark">
@@ -34,6 +36,10 @@ view Screen(reign: Reign) {
   match reign.stage {
     :minting => <Mint reign={reign}/>
     :on_the_road => <Road reign={reign}/>
+    :in_town => <Arrival reign={reign}/>
+    :met => if reign.encounters.last() is some(encounter) {
+      <Meeting reign={reign} encounter={encounter}/>
+    }
     else => {}
   }
 }

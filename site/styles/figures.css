@@ -17,13 +17,15 @@
 }
 
 .wears-hood { --cloth: #6b6450; }
+.subject .figure { --locks: #3d2a1c; --lips: #a8604e; --line: #42261a; }
 .wears-garland { --cloth: #4c6fa3; --locks: #c9892e; }
 
-.figure :is(.skin, .hair, .cloth, .gold) { stroke: var(--line); stroke-width: 1.6; }
+.figure :is(.skin, .hair, .cloth, .gold, .linen) { stroke: var(--line); stroke-width: 1.6; }
 .figure :is(.line, .crease, .brow, .strand, .pearls) { fill: none; stroke: var(--line); }
 .figure .skin { fill: var(--skin); }
 .figure .hair { fill: var(--hair); }
 .figure .cloth { fill: var(--cloth); }
+.figure .linen { fill: #eee5d0; }
 .figure .gold { fill: var(--gilt); }
 .figure .lips { fill: var(--lips); }
 .figure .blush { fill: url(#blush); }
@@ -85,3 +87,5 @@
   background: radial-gradient(circle at 60% 35%, #5f8583, #27413f);
   box-shadow: 0 0 0 3px #b8903c, 0 4px 12px rgb(0 0 0 / 0.5);
 }
+
+.cameo.subject { background: radial-gradient(circle at 40% 35%, #cdb98d, #85704a); }

@@ -1,0 +1,68 @@
+// The purse is opened, and its pennies are held up to the queen's face.
+import ../art/penny { Cameo, Penny }
+import ../art/subject { Subject }
+import ../rules/encounter { Encounter, Errand, Outcome }
+import ../rules/face { likeness }
+import ../rules/judgment { closest, passes_for }
+import ../rules/reign { Reign }
+import ../tales/folk { person }
+import ../tales/tale { tale_for }
+import ./parts { MoveButton, signed }
+import ./town { Scene, headwear_for }
+
+pub view Meeting(reign: Reign, encounter: Encounter) {
+  live outcome = encounter.outcome()
+  live standing = if reign.friends.has(reign.town) {
+    "is your friend"
+  } else {
+    "is not your friend"
+  }
+
+  <main class="meeting">
+    <Scene reign={reign} errand={encounter.errand}/>
+    <Comparison encounter={encounter}/>
+    <section class="outcome {@outcome.name}">
+      <h3>{headline(encounter.errand, @outcome)}</h3>
+      <p class="speech">"“{tale_for(reign, reign.town, encounter.errand).reply(@outcome)}”"</p>
+      <p class="reward">
+        if encounter.renown() != 0 { "{signed(encounter.renown())} renown. " }
+        "{reign.town.title} {@standing}."
+      </p>
+    </section>
+    <MoveButton class="primary" move={:ride_on}>"Let the year pass"</MoveButton>
+  </main>
+}
+
+table headline(errand: Errand, outcome: Outcome) -> Str {
+  :overhear | :won   => "Taken for nobody, and told the truth"
+  :overhear | _      => "Recognized, and told nothing"
+  :command  | :won   => "Recognized, and obeyed"
+  :command  | _      => "Taken for nobody, and ignored"
+  :dispute  | :won   => "The witness backs you"
+  :dispute  | :lost  => "The witness backs Nan Simnel"
+  :dispute  | :drawn => "The witness backs neither of you"
+}
+
+pub view Comparison(encounter: Encounter) {
+  live coins = encounter.purse.coins
+  live held_up = closest(@coins, encounter.queen)?.position
+
+  <div class="comparison">
+    <figure class="claimant">
+      <Cameo face={encounter.queen} label="Your face" headwear={headwear_for(encounter.errand)}/>
+      <figcaption>"You"</figcaption>
+    </figure>
+    <ol class="purse" aria-label="The purse">
+      for position, coin in @coins key position {
+        <li class.held-up={@held_up == position} class.passes={passes_for(coin, encounter.queen)}>
+          <Penny coin={coin}/>
+          <strong class="yours">"{likeness(coin.portrait, encounter.queen)}% you"</strong>
+        </li>
+      }
+    </ol>
+    <figure class="judge">
+      <Subject town={encounter.purse.town} habit={encounter.habit}/>
+      <figcaption>"The {person(encounter.purse.town, encounter.habit).trade}"</figcaption>
+    </figure>
+  </div>
+}

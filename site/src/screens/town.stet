@@ -1,0 +1,93 @@
+// A town, where the queen picks someone to approach, having seen just one penny from each purse.
+import ../art/penny { Cameo, Penny }
+import ../art/portrait { Headwear }
+import ../art/subject { Subject }
+import ../rules/encounter { Encounter, Errand }
+import ../rules/face { likeness }
+import ../rules/judgment { passes_for }
+import ../rules/outlook { share_like_queen }
+import ../rules/purse { Habit }
+import ../rules/reign { Reign }
+import ../tales/folk { person }
+import ../tales/tale { tale_for }
+import ./money { Till }
+import ./parts { ErrandIcon, MoveButton, Title }
+
+pub view Arrival(reign: Reign) {
+  live errand = reign.errands.get(reign.town)
+
+  <main class="town">
+    <Scene reign={reign} errand={@errand}/>
+    <aside class="panel stake">
+      <Cameo face={reign.queen()} label="Your face today" headwear={headwear_for(@errand)}/>
+      <div class="local-money">
+        <Till money={reign.money} town={reign.town}/>
+        <p><b>"{share_like_queen(reign, reign.town)} in 100"</b> " pennies here look like you."</p>
+      </div>
+    </aside>
+    if @errand is some(errand) {
+      <section class="folk" aria-label="Whom will you approach?">
+        <p class="goal">{goal(errand)}</p>
+        for habit in Habit.all {
+          <Candidate meeting={reign.meeting(reign.town, errand, habit)}/>
+        }
+      </section>
+    } else {
+      <section class="quiet">
+        <MoveButton class="primary" move={:ride_on}>"Let the year pass"</MoveButton>
+      </section>
+    }
+  </main>
+}
+
+pub view Scene(reign: Reign, errand: Errand?) {
+  <header class="scene">
+    <ErrandIcon errand={errand}/>
+    <Title>"{reign.town.title}, {reign.year()}"</Title>
+    <p class="setting">
+      if errand is some(kind) {
+        {tale_for(reign, reign.town, kind).setting}
+      } else {
+        "Nobody here needs a queen until the next penny is struck. You admire the drains."
+      }
+    </p>
+  </header>
+}
+
+pub fn headwear_for(errand: Errand?) -> Headwear {
+  if errand == :overhear { :hood } else { :crown }
+}
+
+table goal(errand: Errand) -> Str {
+  :overhear => "Nobody tells a queen the truth. Pick someone whose pennies don’t look like you."
+  :command  => "Only a queen will be obeyed. Pick someone with a penny that looks like you."
+  :dispute  => "You both claim the crown. Pick a witness whose pennies favor you over her."
+}
+
+view Candidate(meeting: Encounter) {
+  live trade = person(meeting.purse.town, meeting.habit).trade
+
+  <MoveButton
+    class="plain candidate"
+    move={:approach(meeting.habit)}
+    aria-label="Approach the {@trade}"
+    aria-describedby="purse-{meeting.habit.name}"
+  >
+    <Subject town={meeting.purse.town} habit={meeting.habit}/>
+    <strong class="trade">"The {@trade}"</strong>
+    <span class="clues" id="purse-{meeting.habit.name}">
+      <span class="hint">{meeting.habit.label}</span>
+      if meeting.purse.coins.first() is some(coin) {
+        <span class="glimpse" class.passes={passes_for(coin, meeting.queen)}>
+          <Penny coin={coin}/>
+          for _ in 1..meeting.purse.coins.size {
+            <span class="unseen" aria-hidden="true">"?"</span>
+          }
+        </span>
+        <span class="seen">
+          "You glimpse one that’s " <b>"{likeness(coin.portrait, meeting.queen)}%"</b> " like you"
+        </span>
+      }
+    </span>
+  </MoveButton>
+}
