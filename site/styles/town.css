@@ -8,6 +8,10 @@
 .stake { display: grid; align-content: start; gap: 18px; }
 .local-money { display: grid; grid-template-columns: 76px 1fr; align-items: center; gap: 12px; line-height: 1.25; }
 .local-money .till { width: 100%; }
+.chest { display: grid; grid-template-columns: 38px 1fr; align-items: center; gap: 8px 12px; outline: none; line-height: 1.25; }
+.chest p { font-size: 0.92rem; }
+.chest > svg:not(.penny) { width: 28px; height: 28px; justify-self: center; color: var(--faded); }
+.chest button { grid-column: 1 / -1; border-color: var(--gold); color: var(--gold); }
 .quiet { place-self: center; }
 
 .folk { display: grid; grid-template: auto 1fr / repeat(3, minmax(0, 1fr)); gap: 14px 18px; }
@@ -85,6 +89,7 @@
   .town { grid-template-columns: minmax(0, 1fr); gap: 14px; }
   .stake { grid-template-columns: 84px 1fr; align-items: center; gap: 12px; padding: 12px; }
   .local-money { grid-template-columns: 60px 1fr; }
+  .stake .chest { grid-column: 1 / -1; }
   .folk { grid-template: none / minmax(0, 1fr); gap: 10px; }
   .folk .candidate { grid-template-columns: 104px 1fr; align-items: center; gap: 0 16px; justify-items: start; padding: 12px; text-align: start; }
   .candidate .cameo { grid-row: span 2; width: 100%; }

@@ -8,6 +8,7 @@ import ../rules/judgment { recognition }
 import ../rules/outlook { share_like_queen }
 import ../rules/realm { Town }
 import ../rules/reign { Reign }
+import ./chest { Chest }
 import ./money { Issues, Till }
 import ./parts { ErrandIcon, MoveButton, Title, need }
 
@@ -54,6 +55,7 @@ pub view Road(reign: Reign) {
         </p>
       </div>
       <Issues reign={reign}/>
+      <Chest reign={reign}/>
     </section>
   </main>
 }

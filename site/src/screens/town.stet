@@ -10,6 +10,7 @@ import ../rules/purse { Habit }
 import ../rules/reign { Reign }
 import ../tales/folk { person }
 import ../tales/tale { tale_for }
+import ./chest { Chest }
 import ./money { Till }
 import ./parts { ErrandIcon, MoveButton, Title }
 
@@ -24,6 +25,7 @@ pub view Arrival(reign: Reign) {
         <Till money={reign.money} town={reign.town}/>
         <p><b>"{share_like_queen(reign, reign.town)} in 100"</b> " pennies here look like you."</p>
       </div>
+      <Chest reign={reign}/>
     </aside>
     if @errand is some(errand) {
       <section class="folk" aria-label="Whom will you approach?">
