@@ -30,6 +30,7 @@ dt { color: var(--faded); font-size: 0.78rem; font-weight: 400; letter-spacing: 
 .screen-title { outline: none; font-size: 1.9rem; line-height: 1.15; }
 .speech { font-size: 1.1rem; font-style: italic; }
 .hint, figcaption { color: var(--faded); font-size: 0.92rem; }
+.hers { color: var(--bad); }
 .panel { padding: 16px 18px; border: 1px solid var(--edge); border-radius: 10px; background: var(--panel); }
 
 .figures { display: flex; justify-content: center; gap: 12px 28px; text-align: center; }

@@ -1,9 +1,10 @@
 .mint {
   display: grid;
   grid-template-columns: 1fr 1.3fr 380px;
-  grid-template-areas: "title title title" "mirror die tools" "figures prospects strike";
+  grid-template-areas: "title title title" "mirror die tools" "rival die tools" "figures prospects strike";
+  grid-template-rows: auto 1fr auto auto;
   align-items: center;
-  gap: 20px 40px;
+  gap: 14px 40px;
 }
 
 .mint > header { grid-area: title; display: grid; gap: 4px; text-align: center; }
@@ -13,6 +14,7 @@
 .tools { grid-area: tools; display: grid; gap: 12px; }
 .mint .figures { grid-area: figures; flex-wrap: wrap; }
 .prospects { grid-area: prospects; }
+.rival { grid-area: rival; display: grid; grid-template-columns: 72px 1fr; align-items: center; gap: 14px; line-height: 1.25; }
 .strike { grid-area: strike; }
 
 .mirror, .die { display: grid; justify-items: center; gap: 12px; text-align: center; }
@@ -65,7 +67,8 @@
 @media (max-width: 860px) {
   .mint {
     grid-template-columns: 1fr 1.3fr;
-    grid-template-areas: "title title" "mirror die" "figures figures" "tools tools" "prospects prospects" "strike strike";
+    grid-template-areas: "title title" "mirror die" "figures figures" "tools tools" "rival rival" "prospects prospects" "strike strike";
+    grid-template-rows: none;
     gap: 14px;
   }
 

@@ -3,15 +3,17 @@
 .scene { display: flex; flex-wrap: wrap; align-items: center; justify-content: center; gap: 6px 12px; text-align: center; }
 .setting { flex-basis: 100%; font-size: 1.25rem; }
 
-.town { display: grid; grid-template-columns: 270px minmax(0, 1fr); gap: 22px 26px; }
+.town { display: grid; grid-template-columns: 290px minmax(0, 1fr); gap: 22px 26px; }
 .town .scene { grid-column: 1 / -1; }
 .stake { display: grid; align-content: start; gap: 18px; }
+.faces { display: grid; grid-auto-flow: column; grid-auto-columns: minmax(0, 1fr); gap: 12px; }
 .local-money { display: grid; grid-template-columns: 76px 1fr; align-items: center; gap: 12px; line-height: 1.25; }
 .local-money .till { width: 100%; }
 .chest { display: grid; grid-template-columns: 38px 1fr; align-items: center; gap: 8px 12px; outline: none; line-height: 1.25; }
 .chest p { font-size: 0.92rem; }
 .chest > svg:not(.penny) { width: 28px; height: 28px; justify-self: center; color: var(--faded); }
 .chest button { grid-column: 1 / -1; border-color: var(--gold); color: var(--gold); }
+.stake .issues { grid-template-columns: repeat(7, minmax(0, 1fr)); gap: 3px; font-size: 0.85rem; }
 .quiet { place-self: center; }
 
 .folk { display: grid; grid-template: auto 1fr / repeat(3, minmax(0, 1fr)); gap: 14px 18px; }
@@ -50,7 +52,7 @@
 
 .meeting { display: grid; justify-items: center; gap: 22px; }
 .comparison { display: flex; align-items: center; justify-content: center; gap: 26px; width: 100%; }
-.comparison figure { display: grid; flex: 0 1 250px; gap: 10px; text-align: center; }
+.comparison figure { display: grid; flex: 0 1 250px; min-width: 0; gap: 10px; text-align: center; }
 .comparison figcaption { color: var(--cream); font-size: 1.05rem; }
 
 .purse {
@@ -72,7 +74,7 @@
 .purse .penny { margin-bottom: 10px; }
 .purse strong { font-size: 1.1rem; font-weight: 400; line-height: 1.3; }
 .purse .held-up .penny { translate: 0 -12px; animation: lift 0.3s 0.8s backwards; }
-.purse .held-up .yours { font-weight: 700; }
+.purse .best { justify-self: center; padding-inline: 8px; border-radius: 12px; background: rgb(0 0 0 / 0.45); font-weight: 700; }
 
 .outcome { display: grid; gap: 6px; text-align: center; animation: appear 0.4s 0.8s backwards; }
 .outcome h3 { font-size: 1.6rem; }
@@ -87,9 +89,10 @@
 @media (max-width: 860px) {
   .setting, .outcome .speech { font-size: 1.08rem; }
   .town { grid-template-columns: minmax(0, 1fr); gap: 14px; }
-  .stake { grid-template-columns: 84px 1fr; align-items: center; gap: 12px; padding: 12px; }
+  .faces { grid-auto-columns: 68px; }
+  .stake { grid-template-columns: auto 1fr; align-items: center; gap: 12px; padding: 12px; }
   .local-money { grid-template-columns: 60px 1fr; }
-  .stake .chest { grid-column: 1 / -1; }
+  .stake :is(.chest, .issues) { grid-column: 1 / -1; }
   .folk { grid-template: none / minmax(0, 1fr); gap: 10px; }
   .folk .candidate { grid-template-columns: 104px 1fr; align-items: center; gap: 0 16px; justify-items: start; padding: 12px; text-align: start; }
   .candidate .cameo { grid-row: span 2; width: 100%; }

@@ -56,6 +56,10 @@ pub view Disc(coin: Coin, has_legend: Bool = true) {
   </g>
 }
 
+pub view Impostor(face: Face) {
+  <Cameo face={face} label="Nan Simnel’s face" headwear={:garland}/>
+}
+
 pub view Cameo(face: Face, label: Str, headwear: Headwear = :crown) {
   <svg class="cameo" viewBox="-136 -140 256 256" role="img" aria-label={label}>
     <Portrait face={face} headwear={headwear}/>

@@ -7,7 +7,7 @@ import ./coinage { Coin, Coinage }
 import ./court
 import ./encounter { Encounter, Errand }
 import ./face { Face }
-import ./fortune { Fortune }
+import ./fortune { Fortune, impostors_debut }
 import ./purse { Habit }
 import ./realm { Town, are_neighbors, capital, town_count }
 
@@ -63,6 +63,10 @@ pub fn Reign.year(self) -> Year { @money.year }
 pub fn Reign.queen(self) -> Face { @fortune.queen_in(@year()) }
 
 pub fn Reign.impostor(self) -> Face { @fortune.impostor_in(@year()) }
+
+pub fn Reign.is_impostor_abroad(self) -> Bool {
+  @year() >= coronation + (impostors_debut - 1) * years_per_issue
+}
 
 // What would come of approaching this person now.
 pub fn Reign.meeting(self, town: Town, errand: Errand, habit: Habit) -> Encounter {

@@ -1,5 +1,5 @@
 // The purse is opened, and its pennies are held up to the queen's face.
-import ../art/penny { Cameo, Penny }
+import ../art/penny { Cameo, Impostor, Penny }
 import ../art/subject { Subject }
 import ../rules/encounter { Encounter, Errand, Outcome }
 import ../rules/face { likeness }
@@ -45,18 +45,36 @@ table headline(errand: Errand, outcome: Outcome) -> Str {
 
 pub view Comparison(encounter: Encounter) {
   live coins = encounter.purse.coins
-  live held_up = closest(@coins, encounter.queen)?.position
+  live is_dispute = encounter.errand == :dispute
+  live yours = closest(@coins, encounter.queen)?.position
+  live hers = if @is_dispute { closest(@coins, encounter.impostor)?.position } else { none }
 
   <div class="comparison">
     <figure class="claimant">
       <Cameo face={encounter.queen} label="Your face" headwear={headwear_for(encounter.errand)}/>
       <figcaption>"You"</figcaption>
     </figure>
+    if @is_dispute {
+      <figure class="claimant">
+        <Impostor face={encounter.impostor}/>
+        <figcaption>"Nan Simnel"</figcaption>
+      </figure>
+    }
     <ol class="purse" aria-label="The purse">
       for position, coin in @coins key position {
-        <li class.held-up={@held_up == position} class.passes={passes_for(coin, encounter.queen)}>
+        <li
+          class.held-up={@yours == position or @hers == position}
+          class.passes={not @is_dispute and passes_for(coin, encounter.queen)}
+        >
           <Penny coin={coin}/>
-          <strong class="yours">"{likeness(coin.portrait, encounter.queen)}% you"</strong>
+          <strong class="yours" class.best={@yours == position}>
+            "{likeness(coin.portrait, encounter.queen)}% you"
+          </strong>
+          if @is_dispute {
+            <strong class="hers" class.best={@hers == position}>
+              "{likeness(coin.portrait, encounter.impostor)}% Nan"
+            </strong>
+          }
         </li>
       }
     </ol>

@@ -1,6 +1,6 @@
 // The mint, where the queen decides how she should look.
 import ../art/curves
-import ../art/penny { Cameo, Disc }
+import ../art/penny { Cameo, Disc, Impostor }
 import ../rules/calendar { issue_count, queens_age }
 import ../rules/coinage { Coin }
 import ../rules/court
@@ -20,7 +20,7 @@ table Manner | label: Str  | flattery: Percent {
 const engravers_greetings: [Str; issue_count] = [
   "The realm has only your mother’s face to go by, Majesty. Shall we give it yours?",
   "Five years, and not a day older. Well. Perhaps a day. I needn’t engrave it.",
-  "The light in here is very unfair, Majesty. Metal can be more forgiving.",
+  "There’s a goose girl going about who is the very image of your early pennies. Most awkward.",
   "I have brought my smallest chisel, in case Your Majesty should want the details.",
   "The court feels that a penny should give people something to look forward to.",
   "This is the last die I shall cut. At the Assize, they will swear by what’s in their purses.",
@@ -69,6 +69,9 @@ pub view Mint(reign: Reign) {
         <dd class="delight">{signed(court.delight(@truth, @portrait, @fashion))}</dd>
       </div>
     </dl>
+    if reign.is_impostor_abroad() {
+      <Warning impostor={reign.impostor()} portrait={@portrait}/>
+    }
     <Prospects forecasts={outlook.forecast(reign, @portrait)}/>
     <MoveButton class="primary strike" move={:strike(@portrait)}>"Strike this penny"</MoveButton>
   </main>
@@ -90,6 +93,17 @@ view Die(coin: Coin, truth: Face) {
       }
     </figcaption>
   </figure>
+}
+
+view Warning(impostor: Face, portrait: Face) {
+  <aside class="rival">
+    <Impostor face={impostor}/>
+    <p>
+      "Nan Simnel says that she’s the queen. This penny is "
+      <b class="hers">"{likeness(portrait, impostor)}%"</b>
+      " like her."
+    </p>
+  </aside>
 }
 
 view Slider(feature: Feature, wear: Wear, truth: Wear, is_in_fashion: Bool, on.slide: Wear) {

@@ -42,3 +42,13 @@ test "a penny that will never be like her says so" {
   tab.type("Hair", "0")
   expect text_of(tab, ".prospects figcaption") == "Nobody will ever know you by this penny."
 }
+
+test "from the third issue, the mint says how like the impostor a penny would be" {
+  expect pages.open_played(7, 0, reign => reign.year() == 1506).count(css(".rival")) == 0
+
+  // In 1511 the queen's features are 9, 5, 7, 8 and 7, and the impostor's are 1, 1, 1, 1 and 0.
+  tab = pages.open_played(7, 0, reign => reign.year() == 1511)
+  expect text_of(tab, ".rival b") == "68%"
+  tab.click("A goddess")
+  expect text_of(tab, ".rival b") == "96%" and text_of(tab, ".likeness") == "64%"
+}

@@ -36,6 +36,9 @@ pub view Issues(reign: Reign) {
         <Penny coin={issue.coin}/>
         <small>"{issue.coin.year}"</small>
         <strong>"{likeness(issue.coin.portrait, reign.queen())}%"</strong>
+        if reign.is_impostor_abroad() {
+          <span class="hers">"{likeness(issue.coin.portrait, reign.impostor())}%"</span>
+        }
       </li>
     }
   </ol>

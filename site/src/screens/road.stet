@@ -26,6 +26,11 @@ pub view Road(reign: Reign) {
     <p class="hint map-key">
       "Each town shows its commonest penny, ringed by its mix of issues, and how many of its pennies "
       "look like you. Hearts are friends."
+      if reign.is_impostor_abroad() {
+        <span class="hers">
+          " Leave the impostor unanswered until the next penny, and you lose that town."
+        </span>
+      }
     </p>
     <section class="choices">
       <header>
@@ -52,6 +57,9 @@ pub view Road(reign: Reign) {
         <Cameo face={reign.queen()} label="Your face today"/>
         <p class="hint">
           "People know you if a penny in their purse is at least {recognition}% like you."
+          if reign.is_impostor_abroad() {
+            <span class="hers">" The bottom row is for Nan Simnel, the impostor."</span>
+          }
         </p>
       </div>
       <Issues reign={reign}/>

@@ -33,3 +33,10 @@ test "only towns along a road can be chosen on the map" {
   tab = open_reign(7, [true_penny])
   expect tab.count(css(".marker:enabled")) == 4 and tab.is_disabled(css("#high_cold"))
 }
+
+test "the impostor's town is marked, and each penny is measured against her too" {
+  tab = pages.open_played(7, 0, reign => reign.year() == 1511 and reign.stage == :on_the_road)
+  expect tab.count(css(".marker .dispute")) == 1 and tab.count(css("#tinhollow .dispute")) == 1
+  expect tab.texts(css(".issues strong")) == ["67%", "82%", "89%", "100%"]
+  expect tab.texts(css(".issues .hers")) == ["35%", "86%", "79%", "68%"]
+}

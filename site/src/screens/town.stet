@@ -1,5 +1,5 @@
 // A town, where the queen picks someone to approach, having seen just one penny from each purse.
-import ../art/penny { Cameo, Penny }
+import ../art/penny { Cameo, Impostor, Penny }
 import ../art/portrait { Headwear }
 import ../art/subject { Subject }
 import ../rules/encounter { Encounter, Errand }
@@ -11,7 +11,7 @@ import ../rules/reign { Reign }
 import ../tales/folk { person }
 import ../tales/tale { tale_for }
 import ./chest { Chest }
-import ./money { Till }
+import ./money { Issues, Till }
 import ./parts { ErrandIcon, MoveButton, Title }
 
 pub view Arrival(reign: Reign) {
@@ -20,11 +20,15 @@ pub view Arrival(reign: Reign) {
   <main class="town">
     <Scene reign={reign} errand={@errand}/>
     <aside class="panel stake">
-      <Cameo face={reign.queen()} label="Your face today" headwear={headwear_for(@errand)}/>
+      <div class="faces">
+        <Cameo face={reign.queen()} label="Your face today" headwear={headwear_for(@errand)}/>
+        if @errand == :dispute { <Impostor face={reign.impostor()}/> }
+      </div>
       <div class="local-money">
         <Till money={reign.money} town={reign.town}/>
         <p><b>"{share_like_queen(reign, reign.town)} in 100"</b> " pennies here look like you."</p>
       </div>
+      if @errand == :dispute { <Issues reign={reign}/> }
       <Chest reign={reign}/>
     </aside>
     if @errand is some(errand) {
@@ -63,7 +67,7 @@ pub fn headwear_for(errand: Errand?) -> Headwear {
 table goal(errand: Errand) -> Str {
   :overhear => "Nobody tells a queen the truth. Pick someone whose pennies don’t look like you."
   :command  => "Only a queen will be obeyed. Pick someone with a penny that looks like you."
-  :dispute  => "You both claim the crown. Pick a witness whose pennies favor you over her."
+  :dispute  => "You both claim the crown. Whoever is closer to any one penny in the purse wins."
 }
 
 view Candidate(meeting: Encounter) {
@@ -88,6 +92,9 @@ view Candidate(meeting: Encounter) {
         </span>
         <span class="seen">
           "You glimpse one that’s " <b>"{likeness(coin.portrait, meeting.queen)}%"</b> " like you"
+          if meeting.errand == :dispute {
+            <span class="hers">", and {likeness(coin.portrait, meeting.impostor)}% like her"</span>
+          }
         </span>
       }
     </span>

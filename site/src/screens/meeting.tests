@@ -1,0 +1,36 @@
+import test_tabs { BrowserTab, css }
+import ../pages { open_played, standing, text_of }
+import ../rules/face { Percent }
+
+with test_tabs
+
+fn figures(tab: BrowserTab, selector: Str) -> List<Int> {
+  tab.texts(css(selector)).map(text => text.cut('%').0.to_int() else panic("not a percentage"))
+}
+
+fn renown(tab: BrowserTab) -> Int { standing(tab)[3].to_int() else panic("not a number") }
+
+test "a witness backs whoever has the highest figure on the screen" {
+  flattery: Percent = each(0, 40, 100)
+  tab = open_played(7, flattery, reign => {
+    reign.errands.any((town, errand) => errand == :dispute and reign.allows(:travel(town)))
+  })
+
+  tab.click(css(".destination .dispute"))
+  before = renown(tab)
+  tab.click(css(".candidate:nth-of-type({each(1, 3)})"))
+
+  yours = figures(tab, ".purse .yours").max() else panic("the purse is empty")
+  hers = figures(tab, ".purse .hers").max() else panic("the purse is empty")
+  expect figures(tab, ".purse .best").sorted() == [min(yours, hers), max(yours, hers)]
+  (verdict, gain) = if yours > hers {
+    ("you", 20)
+  } else if hers > yours {
+    ("Nan Simnel", -10)
+  } else {
+    ("neither of you", 0)
+  }
+
+  expect text_of(tab, ".outcome h3") == "The witness backs {verdict}"
+  expect renown(tab) == before + gain
+}
