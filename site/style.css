@@ -4,6 +4,7 @@
 @import "./styles/mint.css";
 @import "./styles/road.css";
 @import "./styles/town.css";
+@import "./styles/assize.css";
 
 @palette { color: #d9a845; gray: warm }
 

@@ -3,6 +3,7 @@ import ./art/penny { SharedShapes }
 import ./game
 import ./rules/calendar { queens_age }
 import ./rules/reign { Reign }
+import ./screens/assize { Assize }
 import ./screens/meeting { Meeting }
 import ./screens/mint { Mint }
 import ./screens/road { Road }
@@ -40,6 +41,7 @@ view Screen(reign: Reign) {
     :met => if reign.encounters.last() is some(encounter) {
       <Meeting reign={reign} encounter={encounter}/>
     }
+    :at_assize => <Assize reign={reign}/>
     else => {}
   }
 }

@@ -31,3 +31,12 @@ pub fn text_of(tab: BrowserTab, selector: Str) -> Text {
 
 // The year, the queen's age, her friends and her renown.
 pub fn standing(tab: BrowserTab) -> List<Text> { tab.texts(css(".top-bar dd")) }
+
+// The percentages that the matching elements begin with.
+pub fn figures(tab: BrowserTab, selector: Str) -> List<Int> {
+  tab.texts(css(selector)).map(text => text.cut('%').0.to_int() else panic("not a percentage"))
+}
+
+pub fn best_figure(tab: BrowserTab, selector: Str) -> Int {
+  figures(tab, selector).max() else panic("nothing matches")
+}

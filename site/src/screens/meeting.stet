@@ -33,7 +33,7 @@ pub view Meeting(reign: Reign, encounter: Encounter) {
   </main>
 }
 
-table headline(errand: Errand, outcome: Outcome) -> Str {
+pub table headline(errand: Errand, outcome: Outcome) -> Str {
   :overhear | :won   => "Taken for nobody, and told the truth"
   :overhear | _      => "Recognized, and told nothing"
   :command  | :won   => "Recognized, and obeyed"

@@ -1,12 +1,8 @@
 import test_tabs { BrowserTab, css }
-import ../pages { open_played, standing, text_of }
+import ../pages { best_figure, figures, open_played, standing, text_of }
 import ../rules/face { Percent }
 
 with test_tabs
-
-fn figures(tab: BrowserTab, selector: Str) -> List<Int> {
-  tab.texts(css(selector)).map(text => text.cut('%').0.to_int() else panic("not a percentage"))
-}
 
 fn renown(tab: BrowserTab) -> Int { standing(tab)[3].to_int() else panic("not a number") }
 
@@ -20,8 +16,7 @@ test "a witness backs whoever has the highest figure on the screen" {
   before = renown(tab)
   tab.click(css(".candidate:nth-of-type({each(1, 3)})"))
 
-  yours = figures(tab, ".purse .yours").max() else panic("the purse is empty")
-  hers = figures(tab, ".purse .hers").max() else panic("the purse is empty")
+  (yours, hers) = (best_figure(tab, ".purse .yours"), best_figure(tab, ".purse .hers"))
   expect figures(tab, ".purse .best").sorted() == [min(yours, hers), max(yours, hers)]
   (verdict, gain) = if yours > hers {
     ("you", 20)

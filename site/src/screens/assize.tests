@@ -1,0 +1,21 @@
+import test_tabs { css }
+import ../pages { best_figure, open_played, text_of }
+
+with test_tabs
+
+test "each witness's vote follows from the purse on the screen, and the tally from the votes" {
+  tab = open_played(7, each(0, 25, 100), reign => reign.stage == :at_assize)
+  var votes = List<Text>()
+  for town in Town.all {
+    expect not tab.is_visible("Hear the verdict")
+    tab.click("Call {town.title}")
+    (yours, hers) = (best_figure(tab, ".purse .yours"), best_figure(tab, ".purse .hers"))
+    votes.push(if yours > hers { "You" } else if hers > yours { "Nan" } else { "Neither" })
+    expect tab.texts(css(".bench strong"))[..votes.size] == votes
+
+    (for_queen, for_nan) = (votes.count(it => it == "You"), votes.count(it => it == "Nan"))
+    expect text_of(tab, ".tally") == "{for_queen} for you, and {for_nan} for Nan Simnel"
+  }
+
+  expect tab.is_visible("Hear the verdict")
+}
