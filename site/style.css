@@ -5,6 +5,7 @@
 @import "./styles/road.css";
 @import "./styles/town.css";
 @import "./styles/assize.css";
+@import "./styles/ending.css";
 
 @palette { color: #d9a845; gray: warm }
 

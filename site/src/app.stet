@@ -4,6 +4,7 @@ import ./game
 import ./rules/calendar { queens_age }
 import ./rules/reign { Reign }
 import ./screens/assize { Assize }
+import ./screens/ending { Ending }
 import ./screens/meeting { Meeting }
 import ./screens/mint { Mint }
 import ./screens/road { Road }
@@ -42,6 +43,6 @@ view Screen(reign: Reign) {
       <Meeting reign={reign} encounter={encounter}/>
     }
     :at_assize => <Assize reign={reign}/>
-    else => {}
+    :ended => <Ending reign={reign}/>
   }
 }

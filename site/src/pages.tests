@@ -40,3 +40,10 @@ pub fn figures(tab: BrowserTab, selector: Str) -> List<Int> {
 pub fn best_figure(tab: BrowserTab, selector: Str) -> Int {
   figures(tab, selector).max() else panic("nothing matches")
 }
+
+// Plays by always pressing the first thing that moves the game on.
+pub fn play_to_the_end(tab: BrowserTab) {
+  while not tab.is_visible("Reign again") {
+    tab.click(css("main .primary, .destination:nth-of-type(2), .candidate:first-of-type"))
+  }
+}

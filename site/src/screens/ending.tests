@@ -1,0 +1,35 @@
+// With seed 7, the queen's wear adds up to 18, 25, 36, 45, 55 and 64 at the six sittings, and to 4,
+// 5, 5, 8, 14 and 14 in the feature that's in fashion.
+import test_tabs { css }
+import ../pages { open_played, standing, text_of }
+
+with test_tabs
+
+test "a queen who was always a goddess loses to the girl who looks like one" {
+  tab = open_played(7, 100, reign => reign.allows(:hear_verdict))
+  tab.click("Hear the verdict")
+  expect text_of(tab, ".verdict").starts_with("Nan Simnel takes the crown")
+  expect text_of(tab, "h2") == "Aldith the Ever-Young"
+  expect tab.texts(css(".cabinet span")) == [
+    "1501: 82% true", "1506: 75% true", "1511: 64% true", "1516: 55% true", "1521: 45% true",
+    "1526: 36% true",
+  ]
+  [portraits, _, crown, _] = tab.texts(css(".figures dd")) else panic("a figure is missing")
+  expect portraits == "+{243 + 50}" and crown == "+0"
+}
+
+test "an honest queen keeps her crown, and the next reign remembers her renown" {
+  tab = open_played(7, 0, _ => false)
+  expect text_of(tab, ".verdict").starts_with("You keep the crown")
+  expect text_of(tab, "h2") == "Aldith the Plain"
+  [portraits, travels, crown, total] =
+    tab.texts(css(".figures dd")) else panic("a figure is missing")
+  expect portraits == "+0"
+    and crown == "+100"
+    and total.to_int() == travels.to_int().map(it => it + 100)
+
+  tab.click("Reign again")
+  expect standing(tab) == ["1501", "30", "0 of 9", "0"]
+  pages.play_to_the_end(tab)
+  expect text_of(tab, ".record") == total
+}

@@ -1,0 +1,56 @@
+// How history remembers a reign.
+import ../rules/face { likeness }
+import ../rules/reign { Reign }
+
+pub data Epitaph { title: Text, words: Text }
+
+// The average likeness of her pennies to her face when each was struck.
+pub fn candor(reign: Reign) -> Int {
+  coins = reign.own_coins()
+  coins.sum(coin => likeness(coin.portrait, reign.fortune.queen_in(coin.year))) / coins.size
+}
+
+pub fn epitaph(reign: Reign) -> Epitaph {
+  (title, words) = remembered_as(reign.tally().keeps_crown(), reign.renown().total(), candor(reign))
+  Epitaph { title, words }
+}
+
+fn remembered_as(keeps_crown: Bool, renown: Int, likeness_on_average: Int) -> (Str, Str) {
+  is_honest = likeness_on_average >= 90
+  if not keeps_crown {
+    return if is_honest {
+      (
+        "the Forgotten",
+        "You told the truth, but it didn’t travel. You keep Nan’s geese now, and they know you at once.",
+      )
+    } else {
+      (
+        "the Ever-Young",
+        "The realm adores the queen on its pennies, and has found her. You keep her geese, and hear the truth all day.",
+      )
+    }
+  }
+
+  if renown >= 480 {
+    (
+      "the Great",
+      "You were as lovely as you could afford to be, and not one notch lovelier. Nan goes back to her geese.",
+    )
+  } else if is_honest {
+    (
+      "the Plain",
+      "No poet ever praised your pennies, but any shepherd could pick you out of a crowd. Nan goes back to her geese.",
+    )
+  } else {
+    (
+      "the Well-Preserved",
+      "Scholars still argue over how many women your pennies show. Enough of them were you. Nan goes back to her geese.",
+    )
+  }
+}
+
+expect remembered_as(false, 900, 90).0 == "the Forgotten"
+expect remembered_as(false, 900, 89).0 == "the Ever-Young"
+expect remembered_as(true, 480, 100).0 == "the Great"
+expect remembered_as(true, 479, 90).0 == "the Plain"
+expect remembered_as(true, 479, 89).0 == "the Well-Preserved"
