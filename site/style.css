@@ -6,6 +6,7 @@
 @import "./styles/town.css";
 @import "./styles/assize.css";
 @import "./styles/ending.css";
+@import "./styles/welcome.css";
 
 @palette { color: #d9a845; gray: warm }
 

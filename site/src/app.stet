@@ -1,14 +1,18 @@
 // The page: a bar along the top, and the screen for the stage that the reign has reached.
+import widgets/dialog
 import ./art/penny { SharedShapes }
 import ./game
 import ./rules/calendar { queens_age }
+import ./rules/realm { town_count }
 import ./rules/reign { Reign }
 import ./screens/assize { Assize }
 import ./screens/ending { Ending }
+import ./screens/help { Help }
 import ./screens/meeting { Meeting }
 import ./screens/mint { Mint }
 import ./screens/road { Road }
 import ./screens/town { Arrival }
+import ./screens/welcome { Welcome }
 
 view Page() {
   <div class="page dark">
@@ -17,21 +21,46 @@ view Page() {
       <TopBar reign={reign}/>
       <Screen reign={reign} key={game.turn}/>
     } else {
-      <button on.click={game.begin()}>"Take the crown"</button>
+      <Welcome/>
     }
+    <dialog.ConfirmDialog/>
   </div>
 }
 
+action abdicate() {
+  skip if running
+
+  detail = "This reign will be forgotten, and a new one will begin."
+  if await dialog.confirm(
+    "Abdicate?",
+    detail: detail,
+    accept: "Give up the crown",
+    decline: "Reign on",
+    is_destructive: true,
+  ) {
+    game.begin()
+  }
+}
+
 view TopBar(reign: Reign) {
+  var shows_help = false
+
   <header class="top-bar">
     <h1>"The Face on the Penny"</h1>
     <dl>
       <div><dt>"Year"</dt><dd>"{reign.year()}"</dd></div>
       <div><dt>"Age"</dt><dd>"{queens_age(reign.year())}"</dd></div>
-      <div><dt>"Friends"</dt><dd>"{reign.friends.size} of 9"</dd></div>
+      <div><dt>"Friends"</dt><dd>"{reign.friends.size} of {town_count}"</dd></div>
       <div><dt>"Renown"</dt><dd>"{reign.renown().total()}"</dd></div>
     </dl>
+    <div class="menu">
+      <button class="ghost small" on.click={@shows_help = true}>"Rules"</button>
+      if reign.stage != :ended {
+        <button class="ghost small" on.click={abdicate()}>"Abdicate"</button>
+      }
+    </div>
   </header>
+  if @shows_help { <Help on.close={@shows_help = false}/> }
 }
 
 view Screen(reign: Reign) {

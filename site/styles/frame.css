@@ -21,6 +21,7 @@
 }
 
 .top-bar h1 { flex: 1; margin: 0; color: var(--gold); font-size: 1.25rem; white-space: nowrap; }
+.top-bar .menu { display: flex; }
 .top-bar dl { display: flex; gap: 26px; }
 .top-bar dl div { display: flex; align-items: baseline; gap: 7px; }
 .top-bar dd { font-size: 1.2rem; font-weight: 700; white-space: nowrap; }

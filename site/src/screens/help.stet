@@ -1,0 +1,54 @@
+// The rules, in a dialog.
+import widgets/dialog { Dialog }
+import ../rules/assize { crown_renown }
+import ../rules/calendar { assize_year }
+import ../rules/encounter { renown_for }
+import ../rules/judgment { recognition }
+import ./parts { ErrandIcon }
+
+pub view Help(on.close) {
+  <Dialog class="help" aria-label="How to reign" on.close={on.close()}>
+    <h2 tabindex="-1" autofocus>"How to reign"</h2>
+    <p>
+      "Every five years you approve a portrait. Flattery earns renown, but people know you only if "
+      "a penny in their purse is at least {recognition}% like you, and you keep on aging."
+    </p>
+    <p>
+      "New pennies start in Crownbridge and creep along the roads, slowest into the hills. Each year "
+      "you ride one road, and pick one person to approach."
+    </p>
+    <ul>
+      <li>
+        <ErrandIcon errand={:overhear}/>
+        <span>
+          <b>"Overhear the truth"</b>
+          " by going unrecognized, for {renown_for(:overhear, :won)} renown."
+        </span>
+      </li>
+      <li>
+        <ErrandIcon errand={:command}/>
+        <span>
+          <b>"Give an order"</b> " by being recognized, for {renown_for(:command, :won)} renown."
+        </span>
+      </li>
+      <li>
+        <ErrandIcon errand={:dispute}/>
+        <span>
+          <b>"Face the impostor"</b>
+          " before a witness, who backs the closer likeness. You win {renown_for(:dispute, :won)} "
+          "renown, or lose {-renown_for(:dispute, :lost)}."
+        </span>
+      </li>
+    </ul>
+    <p>
+      "Success makes a town your friend. Failure loses it, and so does leaving the impostor there "
+      "unanswered."
+    </p>
+    <p>
+      "In {assize_year}, the Great Assize hears a witness from every town. Friends send the one who "
+      "suits you best. If the impostor has more witnesses she takes the crown, and otherwise you "
+      "keep it and gain {crown_renown} renown."
+    </p>
+    <button type="button" class="primary" on.click={on.close()}>"Very well"</button>
+  </Dialog>
+}

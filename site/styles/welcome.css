@@ -1,0 +1,26 @@
+/* The first screen, and the rules. */
+
+.welcome { display: grid; align-content: center; justify-items: center; gap: 20px; min-height: 100dvh; text-align: center; }
+.welcome h1 { margin: 0; color: var(--gold); font-size: clamp(2rem, 6vw, 3.6rem); }
+.pair { display: grid; grid-template-columns: 1fr 220px 1fr; align-items: center; gap: 16px; width: min(100%, 900px); }
+.pair figure { display: grid; gap: 12px; }
+.pair figcaption { font-size: 1.05rem; }
+.pair .gap { display: grid; padding-bottom: 30px; }
+.pair .gap:not(.hers) { color: var(--good); }
+.pair .gap b { font-size: 1.9rem; }
+.premise { max-width: 640px; font-size: 1.2rem; }
+
+.page dialog { border: 1px solid var(--edge); background: #172c23; color: var(--cream); }
+.page .help { display: grid; gap: 12px; width: min(620px, 100% - 24px); max-width: none; }
+.help > * { margin: 0; }
+.help h2 { outline: none; color: var(--gold); font-size: 1.6rem; }
+.help ul { display: grid; gap: 8px; padding: 0; }
+.help li { display: grid; grid-template-columns: auto 1fr; align-items: center; gap: 12px; margin: 0; }
+.help button { justify-self: end; }
+
+@media (max-width: 860px) {
+  .pair { grid-template-columns: 1fr 1fr; align-items: start; }
+  .pair .gap { grid-area: 2 / 1 / 3 / 3; padding: 0; }
+  .pair figcaption { font-size: 0.9rem; }
+  .premise { font-size: 1.05rem; }
+}
