@@ -45,7 +45,7 @@ action abdicate() {
 view TopBar(reign: Reign) {
   var shows_help = false
 
-  <header class="top-bar">
+  <header class="top-bar" id="top">
     <h1>"The Face on the Penny"</h1>
     <dl>
       <div><dt>"Year"</dt><dd>"{reign.year()}"</dd></div>
@@ -64,6 +64,8 @@ view TopBar(reign: Reign) {
 }
 
 view Screen(reign: Reign) {
+  task start_at_the_top { Window.scroll_into_view("top") }
+
   match reign.stage {
     :minting => <Mint reign={reign}/>
     :on_the_road => <Road reign={reign}/>

@@ -45,3 +45,56 @@ test "a new reign doesn't inherit the portrait that was on the die" {
   tab.click("Give up the crown")
   expect text_of(tab, ".likeness") == "100%"
 }
+
+test "the second half of a double click doesn't choose a person" {
+  tab = open_reign(7, [true_penny])
+  tab.resize(1280, 800)
+
+  // The map's Barleywick lies where the next screen has its first candidate.
+  tab.double_click(css("#barleywick"))
+  expect tab.count(css(".candidate")) == 3
+}
+
+test "two tabs play the same reign" {
+  first = open_reign(7, [true_penny])
+  second = open_tab("/")
+  first.click("Ride to Saltmouth")
+  second.click("Approach the fishwife")
+  first.click("Let the year pass")
+  expect standing(first) == ["1502", "31", "1 of 9", "10"] and standing(second) == standing(first)
+}
+
+test "a save that can't be read leads to the first screen" {
+  tab = open_tab("/")
+  tab.store(:local, "penny", each("nonsense", `{"seed":7,"moves":[{"strike":{"hair":99}}]}`))
+  tab.reload()
+  tab.click("Take the crown")
+  expect tab.is_visible("Strike this penny")
+}
+
+test "a save can't put the queen where no road leads" {
+  tab = open_reign(7, [true_penny, :travel(:high_cold), :scatter])
+  expect tab.count(css("#crownbridge .here")) == 1
+}
+
+test "on a phone, each screen fits and starts at the top" {
+  set_time_limit(2m)
+  tab = open_played(7, 20, reign => reign.year() == 1526)
+  tab.resize(360, 640)
+  for step in [
+    "Strike this penny",
+    "Stay in Crownbridge",
+    "Approach the pawnbroker",
+    "Let the year pass",
+  ] {
+    expect not tab.overflows_horizontally(css("html"))
+    tab.click(step)
+    expect tab.bounding_box(css(".top-bar")).y == 0.0
+  }
+}
+
+test "no run of clicks breaks the page" {
+  set_time_limit(2m)
+  year = each(1501, 1514, 1530)
+  open_played(7, 30, reign => reign.year() == year).run_random_steps(40)
+}

@@ -14,4 +14,5 @@
 @media (max-width: 860px) {
   .cabinet { grid-template-columns: repeat(3, 1fr); gap: 14px; font-size: 0.85rem; }
   .ending .figures { column-gap: 18px; }
+  .verdict { font-size: 0.9rem; letter-spacing: 0.03em; }
 }

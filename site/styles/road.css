@@ -1,15 +1,15 @@
 .road-screen {
   display: grid;
   grid-template-columns: minmax(0, 1fr) 380px;
-  grid-template-rows: 1fr auto auto;
+  grid-template-rows: auto 1fr;
   gap: 14px 26px;
 }
+
+.realm { display: grid; grid-row: span 2; align-content: start; gap: 12px; }
 
 /* Everything on the map is sized by its width, in cqw. */
 .map {
   position: relative;
-  grid-area: 1 / 1 / 3;
-  align-self: start;
   container-type: inline-size;
   overflow: hidden;
   border-radius: 8px;
@@ -57,6 +57,8 @@
 .map .marker:enabled:is(:hover, :focus-visible, .pointed-at) { z-index: 1; scale: 1.12; }
 .map .marker:focus-visible { outline: 3px solid #3b2914; }
 .map .till { display: block; width: 100%; height: 100%; }
+.just-struck .till { animation: stamp 0.7s cubic-bezier(0.6, 0, 0.9, 0.6); }
+@keyframes stamp { from { scale: 4; opacity: 0; } 25% { opacity: 1; } 85% { scale: 0.9; } }
 .till .backing { fill: #2f2110; }
 .till .arc { fill: none; stroke: var(--alloy); stroke-width: 52; }
 
@@ -98,8 +100,6 @@
 .errand.dispute { background: #b3223c; }
 .marker .errand { position: absolute; top: -10%; right: -22%; width: 44%; box-shadow: 0 0 0 2px #fffbe9; }
 
-.map-key { grid-area: 3 / 1; }
-
 .choices { display: grid; align-content: start; gap: 7px; }
 .choices .screen-title { font-size: 1.6rem; }
 
@@ -121,7 +121,7 @@
 .destination .about { display: flex; justify-content: space-between; gap: 8px; color: var(--faded); font-size: 0.92rem; }
 .destination b { color: var(--cream); }
 
-.likenesses { display: grid; gap: 12px; padding: 14px; }
+.likenesses { display: grid; align-self: start; gap: 12px; padding: 14px; }
 .you { display: grid; grid-template-columns: 84px 1fr; align-items: center; gap: 14px; }
 .issues { display: grid; grid-template-columns: repeat(7, 1fr); gap: 6px; margin: 0; padding: 0; }
 .issues li { display: grid; margin: 0; color: var(--faded); line-height: 1.2; text-align: center; }
@@ -132,6 +132,6 @@
 
 @media (max-width: 860px) {
   .road-screen { grid-template-columns: minmax(0, 1fr); grid-template-rows: none; }
-  .map, .map-key { grid-area: auto; }
-  .map-key { order: 1; }
+  .realm { display: contents; }
+  .realm figcaption { order: 1; }
 }

@@ -12,11 +12,11 @@
 
 .page dialog { border: 1px solid var(--edge); background: #172c23; color: var(--cream); }
 .page .help { display: grid; gap: 12px; width: min(620px, 100% - 24px); max-width: none; }
-.help > * { margin: 0; }
+.help > * { margin: 0; color: inherit; }
 .help h2 { outline: none; color: var(--gold); font-size: 1.6rem; }
 .help ul { display: grid; gap: 8px; padding: 0; }
 .help li { display: grid; grid-template-columns: auto 1fr; align-items: center; gap: 12px; margin: 0; }
-.help button { justify-self: end; }
+.help button { justify-self: end; color: #2a1b05; }
 
 @media (max-width: 860px) {
   .pair { grid-template-columns: 1fr 1fr; align-items: start; }

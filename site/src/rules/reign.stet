@@ -36,6 +36,8 @@ pub type Reign {
   // What each town still needs of her before the next issue.
   pub readonly errands: Map<Town, Errand> = Map(),
   pub readonly friends: Set<Town> = Set(),
+  // The friends that were lost at the latest issue, because the impostor went unanswered there.
+  pub readonly deserters: List<Town> = [],
   pub readonly encounters: List<Encounter> = [],
   pub readonly witnesses: List<Encounter> = [],
 }
@@ -139,8 +141,8 @@ fn Reign.end_year(edit self) {
   @stage = :on_the_road
   if (@money.year - coronation) % years_per_issue != 0 { return }
 
-  // A town where the impostor went unanswered is no longer a friend.
-  @friends = Set.of(Town.all.filter(town => @friends.has(town) and @errands.get(town) != :dispute))
+  @deserters = Town.all.filter(town => @friends.has(town) and @errands.get(town) == :dispute)
+  @friends = Set.of(Town.all.filter(town => @friends.has(town) and not @deserters.has(town)))
   @errands = Map()
   @stage = if @money.year == assize_year { :at_assize } else { :minting }
 }

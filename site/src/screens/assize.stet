@@ -5,7 +5,7 @@ import ../rules/encounter { Encounter, Outcome }
 import ../rules/realm { Town }
 import ../rules/reign { Reign }
 import ./meeting { Comparison, headline }
-import ./parts { MoveButton, Title }
+import ./parts { Desertions, MoveButton, Title }
 
 pub view Assize(reign: Reign) {
   live tally = reign.tally()
@@ -55,6 +55,7 @@ view Opening(reign: Reign) {
         "A town that’s your friend sends whoever suits you best, and Nan picks the rest. "
         "Every witness backs the closer likeness. She needs more of them than you have."
       </p>
+      <Desertions towns={reign.deserters}/>
     </div>
     <figure>
       <Impostor face={reign.impostor()}/>

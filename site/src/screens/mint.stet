@@ -8,7 +8,7 @@ import ../rules/face { Face, Feature, Percent, Wear, likeness, most_wear }
 import ../rules/judgment { recognition }
 import ../rules/outlook { Forecast }
 import ../rules/reign { Reign }
-import ./parts { MoveButton, Title, signed }
+import ./parts { Desertions, MoveButton, Title, signed }
 
 table Manner | label: Str  | flattery: Percent {
   honest     | "As I am"   | 0
@@ -36,6 +36,7 @@ pub view Mint(reign: Reign) {
     <header>
       <Title>"The mint asks how you should look"</Title>
       <p class="speech">"“{engravers_greetings[@number - 1]}”"</p>
+      <Desertions towns={reign.deserters}/>
     </header>
     <figure class="mirror">
       <Cameo face={@truth} label="Your face in the mirror"/>

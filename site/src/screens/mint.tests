@@ -52,3 +52,14 @@ test "from the third issue, the mint says how like the impostor a penny would be
   tab.click("A goddess")
   expect text_of(tab, ".rival b") == "96%" and text_of(tab, ".likeness") == "64%"
 }
+
+test "the mint reports a friend that was left to the impostor" {
+  // This player is the friend of every town in 1525, but never answers the impostor in High Cold.
+  before = pages.open_played(7, 20, reign => reign.year() == 1525)
+  expect before.count(css("#high_cold .dispute")) == 1 and standing(before)[2] == "9 of 9"
+
+  tab = pages.open_played(7, 20, reign => reign.year() == 1526)
+  expect text_of(tab, ".desertions")
+    == "You left Nan Simnel unanswered, and lost the friendship of High Cold."
+  expect standing(tab)[2] == "8 of 9"
+}

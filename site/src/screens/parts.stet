@@ -2,6 +2,7 @@
 import icons { Icon }
 import ../game
 import ../rules/encounter { Errand }
+import ../rules/realm { Town }
 import ../rules/reign { Move }
 
 pub fn signed(number: Int) -> Text {
@@ -33,5 +34,14 @@ pub view ErrandIcon(errand: Errand?) {
     some(:command) => <span class="errand command"><Icon name={icons.crown}/></span>
     some(:dispute) => <span class="errand dispute"><Icon name={icons.swords}/></span>
     none => <span class="errand"><Icon name={icons.check}/></span>
+  }
+}
+
+pub view Desertions(towns: List<Town>) {
+  if not towns.is_empty() {
+    <p class="hers desertions">
+      "You left Nan Simnel unanswered, and lost the friendship of "
+      "{towns.map(town => town.title).join(" and ")}."
+    </p>
   }
 }

@@ -6,7 +6,7 @@ import ../game
 import ../rules/calendar { assize_year, coronation, years_per_issue }
 import ../rules/judgment { recognition }
 import ../rules/outlook { share_like_queen }
-import ../rules/realm { Town }
+import ../rules/realm { Town, capital }
 import ../rules/reign { Reign }
 import ./chest { Chest }
 import ./money { Issues, Till }
@@ -17,21 +17,7 @@ pub view Road(reign: Reign) {
   live destinations = Town.all.filter(town => reign.allows(:travel(town)))
 
   <main class="road-screen">
-    <div class="map" role="group" aria-label="The realm">
-      <Landscape newest={reign.money.issues[reign.money.issues.size - 1]}/>
-      for town in Town.all {
-        <Marker reign={reign} town={town} is_pointed_at={@pointed_at == town}/>
-      }
-    </div>
-    <p class="hint map-key">
-      "Each town shows its commonest penny, ringed by its mix of issues, and how many of its pennies "
-      "look like you. Hearts are friends."
-      if reign.is_impostor_abroad() {
-        <span class="hers">
-          " Leave the impostor unanswered until the next penny, and you lose that town."
-        </span>
-      }
-    </p>
+    <Realm reign={reign} pointed_at={@pointed_at}/>
     <section class="choices">
       <header>
         <Title>"Where will you spend {reign.year()}?"</Title>
@@ -52,20 +38,44 @@ pub view Road(reign: Reign) {
         </MoveButton>
       }
     </section>
-    <section class="panel likenesses">
-      <div class="you">
-        <Cameo face={reign.queen()} label="Your face today"/>
-        <p class="hint">
-          "People know you if a penny in their purse is at least {recognition}% like you."
-          if reign.is_impostor_abroad() {
-            <span class="hers">" The bottom row is for Nan Simnel, the impostor."</span>
-          }
-        </p>
-      </div>
-      <Issues reign={reign}/>
-      <Chest reign={reign}/>
-    </section>
+    <Likenesses reign={reign}/>
   </main>
+}
+
+view Realm(reign: Reign, pointed_at: Town?) {
+  <figure class="realm">
+    <div class="map" role="group" aria-label="The realm">
+      <Landscape newest={reign.money.issues[reign.money.issues.size - 1]}/>
+      for town in Town.all {
+        <Marker reign={reign} town={town} is_pointed_at={pointed_at == town}/>
+      }
+    </div>
+    <figcaption>
+      "Each town shows its commonest penny, ringed by its mix of issues, and how many of its pennies "
+      "look like you. Hearts are friends."
+      if reign.is_impostor_abroad() {
+        <span class="hers">
+          " Leave the impostor unanswered until the next penny, and you lose that town."
+        </span>
+      }
+    </figcaption>
+  </figure>
+}
+
+view Likenesses(reign: Reign) {
+  <section class="panel likenesses">
+    <div class="you">
+      <Cameo face={reign.queen()} label="Your face today"/>
+      <p class="hint">
+        "People know you if a penny in their purse is at least {recognition}% like you."
+        if reign.is_impostor_abroad() {
+          <span class="hers">" The bottom row is for Nan Simnel, the impostor."</span>
+        }
+      </p>
+    </div>
+    <Issues reign={reign}/>
+    <Chest reign={reign}/>
+  </section>
 }
 
 fn deadline(year: Int) -> Text {
@@ -97,6 +107,7 @@ view Marker(reign: Reign, town: Town, is_pointed_at: Bool) {
     class="plain marker"
     id={town.name}
     class.pointed-at={is_pointed_at}
+    class.just-struck={town == capital and reign.money.newest().year == reign.year()}
     style.left="{100.0 * @place.0 / landscape.width}%"
     style.top="{100.0 * @place.1 / landscape.height}%"
     aria-label="{town.title}{@standing}. {need(@errand)}. {@share} in 100 of its pennies look like you."
