@@ -33,8 +33,3 @@ pub fn play(move: Move) {
   reign = @current else return
   if reign.allows(move) { @slot.change(saved => saved.moves.push(move)) }
 }
-
-// A move changes the screen, so the second half of a double click would land on some other control.
-pub fn play_once(click: PointerEvent, move: Move) {
-  if click.click_count <= 1 { play(move) }
-}

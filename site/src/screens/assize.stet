@@ -1,6 +1,5 @@
 // The Great Assize, heard one witness at a time.
 import ../art/penny { Cameo, Impostor }
-import ../game
 import ../rules/encounter { Encounter, Outcome }
 import ../rules/realm { Town }
 import ../rules/reign { Reign }
@@ -33,8 +32,7 @@ pub view Assize(reign: Reign) {
       }
     </div>
     if Town.all.get(reign.witnesses.size) is some(town) {
-      // Quick clicks are welcome here, since the button stays where it is.
-      <button class="primary" on.click={game.play(:call_witness)}>"Call {town.title}"</button>
+      <MoveButton class="primary" move={:call_witness}>"Call {town.title}"</MoveButton>
     } else {
       <MoveButton class="primary" move={:hear_verdict} autofocus>"Hear the verdict"</MoveButton>
     }

@@ -42,8 +42,6 @@ pub view Ending(reign: Reign) {
         <div><dt>"Your best before"</dt><dd class="record">"{best}"</dd></div>
       }
     </dl>
-    <button class="primary" on.click={if event.click_count <= 1 { game.begin() }}>
-      "Reign again"
-    </button>
+    <button class="primary" on.click={game.begin()}>"Reign again"</button>
   </main>
 }

@@ -16,7 +16,7 @@ pub view Title(children: view()) {
 }
 
 pub view MoveButton(move: Move, children: view(), ...button) {
-  <button on.click={game.play_once(event, move)} ...>children()</button>
+  <button on.click={game.play(move)} ...>children()</button>
 }
 
 pub fn need(errand: Errand?) -> Str {

@@ -112,7 +112,7 @@ view Marker(reign: Reign, town: Town, is_pointed_at: Bool) {
     style.top="{100.0 * @place.1 / landscape.height}%"
     aria-label="{town.title}{@standing}. {need(@errand)}. {@share} in 100 of its pennies look like you."
     disabled={not reign.allows(:travel(town))}
-    on.click={game.play_once(event, :travel(town))}
+    on.click={game.play(:travel(town))}
   >
     <Till money={reign.money} town={town}/>
     if @errand is not none { <ErrandIcon errand={@errand}/> }
