@@ -53,6 +53,10 @@ pub fn Coinage.pennies_in(self, town: Town) -> Int { @issues.sum(issue => issue.
 pub fn Coinage.strike(edit self, portrait: Face) {
   claim @year == old @year
   claim @newest() == Coin { number: old @issues.size, year: @year, portrait }
+  claim every town: Town {
+    town == capital or @issues[@issues.size - 1].spread.at(town) == 0
+  }
+
   claim @issues.size == old @issues.size + 1
   claim every number, issue in old @issues { @issues[number].coin == issue.coin }
 
@@ -63,6 +67,13 @@ pub fn Coinage.strike(edit self, portrait: Face) {
 
 pub fn Coinage.pass_year(edit self) {
   claim @year == old @year + 1
+
+  // Away from the mint, nothing but trade changes what a town holds.
+  claim every number, issue in old @issues {
+    every town: Town {
+      town == capital or @issues[number].spread.at(town) == issue.spread.after_a_year().at(town)
+    }
+  }
 
   @issues = @issues.map(issue => Issue { coin: issue.coin, spread: issue.spread.after_a_year() })
   @year += 1

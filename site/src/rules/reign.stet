@@ -123,6 +123,13 @@ fn Reign.scatter(edit self) {
 }
 
 fn Reign.approach(edit self, habit: Habit) {
+  // She is judged as she looks today, by a purse from the town where she is.
+  claim @encounters.last() is some(met)
+    and met.queen == @queen()
+    and met.impostor == @impostor()
+    and met.purse.town == @town
+    and met.purse.year == @money.year
+
   errand = @errands.swap_remove(@town) else panic("the town has no errand")
   encounter = @meeting(@town, errand, habit)
   match encounter.outcome() {

@@ -79,7 +79,7 @@ view Testimony(witness: Encounter, is_yours: Bool) {
 view Bench(witnesses: List<Encounter>) {
   <ol class="bench" aria-label="The towns" aria-live="polite">
     for place, town in Town.all key place {
-      outcome = witnesses.get(place).map(witness => witness.outcome())
+      outcome = witnesses.get(place)?.outcome()
       <li class="seat-{outcome?.name else "empty"}">
         <small>{town.title}</small>
         <strong>{vote(outcome)}</strong>

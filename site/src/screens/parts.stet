@@ -9,8 +9,7 @@ pub fn signed(number: Int) -> Text {
   if number < 0 { "−{number.abs()}" } else { "+{number}" }
 }
 
-// A screen's title takes the focus, so that a screen reader follows the game, and so that holding
-// Enter down can't rush through it.
+// A screen's title takes the focus, so that the keyboard and a screen reader follow the game.
 pub view Title(children: view()) {
   <h2 class="screen-title" tabindex="-1" autofocus>children()</h2>
 }
