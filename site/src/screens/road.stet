@@ -52,7 +52,7 @@ view Realm(reign: Reign, pointed_at: Town?) {
     </div>
     <figcaption>
       "Each town shows its commonest penny, ringed by its mix of issues, and how many of its pennies "
-      "look like you. Hearts are friends."
+      "look like you. Hearts are friends, who will help you at the Great Assize."
       if reign.is_impostor_abroad() {
         <span class="hers">
           " Leave the impostor unanswered until the next penny, and you lose that town."
