@@ -19,3 +19,19 @@ test "each witness's vote follows from the purse on the screen, and the tally fr
 
   expect tab.is_visible("Hear the verdict")
 }
+
+test "the assize says who chose each witness" {
+  // This player ends with every town as a friend but two, and Tinhollow is one of those.
+  tab = open_played(7, 25, reign => reign.witnesses.size == 6)
+  expect text_of(tab, ".reward") == "Eelmarsh is your friend, so you chose its witness."
+  tab.click("Call Tinhollow")
+  expect text_of(tab, ".reward") == "Tinhollow is not your friend, so Nan chose its witness."
+}
+
+test "the verdict repeats the bench's count, with the winner first" {
+  tab = open_played(7, each(0, 100), reign => reign.allows(:hear_verdict))
+  (for_queen, for_nan) = (tab.count(css(".seat-won")), tab.count(css(".seat-lost")))
+  tab.click("Hear the verdict")
+  expect text_of(tab, ".verdict")
+    .ends_with("crown, {max(for_queen, for_nan)} to {min(for_queen, for_nan)}")
+}

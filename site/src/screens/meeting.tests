@@ -14,7 +14,11 @@ test "a witness backs whoever has the highest figure on the screen" {
 
   tab.click(css(".destination .dispute"))
   before = renown(tab)
-  tab.click(css(".candidate:nth-of-type({each(1, 3)})"))
+  place = each(0, 2)
+  glimpsed = tab.texts(css(".seen"))[place]
+  tab.click(css(".candidate:nth-of-type({place + 1})"))
+  (first_yours, first_hers) = (figures(tab, ".purse .yours")[0], figures(tab, ".purse .hers")[0])
+  expect glimpsed == "You glimpse one that’s {first_yours}% like you, and {first_hers}% like her"
 
   (yours, hers) = (best_figure(tab, ".purse .yours"), best_figure(tab, ".purse .hers"))
   expect figures(tab, ".purse .best").sorted() == [min(yours, hers), max(yours, hers)]

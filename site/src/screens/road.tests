@@ -10,6 +10,8 @@ test "a new penny is only in the capital, so only there does the money look like
   expect tab.texts(css(".plaque small"))
     == ["79 in 100 like you"] + List<Text>.filled(8, "0 in 100 like you")
   expect tab.attribute(css("#crownbridge .arc.issue-1"), "stroke-dasharray") == "78.6 100"
+  expect tab.attribute(css("#crownbridge .arc.issue-1"), "transform") == "rotate(-12.9)"
+  expect tab.texts(css(".destination b")) == ["79 in 100", "0 in 100", "0 in 100", "0 in 100"]
   expect tab.count(css(".marker .metal.issue-1")) == 1
     and tab.count(css(".marker .metal.issue-0")) == 8
   expect tab.texts(css(".issues strong")) == ["49%", "100%"]
@@ -39,4 +41,9 @@ test "the impostor's town is marked, and each penny is measured against her too"
   expect tab.count(css(".marker .dispute")) == 1 and tab.count(css("#tinhollow .dispute")) == 1
   expect tab.texts(css(".issues strong")) == ["67%", "82%", "89%", "100%"]
   expect tab.texts(css(".issues .hers")) == ["35%", "86%", "79%", "68%"]
+}
+
+test "the last years count down to the assize" {
+  tab = pages.open_played(7, 0, reign => reign.year() == 1530)
+  expect text_of(tab, ".deadline") == "1 year until the Great Assize."
 }
