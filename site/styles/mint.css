@@ -18,6 +18,7 @@
 .strike { grid-area: strike; }
 
 .mirror, .die { display: grid; justify-items: center; gap: 12px; text-align: center; }
+.mirror .cameo { max-width: max(220px, 38vh); }
 .die .penny { max-width: max(280px, 52vh); }
 .tracing { fill: none; stroke: #fff; stroke-width: 1.8; stroke-linecap: round; stroke-dasharray: 0.1 3.6; }
 
