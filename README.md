@@ -47,6 +47,7 @@ The reign is saved in the browser after every move.
 ### Only tested
 
 - That pennies do spread, how fast, and that old ones linger in the hills.
+- Which face the queen and the impostor have in a given year. The claims take those as they come.
 - That a purse has three pennies, and that spenders hold newer ones than hoarders do.
 - The calendar, friendships, renown and epitaphs, and how the Assize is put together: which purses
   are heard, and how the votes are counted.
