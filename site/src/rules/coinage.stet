@@ -40,11 +40,17 @@ pub type Coinage { pub readonly year: Int, pub readonly issues: List<Issue> }
   }
 
 pub fn Coinage.new() -> Coinage {
+  claim result.year == coronation and result.coins() == [mothers_coin]
+  claim every town: Town { result.pennies_in(town) == inheritance_per_town }
+
   Coinage {
     year: coronation,
     issues: [Issue { coin: mothers_coin, spread: Spread.even(inheritance_per_town) }],
   }
 }
+
+// The design of every issue so far.
+pub spec fn Coinage.coins(self) -> [Coin] { @issues.map(issue => issue.coin) }
 
 pub fn Coinage.newest(self) -> Coin { @issues[@issues.size - 1].coin }
 
@@ -59,6 +65,7 @@ pub fn Coinage.strike(edit self, portrait: Face) {
 
   claim @issues.size == old @issues.size + 1
   claim every number, issue in old @issues { @issues[number].coin == issue.coin }
+  claim @follows_a_strike(old self)
 
   coin = Coin { number: @issues.size, year: @year, portrait }
   @issues.push(Issue { coin, spread: Spread.even(0) })
@@ -66,7 +73,8 @@ pub fn Coinage.strike(edit self, portrait: Face) {
 }
 
 pub fn Coinage.pass_year(edit self) {
-  claim @year == old @year + 1
+  claim @year == old @year + 1 and @coins() == old @coins()
+  claim @follows_a_year(old self)
 
   // Away from the mint, nothing but trade changes what a town holds.
   claim every number, issue in old @issues {
@@ -83,7 +91,8 @@ pub fn Coinage.pass_year(edit self) {
 // Puts pennies that the queen has brought with her into a town's hands.
 pub fn Coinage.scatter(edit self, number: Size, town: Town, pennies: Pennies) {
   proved require number < @issues.size and @issues[number].coin.can_reach(town, @year)
-  claim @year == old @year
+  claim @year == old @year and @coins() == old @coins()
+  claim @follows_a_scattering(old self, number, town, pennies)
 
   edit spread = @issues[number].spread
   spread.set(town, spread.at(town) + pennies)
@@ -102,4 +111,53 @@ fn Issue.melted_down(self) -> Issue {
   var spread = @spread
   spread.set(capital, spread.at(capital) - @due_for_melting())
   Issue { coin: @coin, spread }
+}
+
+// The rest of this file says where every penny is after each of the three things that can happen to
+// the money. The claims above use it, and so do those on the queen's moves.
+
+// A new issue starts with nothing, and then the mint goes to work.
+pub spec fn Coinage.follows_a_strike(self, before: Coinage) -> Bool {
+  @is_recoined_from(before.issues.map(issue => issue.spread) + [Spread.even(0)])
+}
+
+// Each issue has a year of trade, and then the mint goes to work.
+pub spec fn Coinage.follows_a_year(self, before: Coinage) -> Bool {
+  @is_recoined_from(before.issues.map(issue => issue.spread.after_a_year()))
+}
+
+// One town gains pennies of one issue, and every other count is as it was.
+pub spec fn Coinage.follows_a_scattering(
+  self,
+  before: Coinage,
+  number: Size,
+  town: Town,
+  pennies: Int,
+) -> Bool {
+  @issues.size == before.issues.size and every other, issue in before.issues {
+    every place: Town {
+      gain = if other == number and place == town { pennies } else { 0 }
+      @issues[other].spread.at(place) == issue.spread.at(place) + gain
+    }
+  }
+}
+
+// The mint touches no town but the capital. There each older issue loses its share, and the newest
+// gains all of that and the new metal.
+spec fn Coinage.is_recoined_from(self, before: [Spread]) -> Bool {
+  if @issues.size != before.size { return false }
+  leaves_other_towns = every number, spread in before {
+    every town: Town {
+      town == capital or @issues[number].spread.at(town) == spread.at(town)
+    }
+  }
+
+  melts_older_issues = every number in 0..before.size - 1 {
+    pennies = before[number].at(capital)
+    @issues[number].spread.at(capital) == pennies - pennies * recoinage / 100
+  }
+
+  leaves_other_towns
+    and melts_older_issues
+    and @pennies_in(capital) == before.sum(spread => spread.at(capital)) + new_metal
 }

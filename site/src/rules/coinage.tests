@@ -36,3 +36,13 @@ test "after thirty years the old queen lingers in the hills, and no penny has go
   expect coinage.issues[0].spread.at(capital) * 100 < coinage.pennies_in(capital)
   expect Town.all.sum(town => coinage.pennies_in(town)) == 9 * 300 + 36 * 400
 }
+
+test "scattered pennies are added to one issue in one town" {
+  var coinage = Coinage()
+  coinage.strike(Face.even(3))
+  coinage.pass_year()
+  mothers = counts(coinage, 0)
+  coinage.scatter(1, :barleywick, 50)
+  expect counts(coinage, 1) == [683, 132, 182, 132, 0, 0, 0, 0, 0]
+  expect counts(coinage, 0) == mothers
+}

@@ -47,7 +47,13 @@ pub fn Road.joins(self, a: Town, b: Town) -> Bool {
   (@from == a and @to == b) or (@from == b and @to == a)
 }
 
-pub fn are_neighbors(a: Town, b: Town) -> Bool { roads.any(road => road.joins(a, b)) }
+pub fn are_neighbors(a: Town, b: Town) -> Bool {
+  claim result == any road in roads {
+    (road.from, road.to) == (a, b) or (road.to, road.from) == (a, b)
+  }
+
+  roads.any(road => road.joins(a, b))
+}
 
 // Together these say that `roads_from_mint` really is the shortest way.
 pub proof fn distances_follow_the_roads(town: Town, other: Town) {

@@ -1,5 +1,5 @@
 // How the pennies of one issue move along the roads.
-import ./realm { Town, are_neighbors, roads, town_count }
+import ./realm { Road, Town, are_neighbors, roads, town_count }
 
 pub type Pennies = Int where it >= 0
 
@@ -30,6 +30,11 @@ pub fn Spread.after_a_year(self) -> Spread {
       or any source: Town { are_neighbors(source, town) and @at(source) > 0 }
   }
 
+  // What a town gains or loses is just what its own roads bring in and take out.
+  claim every town: Town {
+    result.at(town) == @at(town) + roads.sum(road => @brought_by(road, town))
+  }
+
   // Every load is reckoned from last year's counts, so that no penny rides two roads in a year.
   var next = self
   for road in roads {
@@ -38,6 +43,13 @@ pub fn Spread.after_a_year(self) -> Spread {
   }
 
   next
+}
+
+// What a road brings to a town in a year, less what it takes away.
+spec fn Spread.brought_by(self, road: Road, town: Town) -> Int {
+  if town != road.from and town != road.to { return 0 }
+  other_end = if town == road.from { road.to } else { road.from }
+  @at(other_end) * road.grade.traffic / 100 - @at(town) * road.grade.traffic / 100
 }
 
 fn Spread.carry(edit self, from: Town, to: Town, load: Pennies) {
