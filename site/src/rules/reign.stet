@@ -52,7 +52,11 @@ spec fn journeys_left(stage: Stage) -> Int {
   if stage is :in_town | :met { 0 } else { 1 }
 }
 
-pub fn Reign.new(seed: u32) -> Reign { Reign { fortune: Fortune(seed) } }
+pub fn Reign.new(seed: u32) -> Reign {
+  claim result.town == capital and result.chest is none and result.money == Coinage()
+
+  Reign { fortune: Fortune(seed) }
+}
 
 pub fn Reign.replay(seed: u32, moves: [Move]) -> Reign {
   var reign = Reign(seed)
@@ -92,8 +96,44 @@ pub fn Reign.allows(self, move: Move) -> Bool {
 }
 
 pub fn Reign.play(edit self, move: Move) {
-  claim if not old @allows(move) { identical(self, old self) }
-  claim @town == old @town or are_neighbors(old @town, @town)
+  spec before = old self
+  spec is_played = before.allows(move)
+  claim if not is_played { identical(self, before) }
+
+  // She goes where she was sent, and only along a road.
+  claim @town == (if is_played and move is :travel(town) { town } else { before.town })
+  claim @town == before.town or are_neighbors(before.town, @town)
+
+  // A new penny bears the very portrait that she approved, and no penny is ever redrawn.
+  claim if is_played and move is :strike(portrait) {
+    @money.coins()
+      == before.money.coins()
+        + [Coin { number: before.money.issues.size, year: before.money.year, portrait }]
+  } else {
+    @money.coins() == before.money.coins()
+  }
+
+  // Only the mint, trade and the chest move pennies. What she scatters is the issue that she
+  // carried, and it lands in the town where she is.
+  claim if is_played {
+    match move {
+      :strike(_) => @money.follows_a_strike(before.money)
+      :ride_on => @money.follows_a_year(before.money)
+      :scatter => before.chest is some(number)
+        and @money.follows_a_scattering(before.money, number, @town, chest_size)
+      else => identical(@money, before.money)
+    }
+  }
+
+  // A year in the capital fills the chest with the newest penny, whatever it held. Scattering
+  // empties it, and nothing else touches it.
+  claim if is_played {
+    match move {
+      :ride_on if @town == capital => @chest == before.money.newest().number
+      :scatter => @chest is none
+      else => @chest == before.chest
+    }
+  }
 
   if not @allows(move) { return }
   match move {

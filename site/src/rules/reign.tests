@@ -87,3 +87,46 @@ test "honesty usually keeps the crown, and unbroken vanity loses it" {
   expect crowns_kept(0) >= 17
   expect crowns_kept(70) <= 1
 }
+
+// Spends a year in each of these towns, and strikes a plain penny whenever the mint asks.
+fn Reign.tour(edit self, towns: [Town]) {
+  for town in towns {
+    if @stage == :minting { @play(:strike(plain)) }
+    for move in [Move.travel(town), :approach(:earner), :ride_on] { @play(move) }
+    expect @town == town
+  }
+}
+
+test "an old chest keeps its issue on the road, and is emptied only where she is" {
+  var reign = Reign(1)
+  reign.tour([:crownbridge; 6])
+  reign.tour([:saltmouth; 7])
+  reign.play(:travel(:fleecing))
+  expect reign.year() == 1514 and reign.chest == 2 and reign.money.newest().number == 3
+
+  var expected = copy reign.money.issues
+  expected[2].spread.set(:fleecing, expected[2].spread.at(:fleecing) + 600)
+  reign.play(:scatter)
+  expect reign.money.issues == expected
+}
+
+test "years spent anywhere but the capital leave the chest empty" {
+  var reign = Reign(1)
+  reign.tour([:saltmouth, :fleecing, :tinhollow, :high_cold, :ravenscar, :eelmarsh, :barleywick])
+  reign.tour([:nunsford, :ravenscar, :ravenscar])
+  expect reign.chest is none
+}
+
+test "a year in the capital changes an older penny in the chest for the newest" {
+  var reign = Reign(1)
+  reign.tour([:crownbridge; 5])
+  reign.play(:strike(plain))
+  expect reign.chest == 1
+  reign.tour([:crownbridge])
+  expect reign.chest == 2
+}
+
+test "the penny bears the portrait that she approved" (portrait: Face) {
+  reign = Reign.replay(1, [:strike(portrait)])
+  expect reign.own_coins() == [Coin { number: 1, year: 1501, portrait }]
+}
