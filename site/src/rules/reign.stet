@@ -41,6 +41,21 @@ pub type Reign {
   pub readonly encounters: List<Encounter> = [],
   pub readonly witnesses: List<Encounter> = [],
 }
+  // Nobody is heard before the assize, and the verdict waits for every town.
+  claim match @stage {
+    :at_assize => @witnesses.size <= town_count
+    :ended => @witnesses.size == town_count
+    else => @witnesses.is_empty()
+  }
+  // The assize is held in 1531 and no sooner, and the reign goes no further.
+  claim 1501 <= @money.year <= 1531 and (@money.year == 1531) == (@stage is :at_assize | :ended)
+  // She strikes one penny every fifth year, before she rides out, and none at any other time.
+  claim if @stage is :minting | :at_assize | :ended {
+    @money.year == sitting(@money.issues.size)
+  } else {
+    sitting(@money.issues.size - 1) <= @money.year < sitting(@money.issues.size)
+  }
+  claim every number in 1..@money.issues.size { @money.issues[number].coin.year == sitting(number) }
   // The chest goes by road like any other penny. Until she has made the year's journey, it's a road
   // short of where it could be.
   claim if @chest is some(number) {
@@ -48,12 +63,16 @@ pub type Reign {
       and @money.issues[number].coin.can_reach(@town, @money.year - journeys_left(@stage))
   }
 
+// The year in which she sits for an issue.
+spec fn sitting(number: Int) -> Int { 1501 + 5 * (number - 1) }
+
 spec fn journeys_left(stage: Stage) -> Int {
   if stage is :in_town | :met { 0 } else { 1 }
 }
 
 pub fn Reign.new(seed: u32) -> Reign {
-  claim result.town == capital and result.chest is none and result.money == Coinage()
+  claim result.stage == :minting and result.town == capital
+  claim result.chest is none and result.money == Coinage()
 
   Reign { fortune: Fortune(seed) }
 }
@@ -95,10 +114,38 @@ pub fn Reign.allows(self, move: Move) -> Bool {
   }
 }
 
+// The rules never leave her stuck, and never close a road to her.
+pub proof fn there_is_always_a_move(reign: Reign, portrait: Face, town: Town, habit: Habit) {
+  claim match reign.stage {
+    :minting => reign.allows(:strike(portrait))
+    :on_the_road =>
+      reign.allows(:travel(town)) == (town == reign.town or are_neighbors(reign.town, town))
+    :in_town => reign.allows(:approach(habit)) != reign.allows(:ride_on)
+      and reign.allows(:scatter) == (reign.chest is not none)
+    :met => reign.allows(:ride_on)
+    :at_assize => reign.allows(:call_witness) != reign.allows(:hear_verdict)
+    :ended => every move: Move { not reign.allows(move) }
+  }
+}
+
 pub fn Reign.play(edit self, move: Move) {
   spec before = old self
   spec is_played = before.allows(move)
   claim if not is_played { identical(self, before) }
+
+  // A year has one journey and at most one meeting, in that order, and ends when she rides on.
+  claim @money.year == before.money.year + (if is_played and move == :ride_on { 1 } else { 0 })
+  claim if is_played {
+    match move {
+      :strike(_) => before.stage == :minting and @stage == :on_the_road
+      :travel(_) => before.stage == :on_the_road and @stage == :in_town
+      :scatter => before.stage == :in_town and @stage == :in_town
+      :approach(_) => before.stage == :in_town and @stage == :met
+      :ride_on => before.stage is :in_town | :met and @stage is :on_the_road | :minting | :at_assize
+      :call_witness => before.stage == :at_assize and @stage == :at_assize
+      :hear_verdict => before.stage == :at_assize and @stage == :ended
+    }
+  }
 
   // She goes where she was sent, and only along a road.
   claim @town == (if is_played and move is :travel(town) { town } else { before.town })
@@ -163,6 +210,8 @@ fn Reign.scatter(edit self) {
 }
 
 fn Reign.approach(edit self, habit: Habit) {
+  proved require @stage == :in_town
+
   // She is judged as she looks today, by a purse from the town where she is.
   claim @encounters.last() is some(met)
     and met.queen == @queen()
@@ -183,6 +232,8 @@ fn Reign.approach(edit self, habit: Habit) {
 }
 
 fn Reign.end_year(edit self) {
+  proved require @stage is :in_town | :met
+
   if @town == capital { @chest = @money.issues.size - 1 }
   @money.pass_year()
   @stage = :on_the_road
