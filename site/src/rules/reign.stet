@@ -1,7 +1,7 @@
 // A whole reign, and the moves that play it. Each year the queen goes to a town, meets someone
 // there and rides on. Every fifth year begins at the mint.
 import json { Json }
-import ./assize { Tally, choose_witness, crown_renown, tally }
+import ./assize { Tally, choose_witness, crown_renown, suits_the_caller, tally, vote }
 import ./calendar { Year, assize_year, coronation, years_per_issue }
 import ./coinage { Coin, Coinage }
 import ./court
@@ -46,6 +46,24 @@ pub type Reign {
     :at_assize => @witnesses.size <= town_count
     :ended => @witnesses.size == town_count
     else => @witnesses.is_empty()
+  }
+  // Each town is heard once, in order, by one of its own people, who judges the two faces of that
+  // year. A friend of the queen sends whoever suits her best, and any other whoever suits her
+  // worst.
+  claim every place, witness in @witnesses {
+    town = witness.purse.town
+    Int(town) == place
+      and witness == Encounter {
+        errand: :dispute,
+        habit: witness.habit,
+        purse: @fortune.purse(@money, town, witness.habit),
+        queen: @fortune.queen_in(assize_year),
+        impostor: @fortune.impostor_in(assize_year),
+      }
+      and every habit: Habit {
+        other = Encounter { ..witness, purse: @fortune.purse(@money, town, habit) }
+        suits_the_caller(witness, other, @friends.has(town))
+      }
   }
   // The assize is held in 1531 and no sooner, and the reign goes no further.
   claim 1501 <= @money.year <= 1531 and (@money.year == 1531) == (@stage is :at_assize | :ended)
@@ -182,6 +200,11 @@ pub fn Reign.play(edit self, move: Move) {
     }
   }
 
+  // Testimony stands once it's given.
+  claim @witnesses.size
+    == before.witnesses.size + (if is_played and move == :call_witness { 1 } else { 0 })
+  claim @witnesses[..before.witnesses.size] == before.witnesses
+
   if not @allows(move) { return }
   match move {
     :strike(portrait) => @strike(portrait)
@@ -204,6 +227,8 @@ fn Reign.strike(edit self, portrait: Face) {
 }
 
 fn Reign.scatter(edit self) {
+  proved require @stage == :in_town
+
   number = @chest else panic("the chest is empty")
   @money.scatter(number, @town, chest_size)
   @chest = none
@@ -249,7 +274,12 @@ fn Reign.witness_from(self, town: Town) -> Encounter {
   choose_witness(Habit.all.map(habit => @meeting(town, :dispute, habit)), @friends.has(town))
 }
 
-pub fn Reign.tally(self) -> Tally { tally(@witnesses) }
+pub fn Reign.tally(self) -> Tally {
+  claim result.queen == @witnesses.count(witness => vote(witness) == :queen)
+  claim result.impostor == @witnesses.count(witness => vote(witness) == :impostor)
+
+  tally(@witnesses)
+}
 
 // The queen's own pennies, without her mother's.
 pub fn Reign.own_coins(self) -> List<Coin> { @money.issues[1..].map(issue => issue.coin) }

@@ -130,3 +130,9 @@ test "the penny bears the portrait that she approved" (portrait: Face) {
   reign = Reign.replay(1, [:strike(portrait)])
   expect reign.own_coins() == [Coin { number: 1, year: 1501, portrait }]
 }
+
+test "a witness who backs neither is counted for nobody" {
+  reign = whole_reign(7, 35)
+  expect reign.witnesses[Int(Town.eelmarsh)].outcome() == :drawn
+  expect reign.tally() == Tally { queen: 0, impostor: 8 }
+}
