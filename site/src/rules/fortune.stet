@@ -28,6 +28,8 @@ pub fn Fortune.fashion(self, issue: Size) -> Feature { @fashions[issue % @fashio
 
 // What each town needs of the queen under one issue, in the order of `Town.all`.
 pub fn Fortune.errands(self, issue: Size) -> List<Errand> {
+  claim result.size == town_count and result.has(:dispute) == (issue >= impostors_debut)
+
   disputes = if issue < impostors_debut { 0 } else if issue < impostors_debut + 2 { 1 } else { 2 }
   var errands = List.filled_by(town_count, place => {
     if place < disputes { Errand.dispute } else if place % 2 == 0 { :command } else { :overhear }
@@ -39,6 +41,11 @@ pub fn Fortune.errands(self, issue: Size) -> List<Errand> {
 }
 
 pub fn Fortune.purse(self, money: Coinage, town: Town, habit: Habit) -> Purse {
+  claim result.town == town and result.year == money.year
+  claim every coin in result.coins {
+    money.issues.any(issue => issue.coin == coin and issue.spread.at(town) > 0)
+  }
+
   person = Int(town) * Habit.all.size + Int(habit)
   var rng = random.stream(@seed, (money.year - coronation + 2) * 1000 + person)
   Purse(money, town, habit, edit rng)

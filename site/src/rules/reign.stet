@@ -74,6 +74,9 @@ pub type Reign {
     sitting(@money.issues.size - 1) <= @money.year < sitting(@money.issues.size)
   }
   claim every number in 1..@money.issues.size { @money.issues[number].coin.year == sitting(number) }
+  // No errand is left over at the mint or the assize, and the impostor claims no town before 1511.
+  claim if @stage is :minting | :at_assize | :ended { @errands.is_empty() }
+  claim every _, errand in @errands { errand != :dispute or @money.year >= 1511 }
   // The chest goes by road like any other penny. Until she has made the year's journey, it's a road
   // short of where it could be.
   claim if @chest is some(number) {
@@ -91,6 +94,7 @@ spec fn journeys_left(stage: Stage) -> Int {
 pub fn Reign.new(seed: u32) -> Reign {
   claim result.stage == :minting and result.town == capital
   claim result.chest is none and result.money == Coinage()
+  claim result.friends.is_empty() and result.encounters.is_empty()
 
   Reign { fortune: Fortune(seed) }
 }
@@ -108,6 +112,8 @@ pub fn Reign.queen(self) -> Face { @fortune.queen_in(@year()) }
 pub fn Reign.impostor(self) -> Face { @fortune.impostor_in(@year()) }
 
 pub fn Reign.is_impostor_abroad(self) -> Bool {
+  claim result == (@money.year >= 1511)
+
   @year() >= coronation + (impostors_debut - 1) * years_per_issue
 }
 
@@ -115,6 +121,7 @@ pub fn Reign.is_impostor_abroad(self) -> Bool {
 pub fn Reign.meeting(self, town: Town, errand: Errand, habit: Habit) -> Encounter {
   claim result.purse.town == town and result.purse.year == @money.year
   claim result.queen == @queen() and result.impostor == @impostor() and result.errand == errand
+  claim result.habit == habit and result.purse == @fortune.purse(@money, town, habit)
 
   purse = @fortune.purse(@money, town, habit)
   Encounter { errand, habit, purse, queen: @queen(), impostor: @impostor() }
@@ -200,6 +207,42 @@ pub fn Reign.play(edit self, move: Move) {
     }
   }
 
+  // The one she approaches is the person on offer, about that town's errand. Nothing else adds to
+  // her encounters, or changes an earlier one.
+  claim if is_played and move is :approach(habit) {
+    before.errands.get(@town) is some(errand)
+      and @encounters == before.encounters + [before.meeting(@town, errand, habit)]
+  } else {
+    @encounters == before.encounters
+  }
+
+  // Each issue gives every town one errand, which lasts until she tries it or the next is due.
+  claim every town: Town {
+    if is_played and move is :strike(_) {
+      @errands.get(town) == @fortune.errands(@money.newest().number)[Int(town)]
+    } else if @stage is :minting | :at_assize
+        or (is_played and move is :approach(_) and town == @town) {
+      not @errands.has(town)
+    } else {
+      @errands.get(town) == before.errands.get(town)
+    }
+  }
+
+  // Success makes a friend and failure loses one. So does leaving the impostor unanswered until the
+  // next issue or the assize, and nothing else does.
+  claim every town: Town {
+    was_friend = before.friends.has(town)
+    if is_played and move is :approach(_) and town == @town {
+      outcome = @encounters[@encounters.size - 1].outcome()
+      @friends.has(town) == (outcome == :won or (outcome == :drawn and was_friend))
+    } else if is_played and move == :ride_on and @stage != :on_the_road {
+      deserts = was_friend and before.errands.get(town) == :dispute
+      @friends.has(town) == (was_friend and not deserts) and @deserters.has(town) == deserts
+    } else {
+      @friends.has(town) == was_friend and @deserters.has(town) == before.deserters.has(town)
+    }
+  }
+
   // Testimony stands once it's given.
   claim @witnesses.size
     == before.witnesses.size + (if is_played and move == :call_witness { 1 } else { 0 })
@@ -223,6 +266,10 @@ fn Reign.strike(edit self, portrait: Face) {
   @money.strike(portrait)
   errands = @fortune.errands(@money.newest().number)
   @errands = Map.of(Town.all, town => (town, errands[Int(town)]))
+  prove every town: Town {
+    Town.all[Int(town)] == town and @errands.get(town) == errands[Int(town)]
+  }
+
   @stage = :on_the_road
 }
 
@@ -266,6 +313,15 @@ fn Reign.end_year(edit self) {
 
   @deserters = Town.all.filter(town => @friends.has(town) and @errands.get(town) == :dispute)
   @friends = Set.of(Town.all.filter(town => @friends.has(town) and not @deserters.has(town)))
+  prove every town: Town { Town.all[Int(town)] == town }
+  prove every town: Town {
+    @deserters.has(town) == ((old @friends).has(town) and @errands.get(town) == :dispute)
+  }
+
+  prove every town: Town {
+    @friends.has(town) == ((old @friends).has(town) and not @deserters.has(town))
+  }
+
   @errands = Map()
   @stage = if @money.year == assize_year { :at_assize } else { :minting }
 }
