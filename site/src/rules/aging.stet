@@ -5,7 +5,7 @@ import ./face { Face, Feature, Wear }
 
 // A face at the coronation and at the assize. Each feature goes from one to the other at its own
 // steady pace.
-pub type Life { first: Face, last: Face }
+pub type Life { pub readonly first: Face, pub readonly last: Face }
   claim every feature: Feature { @first.wear(feature) <= @last.wear(feature) }
 
 pub fn Life.of_queen(edit rng: random.Rng) -> Life {
@@ -31,7 +31,18 @@ fn face_between(edit rng: random.Rng, least: Wear, most: Wear) -> Face {
 }
 
 pub fn Life.face_in(self, year: Year) -> Face {
+  claim @shows(result, year)
+
   Face.from(feature => wear_in(year, @first.wear(feature), @last.wear(feature)))
+}
+
+// Each feature is as far along its way as the reign is, rounded down to a notch.
+pub spec fn Life.shows(self, face: Face, year: Int) -> Bool {
+  every feature: Feature {
+    gone = face.wear(feature) - @first.wear(feature)
+    whole_way = @last.wear(feature) - @first.wear(feature)
+    gone * 30 <= whole_way * (year - 1501) < (gone + 1) * 30
+  }
 }
 
 fn wear_in(year: Year, first: Wear, last: Wear) -> Wear {

@@ -12,7 +12,18 @@ import ./realm { Town, town_count }
 // The number of the first issue under which the impostor is abroad.
 pub const impostors_debut = 3
 
-pub type Fortune { seed: u32, queen: Life, impostor: Life, fashions: List<Feature> }
+pub type Fortune {
+  seed: u32,
+  pub readonly queen: Life,
+  pub readonly impostor: Life,
+  fashions: List<Feature>,
+}
+  // The queen starts young and ends old. The impostor starts younger, and stays young.
+  claim every feature: Feature {
+    @impostor.first.wear(feature) < @queen.first.wear(feature) <= 4
+      and @impostor.last.wear(feature) <= 4
+      and @queen.last.wear(feature) >= 13
+  }
 
 pub fn Fortune.new(seed: u32) -> Fortune {
   var rng = random.new(seed)
@@ -20,9 +31,17 @@ pub fn Fortune.new(seed: u32) -> Fortune {
   Fortune { seed, queen, impostor, fashions: rng.sample(Feature.all, Feature.all.size) }
 }
 
-pub fn Fortune.queen_in(self, year: Year) -> Face { @queen.face_in(year) }
+pub fn Fortune.queen_in(self, year: Year) -> Face {
+  claim @queen.shows(result, year)
 
-pub fn Fortune.impostor_in(self, year: Year) -> Face { @impostor.face_in(year) }
+  @queen.face_in(year)
+}
+
+pub fn Fortune.impostor_in(self, year: Year) -> Face {
+  claim @impostor.shows(result, year)
+
+  @impostor.face_in(year)
+}
 
 pub fn Fortune.fashion(self, issue: Size) -> Feature { @fashions[issue % @fashions.size] }
 

@@ -92,7 +92,7 @@ spec fn journeys_left(stage: Stage) -> Int {
 }
 
 pub fn Reign.new(seed: u32) -> Reign {
-  claim result.stage == :minting and result.town == capital
+  claim result.fortune == Fortune(seed) and result.stage == :minting and result.town == capital
   claim result.chest is none and result.money == Coinage()
   claim result.friends.is_empty() and result.encounters.is_empty()
 
@@ -107,9 +107,17 @@ pub fn Reign.replay(seed: u32, moves: [Move]) -> Reign {
 
 pub fn Reign.year(self) -> Year { @money.year }
 
-pub fn Reign.queen(self) -> Face { @fortune.queen_in(@year()) }
+pub fn Reign.queen(self) -> Face {
+  claim @fortune.queen.shows(result, @money.year)
 
-pub fn Reign.impostor(self) -> Face { @fortune.impostor_in(@year()) }
+  @fortune.queen_in(@year())
+}
+
+pub fn Reign.impostor(self) -> Face {
+  claim @fortune.impostor.shows(result, @money.year)
+
+  @fortune.impostor_in(@year())
+}
 
 pub fn Reign.is_impostor_abroad(self) -> Bool {
   claim result == (@money.year >= 1511)
@@ -157,6 +165,9 @@ pub fn Reign.play(edit self, move: Move) {
   spec before = old self
   spec is_played = before.allows(move)
   claim if not is_played { identical(self, before) }
+
+  // No move deals her a new fortune, so none changes how anyone ages.
+  claim identical(@fortune, before.fortune)
 
   // A year has one journey and at most one meeting, in that order, and ends when she rides on.
   claim @money.year == before.money.year + (if is_played and move == :ride_on { 1 } else { 0 })

@@ -136,3 +136,11 @@ test "a witness who backs neither is counted for nobody" {
   expect reign.witnesses[Int(Town.eelmarsh)].outcome() == :drawn
   expect reign.tally() == Tally { queen: 0, impostor: 8 }
 }
+
+test "the queen ages as the years pass, and the impostor is still young" {
+  var reign = Reign(7)
+  expect reign.queen() == Face { hair: 4, eyes: 2, nose: 4, mouth: 4, chin: 4 }
+  reign.tour([:crownbridge; 10])
+  expect reign.queen() == Face { hair: 9, eyes: 5, nose: 7, mouth: 8, chin: 7 }
+  expect reign.impostor() == Face { hair: 1, eyes: 1, nose: 1, mouth: 1, chin: 0 }
+}
