@@ -159,5 +159,6 @@ spec fn Coinage.is_recoined_from(self, before: [Spread]) -> Bool {
 
   leaves_other_towns
     and melts_older_issues
-    and @pennies_in(capital) == before.sum(spread => spread.at(capital)) + new_metal
+    and @issues.sum(issue => issue.spread.at(capital))
+      == before.sum(spread => spread.at(capital)) + new_metal
 }
