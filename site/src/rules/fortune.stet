@@ -74,4 +74,6 @@ test "the impostor claims more towns as the reign goes on" (seed: u32) {
   fortune = Fortune(seed)
   disputes = [1, 2, 3, 4, 5, 6].map(issue => fortune.errands(issue).count(it => it == :dispute))
   expect disputes == [0, 0, 1, 1, 2, 2]
+  orders = [1, 2, 3, 4, 5, 6].map(issue => fortune.errands(issue).count(it => it == :command))
+  expect orders == [5, 5, 4, 4, 4, 4]
 }

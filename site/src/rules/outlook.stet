@@ -12,6 +12,13 @@ pub fn Forecast.passes(self) -> Bool { @likeness >= recognition }
 
 // How like the queen a portrait will be in each year, from now until the assize.
 pub fn forecast(reign: Reign, portrait: Face) -> List<Forecast> {
+  claim result.size == assize_year - reign.money.year + 1
+  claim every ahead, entry in result {
+    entry.year == reign.money.year + ahead
+      and entry.likeness == likeness(portrait, reign.fortune.queen_in(entry.year))
+      and entry.passes() == (entry.likeness >= 80)
+  }
+
   List.filled_by(assize_year - reign.year() + 1, ahead => {
     year: Year = reign.year() + ahead
     Forecast { year, likeness: likeness(portrait, reign.fortune.queen_in(year)) }
@@ -40,6 +47,17 @@ test "a gap in the years splits a span" {
 
 // The share of a town's pennies that would be taken for the queen's portrait today.
 pub fn share_like_queen(reign: Reign, town: Town) -> Percent {
+  // A player can rely on 0% and 100%: no penny in the town passes for her, or every one does.
+  claim (result == 0) == every issue in reign.money.issues {
+    issue.spread.at(town) == 0 or likeness(issue.coin.portrait, reign.queen()) < 80
+  }
+
+  claim if result == 100 {
+    every issue in reign.money.issues {
+      issue.spread.at(town) == 0 or likeness(issue.coin.portrait, reign.queen()) >= 80
+    }
+  }
+
   share_of(reign.money, town, coin => passes_for(coin, reign.queen()))
 }
 
@@ -62,5 +80,10 @@ fn percent(part: Int, whole: Int) -> Percent {
 expect [percent(1, 900), percent(2, 3), percent(899, 900)] == [1, 67, 99]
 
 pub fn commonest_coin(money: Coinage, town: Town) -> Coin {
+  claim any issue in money.issues {
+    issue.coin == result
+      and every other in money.issues { other.spread.at(town) <= issue.spread.at(town) }
+  }
+
   money.issues.max_by(issue => issue.spread.at(town))?.coin else panic("there's always an issue")
 }
