@@ -1,4 +1,5 @@
 import ./face { Face }
+import ./fortune { Fortune }
 
 // Counts the new pennies in a thousand purses, just after an issue.
 fn new_pennies(town: Town, habit: Habit) -> Int {
@@ -21,3 +22,30 @@ test "spenders hold newer pennies than their town does, and hoarders older" {
 }
 
 expect new_pennies(:saltmouth, :spender) == 0
+
+test "late in a reign, each town's people draw on its own mix of issues, by their own habits" {
+  var money = Coinage()
+  for year in 0..22 {
+    if year % 5 == 0 { money.strike(Face.even(3)) }
+    money.pass_year()
+  }
+
+  (town, habit) =
+    (each(Town.crownbridge, :nunsford, :high_cold), each(Habit.spender, :earner, :hoarder))
+  coins = List
+    .filled_by(1000, seed => Fortune(u32(seed)).purse(money, town, habit).coins)
+    .flat_map(it => it)
+  for number in 0..money.issues.size {
+    // The share of the town's pennies that are of this issue or an older one.
+    share = F64(money.issues[..number + 1].sum(issue => issue.spread.at(town)))
+      / F64(money.pennies_in(town))
+    expected = match habit {
+      :spender => share * share
+      :earner => share
+      :hoarder => 1.0 - (1.0 - share) * (1.0 - share)
+    }
+
+    // With 3,000 pennies, chance accounts for less than this.
+    expect (F64(coins.count(coin => coin.number <= number)) / 3000.0 - expected).abs() < 0.03
+  }
+}

@@ -36,3 +36,9 @@ test "the verdict repeats the bench's count, with the winner first" {
   expect text_of(tab, ".verdict")
     .ends_with("crown, {max(for_queen, for_nan)} to {min(for_queen, for_nan)}")
 }
+
+test "the assize opens by naming the friends that were left to the impostor" {
+  tab = open_played(7, 100, reign => reign.stage == :at_assize)
+  expect text_of(tab, ".desertions")
+    == "You left Nan Simnel unanswered, and lost the friendship of Crownbridge and Fleecing."
+}

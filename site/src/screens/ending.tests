@@ -33,3 +33,9 @@ test "an honest queen keeps her crown, and the next reign remembers her renown" 
   pages.play_to_the_end(tab)
   expect text_of(tab, ".record") == total
 }
+
+test "a tied assize leaves the queen her crown" {
+  tab = open_played(2, 30, _ => false)
+  expect text_of(tab, ".verdict") == "You keep the crown, 4 to 4"
+  expect tab.texts(css(".figures dd"))[2] == "+100"
+}

@@ -1,5 +1,6 @@
 import test_tabs { css }
 import ../pages { open_reign, text_of, true_penny }
+import ../rules/realm
 
 with test_tabs
 
@@ -46,4 +47,13 @@ test "the impostor's town is marked, and each penny is measured against her too"
 test "the last years count down to the assize" {
   tab = pages.open_played(7, 0, reign => reign.year() == 1530)
   expect text_of(tab, ".deadline") == "1 year until the Great Assize."
+}
+
+test "each road is drawn once, from one of its towns to the other" {
+  tab = open_reign(7, [true_penny])
+  expect tab.count(css(".landscape .road")) == realm.roads.size
+  for road in realm.roads {
+    ((x, y), (end_x, end_y)) = (landscape.position(road.from), landscape.position(road.to))
+    expect tab.count(css(".road.{road.grade.name}[d^='M {x} {y} '][d$=' {end_x} {end_y}']")) == 1
+  }
 }

@@ -1,6 +1,6 @@
 // How history remembers a reign.
-import ../rules/face { likeness }
-import ../rules/reign { Reign }
+import ../rules/face { Face, likeness }
+import ../rules/reign { Move, Reign }
 
 pub data Epitaph { title: Text, words: Text }
 
@@ -54,3 +54,14 @@ expect remembered_as(false, 900, 89).0 == "the Ever-Young"
 expect remembered_as(true, 480, 100).0 == "the Great"
 expect remembered_as(true, 479, 90).0 == "the Plain"
 expect remembered_as(true, 479, 89).0 == "the Well-Preserved"
+
+test "candor sets each penny against the face that sat for it" {
+  var reign = Reign(7)
+  while reign.stage != :at_assize {
+    reign.play(:strike(Face.even(0)))
+    for move in [Move.travel(:crownbridge), :approach(:earner), :ride_on] { reign.play(move) }
+  }
+
+  // Her wear adds up to 18, 25, 36, 45, 55 and 64 at the six sittings.
+  expect candor(reign) == (82 + 75 + 64 + 55 + 45 + 36) / 6
+}
