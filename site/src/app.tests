@@ -1,5 +1,8 @@
+import json
 import test_tabs { css, open_tab, wait }
+import ./game { Saved }
 import ./pages { open_played, open_reign, play_to_the_end, standing, text_of, true_penny }
+import ./rules/players { moves_until }
 
 with test_tabs
 
@@ -97,4 +100,48 @@ test "no run of clicks breaks the page" {
   set_time_limit(2m)
   year = each(1501, 1514, 1530)
   open_played(7, 30, reign => reign.year() == year).run_random_steps(40)
+}
+
+test "each move is saved, in the words that earlier saves use" {
+  tab = open_reign(7)
+  for step in [
+    "Strike this penny",
+    "Stay in Crownbridge",
+    "Approach the pawnbroker",
+    "Let the year pass",
+    "Ride to Saltmouth",
+    "Scatter them here",
+  ] {
+    tab.click(step)
+  }
+
+  expect tab.stored(:local, "penny")
+    == `{"seed":7,"moves":[{"strike":{"hair":4,"eyes":2,"nose":4,"mouth":4,"chin":4}},`
+      + `{"travel":"crownbridge"},{"approach":"hoarder"},"ride_on",{"travel":"saltmouth"},"scatter"]}`
+}
+
+test "if storage is full, the game goes on and says that it isn't saved" {
+  tab = open_reign(7)
+  tab.set_storage_full(true)
+  tab.click("Strike this penny")
+  expect tab.is_visible("Ride to Saltmouth")
+  expect tab.screen().contains("couldn't be saved")
+}
+
+test "the record is the best finished reign, and outlasts a worse one and an abdication" {
+  // This reign ends with 430 renown.
+  (earlier, record) = each((429, 430), (431, 431))
+  tab = open_tab("/")
+  tab.store(:local, "penny", json.encode(Saved {
+    seed: 7,
+    moves: moves_until(7, 0, _ => false),
+    earlier_best: earlier,
+  }))
+
+  expect text_of(tab, ".record") == "{earlier}" and standing(tab)[3] == "430"
+  tab.click("Reign again")
+  tab.click("Abdicate")
+  tab.click("Give up the crown")
+  play_to_the_end(tab)
+  expect text_of(tab, ".record") == "{record}"
 }

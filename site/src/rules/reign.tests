@@ -144,3 +144,12 @@ test "the queen ages as the years pass, and the impostor is still young" {
   expect reign.queen() == Face { hair: 9, eyes: 5, nose: 7, mouth: 8, chin: 7 }
   expect reign.impostor() == Face { hair: 1, eyes: 1, nose: 1, mouth: 1, chin: 0 }
 }
+
+// A save is only a seed and moves, so a change to what a seed deals would rewrite every saved
+// reign.
+test "a seed deals the same reign that it always has" {
+  reign = whole_reign(7, 25)
+  expect reign.renown().total() == 468
+  expect reign.witnesses.map(witness => witness.purse.coins.map(coin => "{coin.number}").join(""))
+    == ["666", "665", "656", "666", "566", "556", "020", "640", "131"]
+}
