@@ -153,7 +153,8 @@ pub proof fn there_is_always_a_move(reign: Reign, portrait: Face, town: Town, ha
     :minting => reign.allows(:strike(portrait))
     :on_the_road =>
       reign.allows(:travel(town)) == (town == reign.town or are_neighbors(reign.town, town))
-    :in_town => reign.allows(:approach(habit)) != reign.allows(:ride_on)
+    :in_town => reign.allows(:approach(habit)) == reign.errands.has(reign.town)
+      and reign.allows(:ride_on) != reign.errands.has(reign.town)
       and reign.allows(:scatter) == (reign.chest is not none)
     :met => reign.allows(:ride_on)
     :at_assize => reign.allows(:call_witness) != reign.allows(:hear_verdict)
@@ -212,7 +213,7 @@ pub fn Reign.play(edit self, move: Move) {
   // empties it, and nothing else touches it.
   claim if is_played {
     match move {
-      :ride_on if @town == capital => @chest == before.money.newest().number
+      :ride_on if @town == capital => @chest == before.money.issues.size - 1
       :scatter => @chest is none
       else => @chest == before.chest
     }
@@ -230,7 +231,7 @@ pub fn Reign.play(edit self, move: Move) {
   // Each issue gives every town one errand, which lasts until she tries it or the next is due.
   claim every town: Town {
     if is_played and move is :strike(_) {
-      @errands.get(town) == @fortune.errands(@money.newest().number)[Int(town)]
+      @errands.get(town) == @fortune.errands(before.money.issues.size)[Int(town)]
     } else if @stage is :minting | :at_assize
         or (is_played and move is :approach(_) and town == @town) {
       not @errands.has(town)
