@@ -53,14 +53,6 @@ pub proof fn nobody_grows_younger(life: Life, earlier: Year, later: Year, featur
   claim if earlier <= later {
     life.face_in(earlier).wear(feature) <= life.face_in(later).wear(feature)
   }
-
-  wear_only_grows(earlier, later, life.first.wear(feature), life.last.wear(feature))
-}
-
-proof fn wear_only_grows(earlier: Year, later: Year, first: Wear, last: Wear) {
-  claim if earlier <= later and first <= last {
-    wear_in(earlier, first, last) <= wear_in(later, first, last)
-  }
 }
 
 test "each feature ages at its own pace" {
