@@ -29,31 +29,71 @@ The reign is saved in the browser after every move.
 
 ### Proved
 
+These hold for every seed and every move, in the code under site/src/rules.
+
 - **People judge a face only against the pennies in their purse.** Someone recognizes a face exactly
   when one of those pennies is at least 80% like it. An order is obeyed exactly when they do, and the
   truth is overheard exactly when they don't. In a town, the queen is judged as she looks that year,
-  by a purse from that town and year.
+  by the purse of the person that she chose, from that town and year.
 - **A purse holds only pennies of issues that are in its town.**
 - **No penny is anywhere before its issue,** or sooner than it could have come from the mint at one
   road a year. That covers towns, purses and the queen's chest.
-- **Pennies travel along roads.** A new issue starts in the capital alone. In a year of trade, any
-  other town gains pennies of an issue only if a road joins it to a town that had some, and trade
-  neither makes nor loses a penny. The queen, who carries the chest, moves only along roads.
+- **Pennies travel along roads.** Only the mint, trade and the chest change what a town holds. The
+  mint touches the capital alone, where it strikes a share of the older pennies again as the newest,
+  and adds new metal. In a year of trade a town gains and loses just what its own roads carry, and no
+  penny is made or lost. The queen, who carries the chest, moves only along roads.
+- **The chest** is filled with the newest issue by every year in Crownbridge, and by nothing else. It
+  keeps that issue until it's filled again or scattered. Scattering empties it, and adds one chestful
+  of that issue to the town where she is, and nothing anywhere else.
+- **A penny bears exactly the portrait that she approved,** and is never redrawn.
 - **A witness backs the closer likeness:** the claimant who is more like some penny in the purse than
   the other is like any. Being the true queen is no help, and nobody who holds her exact portrait
   backs the impostor.
-- Likeness is 100% less one for each notch of difference, and nobody's face grows younger.
+- **The Assize** hears each town once, by one of its three people, on the faces of 1531. None of a
+  friendly town's people would have given the queen a better vote, and none of any other town's a
+  worse one. Each witness counts for the one that they back, and one who backs neither counts for
+  nobody. She loses the crown exactly when the impostor has more.
+- **The calendar.** She strikes one penny in 1501 and in every fifth year to 1526, and the Assize is in
+  1531. A year has one journey and at most one meeting. Until the verdict there's always a move to
+  make, and any road from her town is open to her. A move out of turn changes nothing.
+- **Errands and friends.** Each issue gives every town one errand, which she can try once. The impostor
+  claims some town at every issue from 1511, and none before. Success makes a friend. Failure loses
+  one, and so does an impostor who is still unanswered at the next issue or the Assize. Nothing else
+  changes a friendship.
+- **Faces.** Likeness is 100% less one for each notch of difference. Each feature ages steadily, from
+  where it was in 1501 to where it will be in 1531, whatever the player does, and none grows younger.
+  The queen starts young and ends old, and the impostor stays young.
+- **The figures that she plans by.** The mint's forecast is the portrait's true likeness in each year
+  that's left. A town's share of pennies like her is 0 exactly when none of them passes for her, and
+  100 only when all do. The penny that stands for a town is its commonest.
+
+### Where the proofs stop
+
+- They stop at the page. That a button makes the right move, that a screen draws what the rules say,
+  and that a save plays back as the same reign are only tested.
+- They take the map and the amounts from the code: which roads there are, their traffic, the share
+  that's melted, the new metal and the size of the chest. The tests have their own copy of each.
+- They say which pennies a purse may hold, and not how many or how likely each is. An empty purse would
+  satisfy them.
+- They're about calls that return. That no move panics is only tested: the compiler guards the sums
+  and indexes that it can't prove safe, and checks those as the game runs.
 
 ### Only tested
 
 - That pennies do spread, how fast, and that old ones linger in the hills.
-- Which face the queen and the impostor have in a given year. The claims take those as they come.
-- That a purse has three pennies, and that spenders hold newer ones than hoarders do.
-- The calendar, friendships, renown and epitaphs, and how the Assize is put together: which purses
-  are heard, and how the votes are counted.
+- That a purse has three pennies, drawn by its town's mix, and that spenders hold newer ones than
+  hoarders do.
+- How many towns have each kind of errand, the fashions, renown, epitaphs and the best record.
+- A town's share of pennies like her, when it's between 0 and 100, and the years in which the mint says
+  that a penny will pass.
+- That a seed deals the same reign as before, and that moves are saved in the same words. Saved reigns
+  depend on both.
 - That honesty usually keeps the crown and steady vanity loses it, for a simple computer player.
-- Everything that the page shows. Page tests read back the figures, play whole reigns, and try
-  reloads, two tabs, damaged saves, double clicks and a phone's screen. How the drawings look was
+- Whole reigns of random choices, beside a plain model that has its own money, chest, friends, renown
+  and votes (rules/model.tests).
+- Everything that the page shows. readback.tests plays two reigns through the page's controls, beside
+  the rules, and compares the faces, pennies and figures on each screen. Other page tests try reloads,
+  two tabs, damaged saves, full storage, double clicks and a phone's screen. How the drawings look was
   checked by eye.
 
 ### Where the brief was silent
