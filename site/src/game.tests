@@ -1,0 +1,39 @@
+// What happens to the save when the page and the storage disagree.
+import test_tabs { BrowserTab, css, open_tab }
+import ./pages { open_played, open_reign, standing }
+import ./rules/players { moves_until }
+
+with test_tabs
+
+// Another tab saves, and this one doesn't hear of it, as happens while a tab is frozen.
+fn miss_a_save(tab: BrowserTab, saved: Saved) {
+  tab.store(:local, "penny", json.encode(saved), is_heard: false)
+}
+
+fn stored(tab: BrowserTab) -> Saved? { json.try_decode<Saved>(try tab.stored(:local, "penny")) }
+
+test "a first screen that was left open doesn't erase a reign and a record from another tab" {
+  tab = open_tab("/")
+  newer = Saved { seed: 7, moves: moves_until(7, 0, it => it.year() == 1520), earlier_best: 500 }
+  miss_a_save(tab, newer)
+  tab.click("Take the crown")
+  expect stored(tab) == newer and standing(tab)[0] == "1520"
+}
+
+test "a mint that was left open in 1501 doesn't strike the penny of 1526" {
+  tab = open_reign(7)
+  newer = Saved { seed: 7, moves: moves_until(7, 0, it => it.year() == 1526) }
+  miss_a_save(tab, newer)
+  tab.click("Strike this penny")
+  expect stored(tab) == newer and standing(tab)[0] == "1526"
+}
+
+test "agreeing to abdicate doesn't end a reign that began after the question was asked" {
+  first = open_played(7, 0, reign => reign.year() == 1504)
+  first.click("Abdicate")
+  second = open_tab("/")
+  for step in ["Abdicate", "Give up the crown", "Strike this penny"] { second.click(step) }
+  newer = stored(second)
+  first.click("Give up the crown")
+  expect stored(second) == newer and second.is_visible("Ride to Saltmouth")
+}
