@@ -1,7 +1,8 @@
 // What happens to the save when the page and the storage disagree.
 import test_tabs { BrowserTab, css, open_tab }
-import ./pages { open_played, open_reign, standing }
+import ./pages { move_on, open_played, open_reign, standing }
 import ./rules/players { moves_until }
+import ./rules/reign { Stage }
 
 with test_tabs
 
@@ -36,4 +37,26 @@ test "agreeing to abdicate doesn't end a reign that began after the question was
   newer = stored(second)
   first.click("Give up the crown")
   expect stored(second) == newer and second.is_visible("Ride to Saltmouth")
+}
+
+test "whichever screen a tab was left on, pressing it only shows the newer save" {
+  set_time_limit(2m)
+  stage = each(Stage.minting, :on_the_road, :in_town, :met, :at_assize, :ended)
+  seen = moves_until(7, 0, reign => reign.stage == stage)
+  tab = open_reign(7, seen)
+
+  // The newer save is at the same stage, where the same press would be a legal move.
+  later =
+    moves_until(7, 0, it => it.stage == stage and (it.year() == 1526 or it.witnesses.size > 3))
+  another = moves_until(8, 0, reign => reign.stage == stage)
+  newer = if each(true, false) and later != seen {
+    Saved { seed: 7, moves: later }
+  } else {
+    Saved { seed: 8, moves: another, earlier_best: 500 }
+  }
+
+  miss_a_save(tab, newer)
+  move_on(tab)
+  expect stored(tab) == newer
+  expect tab.screen() == open_tab("/").screen()
 }

@@ -41,9 +41,11 @@ pub fn best_figure(tab: BrowserTab, selector: Str) -> Int {
   figures(tab, selector).max() else panic("nothing matches")
 }
 
-// Plays by always pressing the first thing that moves the game on.
+// Presses the first thing that moves the game on.
+pub fn move_on(tab: BrowserTab) {
+  tab.click(css("main .primary, .destination:nth-of-type(2), .candidate:first-of-type"))
+}
+
 pub fn play_to_the_end(tab: BrowserTab) {
-  while not tab.is_visible("Reign again") {
-    tab.click(css("main .primary, .destination:nth-of-type(2), .candidate:first-of-type"))
-  }
+  while not tab.is_visible("Reign again") { move_on(tab) }
 }
