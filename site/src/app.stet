@@ -30,6 +30,7 @@ view Page() {
 action abdicate() {
   skip if running
 
+  asked_about = game.seed
   detail = "This reign will be forgotten, and a new one will begin."
   if await dialog.confirm(
     "Abdicate?",
@@ -38,7 +39,7 @@ action abdicate() {
     decline: "Reign on",
     is_destructive: true,
   ) {
-    game.begin()
+    game.begin(asked_about)
   }
 }
 

@@ -1,8 +1,8 @@
 import json
 import test_tabs { css, open_tab, wait }
-import ./game { Saved }
 import ./pages { open_played, open_reign, play_to_the_end, standing, text_of, true_penny }
 import ./rules/players { moves_until }
+import ./rules/save { Saved }
 
 with test_tabs
 

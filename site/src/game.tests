@@ -1,4 +1,5 @@
 // What happens to the save when the page and the storage disagree.
+import json
 import test_tabs { BrowserTab, css, open_tab }
 import ./pages { move_on, open_played, open_reign, standing }
 import ./rules/players { moves_until }
@@ -59,4 +60,14 @@ test "whichever screen a tab was left on, pressing it only shows the newer save"
   move_on(tab)
   expect stored(tab) == newer
   expect tab.screen() == open_tab("/").screen()
+}
+
+test "a reign can begin and go on while storage is full, and is saved whole once there's room" {
+  tab = open_tab("/")
+  tab.set_storage_full(true)
+  for step in ["Take the crown", "Strike this penny", "Ride to Saltmouth"] { tab.click(step) }
+  expect stored(tab) is none
+  tab.set_storage_full(false)
+  tab.click("Approach the fishwife")
+  expect stored(tab)?.moves.size == 3
 }

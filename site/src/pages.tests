@@ -1,10 +1,10 @@
 // Helpers for page tests.
 import json
 import test_tabs { BrowserTab, css, open_blank_tab }
-import ./game { Saved }
 import ./rules/face { Face, Percent }
 import ./rules/players { moves_until }
 import ./rules/reign { Move, Reign }
+import ./rules/save { Saved }
 
 // The first penny of seed 7, exactly as the queen looks.
 pub const true_penny = Move.strike(Face { hair: 4, eyes: 2, nose: 4, mouth: 4, chin: 4 })

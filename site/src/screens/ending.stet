@@ -42,6 +42,6 @@ pub view Ending(reign: Reign) {
         <div><dt>"Your best before"</dt><dd class="record">"{best}"</dd></div>
       }
     </dl>
-    <button class="primary" on.click={game.begin()}>"Reign again"</button>
+    <button class="primary" on.click={game.begin(game.seed)}>"Reign again"</button>
   </main>
 }

@@ -49,7 +49,7 @@ pub view Welcome() {
       "travel a realm that knows you only where the pennies still do. In thirty years, you’ll "
       "have to prove who you are."
     </p>
-    <button class="primary" on.click={game.begin()}>"Take the crown"</button>
+    <button class="primary" on.click={game.begin(none)}>"Take the crown"</button>
     <p class="hint">"A reign takes about ten minutes, and is saved as you go."</p>
   </main>
 }
