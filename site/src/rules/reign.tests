@@ -153,3 +153,19 @@ test "a seed deals the same reign that it always has" {
   expect reign.witnesses.map(witness => witness.purse.coins.map(coin => "{coin.number}").join(""))
     == ["666", "665", "656", "666", "566", "556", "020", "640", "131"]
 }
+
+test "scattering pennies that look like her doesn't make someone forget her" {
+  var reign = Reign(34)
+  reign.tour([:crownbridge; 20])
+  reign.play(:strike(reign.queen()))
+  reign.tour([:crownbridge, :fleecing, :tinhollow])
+  reign.play(:travel(:high_cold))
+
+  // The hermit knows her by three of her mother's pennies, and the chest's are more like her still.
+  expect reign.meeting(:high_cold, :command, :hoarder).purse.coins == [coinage.mothers_coin; 3]
+  expect reign.meeting(:high_cold, :command, :hoarder).outcome() == :won
+  expect reign.chest == 5 and face.likeness(reign.money.newest().portrait, reign.queen()) == 94
+  reign.play(:scatter)
+  reign.play(:approach(:hoarder))
+  expect reign.encounters[reign.encounters.size - 1].outcome() == :won
+}
