@@ -38,6 +38,10 @@ pub type Coinage { pub readonly year: Int, pub readonly issues: List<Issue> }
       issue.spread.at(town) == 0 or issue.coin.can_reach(town, @year)
     }
   }
+  // No town ever runs out, so there's always something to fill a purse with.
+  claim every town: Town {
+    any issue in @issues { issue.spread.at(town) > 0 }
+  }
 
 pub fn Coinage.new() -> Coinage {
   claim result.year == coronation and result.coins() == [mothers_coin]

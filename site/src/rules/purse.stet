@@ -17,6 +17,7 @@ pub Habit is Json
 
 // Only `Purse.new` makes one, so a purse never holds a penny that couldn't have got there.
 pub type Purse { pub readonly town: Town, pub readonly year: Int, pub readonly coins: List<Coin> }
+  claim @coins.size == 3
   claim every coin in @coins { coin.year <= @year and coin.can_reach(@town, @year) }
 
 pub fn Purse.new(money: Coinage, town: Town, habit: Habit, edit rng: random.Rng) -> Purse {
@@ -31,8 +32,8 @@ pub fn Purse.new(money: Coinage, town: Town, habit: Habit, edit rng: random.Rng)
   weights = present.map(issue => F64(issue.spread.at(town)))
   var coins = List<Coin>()
   for _ in 0..purse_size {
-    first = rng.weighted(weights) else break
-    second = rng.weighted(weights) else break
+    first = rng.weighted(weights) else panic("no town runs out of pennies")
+    second = rng.weighted(weights) else panic("no town runs out of pennies")
     coins.push(present[habit.keeps(first, second)].coin)
   }
 

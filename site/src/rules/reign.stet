@@ -339,7 +339,9 @@ fn Reign.end_year(edit self) {
 }
 
 fn Reign.witness_from(self, town: Town) -> Encounter {
-  choose_witness(Habit.all.map(habit => @meeting(town, :dispute, habit)), @friends.has(town))
+  var candidates = List<Encounter>()
+  for habit in Habit.all { candidates.push(@meeting(town, :dispute, habit)) }
+  choose_witness(candidates, @friends.has(town))
 }
 
 pub fn Reign.tally(self) -> Tally {

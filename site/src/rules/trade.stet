@@ -30,6 +30,9 @@ pub fn Spread.after_a_year(self) -> Spread {
       or any source: Town { are_neighbors(source, town) and @at(source) > 0 }
   }
 
+  // No town sends out the last of its pennies.
+  claim every town: Town { @at(town) == 0 or result.at(town) > 0 }
+
   // What a town gains or loses is just what its own roads bring in and take out.
   claim every town: Town {
     result.at(town) == @at(town) + roads.sum(road => @brought_by(road, town))
