@@ -209,6 +209,16 @@ pub fn Reign.play(edit self, move: Move) {
     }
   }
 
+  // Nobody is handed any penny but the chest's by a scattering, or loses one except for that.
+  claim if is_played and move == :scatter {
+    every habit: Habit {
+      held = before.meeting(@town, :command, habit).purse.coins
+      holds = @meeting(@town, :command, habit).purse.coins
+      holds.size == held.size
+        and every place, coin in holds { coin == held[place] or coin.number == before.chest }
+    }
+  }
+
   // A year in the capital fills the chest with the newest penny, whatever it held. Scattering
   // empties it, and nothing else touches it.
   claim if is_played {
