@@ -1,6 +1,7 @@
 // A plain model of a whole reign, to set beside the real one. It has its own copy of every number
 // and calls none of the rules, so that a slip in one of them can't be in both. It takes from the
-// real reign only what chance decides: the faces, the fashions, the errands and the purses.
+// real reign only what chance decides: the faces, the fashions, the errands and the draws for
+// purses.
 import random
 import ./encounter { Errand }
 import ./face { Face, Feature }
@@ -147,16 +148,22 @@ test "a queen who chooses at random has the reign that the model gives her" (
     model.town = Int(town)
     real.play(:travel(town))
 
+    habit = Habit.all[rng.below(3)]
+    var purse = model.purse(real.reign, town, habit)
+
     // She's slow to scatter, so that the chest is often carried past a new issue.
     if model.chest is some(issue) and rng.chance(0.25) {
       model.pennies[issue][model.town] += 600
       model.chest = none
       real.play(:scatter)
+      for place, offered in model.purse(real.reign, town, habit) {
+        if offered == issue { purse[place] = offered }
+      }
     }
 
     if model.errands[model.town] is some(errand) {
-      habit = Habit.all[rng.below(3)]
-      model.meet(errand, model.purse(real.reign, town, habit), queen, impostor)
+      expect real.reign.meeting(town, errand, habit).purse.coins.map(coin => coin.number) == purse
+      model.meet(errand, purse, queen, impostor)
       real.play(:approach(habit))
     }
 

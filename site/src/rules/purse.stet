@@ -15,7 +15,7 @@ pub table Habit | label: Str {
 
 pub Habit is Json
 
-// Only `Purse.new` makes one, so a purse never holds a penny that couldn't have got there.
+// Only this file makes one, so a purse never holds a penny that couldn't have got there.
 pub type Purse { pub readonly town: Town, pub readonly year: Int, pub readonly coins: List<Coin> }
   claim @coins.size == 3
   claim every coin in @coins { coin.year <= @year and coin.can_reach(@town, @year) }
@@ -38,6 +38,30 @@ pub fn Purse.new(money: Coinage, town: Town, habit: Habit, edit rng: random.Rng)
   }
 
   Purse { town, year: money.year, coins }
+}
+
+// This purse, once an issue has been scattered in its town. `offered` is what its owner would draw
+// from the town's new mix, of which only the scattered pennies are really there to be picked up.
+pub fn Purse.after_scattering(self, number: Size, offered: Purse) -> Purse {
+  proved require offered.town == @town and offered.year == @year
+  claim result.town == @town and result.year == @year and result.gains_only(number, self)
+  claim every place, coin in offered.coins {
+    result.coins[place] == (if coin.number == number { coin } else { @coins[place] })
+  }
+
+  var coins = copy @coins
+  for place, coin in offered.coins {
+    if coin.number == number { coins[place] = coin }
+  }
+
+  Purse { ..self, coins }
+}
+
+// Each penny is the one that was in its place before, or else of the issue that was scattered.
+pub spec fn Purse.gains_only(self, number: Size, before: Purse) -> Bool {
+  every place in 0..3 {
+    @coins[place] == before.coins[place] or @coins[place].number == number
+  }
 }
 
 // Of two pennies that pass through someone's hands, given by their order of issue, one is kept.

@@ -8,7 +8,7 @@ import ./court
 import ./encounter { Encounter, Errand }
 import ./face { Face }
 import ./fortune { Fortune, impostors_debut }
-import ./purse { Habit }
+import ./purse { Habit, Purse }
 import ./realm { Town, are_neighbors, capital, town_count }
 
 pub const chest_size = 600
@@ -26,6 +26,9 @@ pub type Move =
 
 pub Move is Json
 
+// The issue that the queen has scattered, and the money as it was just before.
+data Scattering { number: Size, before: Coinage }
+
 pub type Reign {
   pub readonly fortune: Fortune,
   pub readonly money: Coinage = Coinage(),
@@ -33,6 +36,8 @@ pub type Reign {
   pub readonly town: Town = capital,
   // The number of the issue that fills the queen's chest, unless it's empty.
   pub readonly chest: Size? = none,
+  // This lasts until the end of the year, since people keep what was already in their purses.
+  scattering: Scattering? = none,
   // What each town still needs of her before the next issue.
   pub readonly errands: Map<Town, Errand> = Map(),
   pub readonly friends: Set<Town> = Set(),
@@ -83,6 +88,13 @@ pub type Reign {
     number < @money.issues.size
       and @money.issues[number].coin.can_reach(@town, @money.year - journeys_left(@stage))
   }
+  claim if @scattering is some(it) {
+    @stage is :in_town | :met
+      and @chest is none
+      and @money.year == it.before.year
+      and @money.coins() == it.before.coins()
+      and @money.follows_a_scattering(it.before, it.number, @town, chest_size)
+  }
 
 // The year in which she sits for an issue.
 spec fn sitting(number: Int) -> Int { 1501 + 5 * (number - 1) }
@@ -125,13 +137,30 @@ pub fn Reign.is_impostor_abroad(self) -> Bool {
   @year() >= coronation + (impostors_debut - 1) * years_per_issue
 }
 
+// What this person has in their purse now.
+fn Reign.purse(self, town: Town, habit: Habit) -> Purse {
+  claim result.town == town and result.year == @money.year
+  claim match @scattering {
+    none => result == @fortune.purse(@money, town, habit)
+    some(it) => result.gains_only(it.number, @fortune.purse(it.before, town, habit))
+  }
+
+  claim every coin in result.coins {
+    @money.issues.any(issue => issue.coin == coin and issue.spread.at(town) > 0)
+  }
+
+  drawn = @fortune.purse(@money, town, habit)
+  scattering = @scattering else return drawn
+  @fortune.purse(scattering.before, town, habit).after_scattering(scattering.number, drawn)
+}
+
 // What would come of approaching this person now.
 pub fn Reign.meeting(self, town: Town, errand: Errand, habit: Habit) -> Encounter {
   claim result.purse.town == town and result.purse.year == @money.year
   claim result.queen == @queen() and result.impostor == @impostor() and result.errand == errand
-  claim result.habit == habit and result.purse == @fortune.purse(@money, town, habit)
+  claim result.habit == habit and result.purse == @purse(town, habit)
 
-  purse = @fortune.purse(@money, town, habit)
+  purse = @purse(town, habit)
   Encounter { errand, habit, purse, queen: @queen(), impostor: @impostor() }
 }
 
@@ -210,12 +239,11 @@ pub fn Reign.play(edit self, move: Move) {
   }
 
   // Nobody is handed any penny but the chest's by a scattering, or loses one except for that.
-  claim if is_played and move == :scatter {
+  claim if is_played and move == :scatter and before.chest is some(number) {
     every habit: Habit {
-      held = before.meeting(@town, :command, habit).purse.coins
-      holds = @meeting(@town, :command, habit).purse.coins
-      holds.size == held.size
-        and every place, coin in holds { coin == held[place] or coin.number == before.chest }
+      if before.purse(@town, habit) returns held and @purse(@town, habit) returns holds {
+        holds.gains_only(number, held)
+      }
     }
   }
 
@@ -299,6 +327,7 @@ fn Reign.scatter(edit self) {
   proved require @stage == :in_town
 
   number = @chest else panic("the chest is empty")
+  @scattering = Scattering { number, before: @money }
   @money.scatter(number, @town, chest_size)
   @chest = none
 }
@@ -329,6 +358,7 @@ fn Reign.end_year(edit self) {
   proved require @stage is :in_town | :met
 
   if @town == capital { @chest = @money.issues.size - 1 }
+  @scattering = none
   @money.pass_year()
   @stage = :on_the_road
   if (@money.year - coronation) % years_per_issue != 0 { return }
