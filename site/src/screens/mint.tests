@@ -63,3 +63,11 @@ test "the mint reports a friend that was left to the impostor" {
     == "You left Nan Simnel unanswered, and lost the friendship of High Cold."
   expect standing(tab)[2] == "8 of 9"
 }
+
+test "a half-made portrait outlasts a reload" {
+  tab = open_reign(7)
+  tab.type("Nose", "20")
+  tab.type("Mouth", "1")
+  tab.reload()
+  expect Feature.all.map(feature => tab.value(feature.label)) == ["4", "2", "20", "1", "4"]
+}
