@@ -2,6 +2,7 @@
 import json
 import test_tabs { BrowserTab, css, open_tab }
 import ./pages { move_on, open_played, open_reign, standing }
+import ./rules/face { Feature }
 import ./rules/players { moves_until }
 import ./rules/reign { Stage }
 
@@ -70,4 +71,20 @@ test "a reign can begin and go on while storage is full, and is saved whole once
   tab.set_storage_full(false)
   tab.click("Approach the fishwife")
   expect stored(tab)?.moves.size == 3
+}
+
+test "whatever has been done on a screen is still there after a reload, and in another tab" {
+  set_time_limit(2m)
+  stage = each(Stage.minting, :on_the_road, :in_town, :met, :at_assize, :ended)
+  tab = open_played(7, 0, reign => reign.year() > 1510 and reign.stage == stage)
+
+  // This uses every slider, and the buttons that leave the player on the same screen.
+  for place in 0..tab.count(css("main input")) { tab.type(Feature.all[place].label, "{place * 5}") }
+
+  if tab.is_visible("Scatter them here") { tab.click("Scatter them here") }
+  if stage == :at_assize { move_on(tab) }
+  before = tab.screen()
+  expect open_tab("/").screen() == before
+  tab.reload()
+  expect tab.screen() == before
 }
