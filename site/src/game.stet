@@ -1,5 +1,6 @@
 // The game in progress, which is whatever the browser has saved.
 import storage
+import ./rules/face { Face }
 import ./rules/reign { Move }
 import ./rules/save { Saved }
 
@@ -7,6 +8,7 @@ live slot = storage.slot("penny", Saved {})
 
 pub live seed = @slot.value.seed
 pub live current = @slot.value.reign()
+pub live portrait = @slot.value.portrait
 
 // The most renown of any finished reign before this one.
 pub live earlier_best = @slot.value.earlier_best
@@ -24,4 +26,9 @@ pub fn play(move: Move) {
   reign = @current else return
   seen = @slot.value
   if reign.allows(move) { @slot.change(saved => saved.play(move, seen)) }
+}
+
+pub fn engrave(face: Face) {
+  seen = @slot.value
+  @slot.change(saved => saved.engrave(face, seen))
 }

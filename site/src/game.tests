@@ -88,3 +88,11 @@ test "whatever has been done on a screen is still there after a reload, and in a
   tab.reload()
   expect tab.screen() == before
 }
+
+test "a slider at a mint that was left open doesn't touch a later die" {
+  tab = open_reign(7)
+  newer = Saved { seed: 7, moves: moves_until(7, 0, it => it.year() == 1526) }
+  miss_a_save(tab, newer)
+  tab.type("Nose", "20")
+  expect stored(tab) == newer and standing(tab)[0] == "1526"
+}

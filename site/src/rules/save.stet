@@ -4,28 +4,51 @@
 // Every tab shares the one save, and a tab may be behind. So each change says what the player was
 // looking at, and is dropped if the save has gone on from there.
 import json { Json }
+import ./face { Face }
 import ./reign { Move, Reign }
 
-// There's no seed until the first coronation.
-pub data Saved { seed: u32? = none, moves: List<Move> = [], earlier_best: Int? = none }
+pub data Saved {
+  // There's no seed until the first coronation.
+  seed: u32? = none,
+  moves: List<Move> = [],
+  // What she has made of the die, if she's at the mint and has touched it.
+  portrait: Face? = none,
+  earlier_best: Int? = none,
+}
+
 pub Saved is Json
 
 pub fn Saved.reign(self) -> Reign? { @seed.map(seed => Reign.replay(seed, @moves)) }
 
+fn Saved.is_still_at(self, seen: Saved) -> Bool {
+  @seed == seen.seed and @moves == seen.moves
+}
+
 pub fn Saved.play(edit self, move: Move, seen: Saved) {
-  claim if old @seed == seen.seed and old @moves == seen.moves {
-    identical(self, Saved { ..old self, moves: old @moves + [move] })
+  claim if old @is_still_at(seen) {
+    identical(self, Saved { ..old self, moves: old @moves + [move], portrait: none })
   } else {
     identical(self, old self)
   }
 
-  if @seed == seen.seed and @moves == seen.moves { @moves.push(move) }
+  if not @is_still_at(seen) { return }
+  @moves.push(move)
+  @portrait = none
+}
+
+pub fn Saved.engrave(edit self, portrait: Face, seen: Saved) {
+  claim identical(
+    self,
+    if old @is_still_at(seen) { Saved { ..old self, portrait } } else { old self },
+  )
+
+  if @is_still_at(seen) { @portrait = portrait }
 }
 
 // Begins a new reign in place of the one whose seed is `after`.
 pub fn Saved.begin(edit self, seed: u32, after: u32?) {
   claim if old @seed == after {
-    @seed == seed and @moves.is_empty()
+    @seed == seed and @moves.is_empty() and @portrait is none
   } else {
     identical(self, old self)
   }
@@ -38,5 +61,5 @@ pub fn Saved.begin(edit self, seed: u32, after: u32?) {
     @earlier_best = max(reign.renown().total(), @earlier_best else Int.min_value())
   }
 
-  (@seed, @moves) = (seed, [])
+  self = Saved { seed, moves: [], portrait: none, earlier_best: @earlier_best }
 }

@@ -1,6 +1,7 @@
 // The mint, where the queen decides how she should look.
 import ../art/curves
 import ../art/penny { Cameo, Disc, Impostor }
+import ../game
 import ../rules/calendar { issue_count, queens_age }
 import ../rules/coinage { Coin }
 import ../rules/court
@@ -27,8 +28,8 @@ const engravers_greetings: [Str; issue_count] = [
 ]
 
 pub view Mint(reign: Reign) {
-  var portrait = reign.queen()
   live truth = reign.queen()
+  live portrait = game.portrait else @truth
   live number = reign.money.issues.size
   live fashion = reign.fortune.fashion(@number)
 
@@ -47,7 +48,7 @@ pub view Mint(reign: Reign) {
       <div class="segmented" role="group" aria-label="Manner">
         for manner in Manner.all {
           suggestion = court.flattered(@truth, manner.flattery)
-          <button aria-pressed={@portrait == suggestion} on.click={@portrait = suggestion}>
+          <button aria-pressed={@portrait == suggestion} on.click={game.engrave(suggestion)}>
             {manner.label}
           </button>
         }
@@ -58,7 +59,7 @@ pub view Mint(reign: Reign) {
           wear={@portrait.wear(feature)}
           truth={@truth.wear(feature)}
           is_in_fashion={feature == @fashion}
-          on.slide={@portrait = @portrait.retouched(feature, value)}
+          on.slide={game.engrave(@portrait.retouched(feature, value))}
         />
       }
       <p class="hint">"Each notch younger earns 1 renown, or 2 for the feature in fashion."</p>

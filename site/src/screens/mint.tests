@@ -71,3 +71,10 @@ test "a half-made portrait outlasts a reload" {
   tab.reload()
   expect Feature.all.map(feature => tab.value(feature.label)) == ["4", "2", "20", "1", "4"]
 }
+
+test "each sitting starts from the truth, whatever was struck at the last" {
+  tab = open_reign(7)
+  tab.click("A goddess")
+  while standing(tab)[0] != "1506" { pages.move_on(tab) }
+  expect tab.texts(css(".figures dd")) == ["100%", "+0"]
+}
