@@ -1,6 +1,6 @@
 // What happens to the save when the page and the storage disagree.
 import json
-import test_tabs { BrowserTab, css, open_tab }
+import test_tabs { BrowserTab, css, open_tab, role }
 import ./pages { move_on, open_played, open_reign, standing }
 import ./rules/face { Feature }
 import ./rules/players { moves_until }
@@ -95,4 +95,15 @@ test "a slider at a mint that was left open doesn't touch a later die" {
   miss_a_save(tab, newer)
   tab.type("Nose", "20")
   expect stored(tab) == newer and standing(tab)[0] == "1526"
+}
+
+test "a save that can't be read is reported, and isn't destroyed by the next reign" {
+  damaged = `{"seed":7,"moves":[{"strike":{"hair":99}}],"earlier_best":500}`
+  tab = open_tab("/")
+  expect tab.count(role(:alert)) == 0
+  tab.store(:local, "penny", damaged)
+  tab.reload()
+  expect tab.has_text(role(:alert), "couldn’t be read")
+  tab.click("Take the crown")
+  expect tab.stored(:local, "penny.unread") == damaged and tab.count(role(:alert)) == 0
 }
