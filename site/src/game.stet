@@ -6,6 +6,7 @@ import ./rules/save { Saved }
 
 live slot = storage.slot("penny", Saved {})
 
+pub live is_unreadable = @slot.is_unreadable
 pub live seed = @slot.value.seed
 pub live current = @slot.value.reign()
 pub live portrait = @slot.value.portrait

@@ -49,6 +49,11 @@ pub view Welcome() {
       "travel a realm that knows you only where the pennies still do. In thirty years, you’ll "
       "have to prove who you are."
     </p>
+    if game.is_unreadable {
+      <p class="hers" role="alert">
+        "Your saved reign couldn’t be read. Taking the crown begins a new one, and a new record."
+      </p>
+    }
     <button class="primary" on.click={game.begin(none)}>"Take the crown"</button>
     <p class="hint">"A reign takes about ten minutes, and is saved as you go."</p>
   </main>
