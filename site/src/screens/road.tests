@@ -57,3 +57,10 @@ test "each road is drawn once, from one of its towns to the other" {
     expect tab.count(css(".road.{road.grade.name}[d^='M {x} {y} '][d$=' {end_x} {end_y}']")) == 1
   }
 }
+
+test "after the last penny, the impostor has to be answered by the assize" {
+  (year, event) = each((1525, "the next penny"), (1527, "the Great Assize"))
+  tab = pages.open_played(7, 0, reign => reign.year() == year)
+  expect text_of(tab, ".realm .hers")
+    == "Leave the impostor unanswered until {event}, and you lose that town."
+}
