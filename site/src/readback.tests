@@ -26,6 +26,7 @@ test "every screen shows the reign as the rules have it, and every control makes
       "{reign.friends.size} of 9",
       "{reign.renown().total()}",
     ]
+    if reign.year() >= 1526 { expect not tab.screen().contains("next penny") }
     move = match reign.stage {
       :minting => sit(tab, reign, edit rng)
       :on_the_road => ride(tab, reign, edit rng)
