@@ -20,9 +20,7 @@ pub Saved is Json
 
 pub fn Saved.reign(self) -> Reign? { @seed.map(seed => Reign.replay(seed, @moves)) }
 
-fn Saved.is_still_at(self, seen: Saved) -> Bool {
-  @seed == seen.seed and @moves == seen.moves
-}
+fn Saved.is_still_at(self, seen: Saved) -> Bool { @seed == seen.seed and @moves == seen.moves }
 
 pub fn Saved.play(edit self, move: Move, seen: Saved) {
   claim if old @is_still_at(seen) {

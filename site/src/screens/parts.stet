@@ -1,12 +1,18 @@
 // Small pieces that several screens share.
 import icons { Icon }
 import ../game
+import ../rules/calendar { assize_year, years_per_issue }
 import ../rules/encounter { Errand }
 import ../rules/realm { Town }
 import ../rules/reign { Move }
 
 pub fn signed(number: Int) -> Text {
   if number < 0 { "−{number.abs()}" } else { "+{number}" }
+}
+
+// What will end this year's errands.
+pub fn next_event(year: Int) -> Str {
+  if year + years_per_issue >= assize_year { "the Great Assize" } else { "the next penny" }
 }
 
 // A screen's title takes the focus, so that the keyboard and a screen reader follow the game.

@@ -3,14 +3,14 @@ import icons { Icon }
 import ../art/landscape { Landscape }
 import ../art/penny { Cameo }
 import ../game
-import ../rules/calendar { assize_year, coronation, years_per_issue }
+import ../rules/calendar { coronation, years_per_issue }
 import ../rules/judgment { recognition }
 import ../rules/outlook { share_like_queen }
 import ../rules/realm { Town, capital }
 import ../rules/reign { Reign }
 import ./chest { Chest }
 import ./money { Issues, Till }
-import ./parts { ErrandIcon, MoveButton, Title, need }
+import ./parts { ErrandIcon, MoveButton, Title, need, next_event }
 
 pub view Road(reign: Reign) {
   var pointed_at: Town? = none
@@ -55,7 +55,7 @@ view Realm(reign: Reign, pointed_at: Town?) {
       "look like you. Hearts are friends, who will help you at the Great Assize."
       if reign.is_impostor_abroad() {
         <span class="hers">
-          " Leave the impostor unanswered until the next penny, and you lose that town."
+          " Leave the impostor unanswered until {next_event(reign.year())}, and you lose that town."
         </span>
       }
     </figcaption>
@@ -80,8 +80,7 @@ view Likenesses(reign: Reign) {
 
 fn deadline(year: Int) -> Text {
   left = years_per_issue - (year - coronation) % years_per_issue
-  event = if year + left == assize_year { "the Great Assize" } else { "the next penny" }
-  "{left.with_noun("year", "years")} until {event}."
+  "{left.with_noun("year", "years")} until {next_event(year)}."
 }
 
 view Destination(reign: Reign, town: Town) {

@@ -12,7 +12,7 @@ import ../tales/folk { person }
 import ../tales/tale { tale_for }
 import ./chest { Chest }
 import ./money { Issues, Till }
-import ./parts { ErrandIcon, MoveButton, Title }
+import ./parts { ErrandIcon, MoveButton, Title, next_event }
 
 pub view Arrival(reign: Reign) {
   live errand = reign.errands.get(reign.town)
@@ -54,7 +54,7 @@ pub view Scene(reign: Reign, errand: Errand?) {
       if errand is some(kind) {
         {tale_for(reign, reign.town, kind).setting}
       } else {
-        "Nobody here needs a queen until the next penny is struck. You admire the drains."
+        "Nobody here needs a queen until {next_event(reign.year())}. You admire the drains."
       }
     </p>
   </header>
