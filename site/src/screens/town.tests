@@ -61,3 +61,14 @@ test "a reload keeps what happened, and gives no second try" {
   tab.reload()
   expect tab.screen() == before
 }
+
+test "before a dispute, the page doesn't make a losing penny look like a winning one" {
+  tab = pages.open_played(9, 25, reign => {
+    reign.stage == :in_town and reign.errands.get(reign.town) == :dispute
+  })
+
+  expect tab.texts(css(".seen"))[0] == "You glimpse one that’s 82% like you, and 89% like her"
+  expect tab.count(css(".glimpse.passes")) == 0
+  expect text_of(tab, ".goal")
+    == "You both claim the crown. Each is matched to her best penny in the purse, and the closer match wins."
+}
