@@ -113,10 +113,15 @@ fn visit(tab: BrowserTab, reign: Reign, edit rng: random.Rng) -> Move {
     return :ride_on
   }
 
+  // A penny glows if she'd be known by it, except in a dispute, where that counts for nothing.
+  glimpsed = Habit.all.map(habit => reign.meeting(reign.town, errand, habit).purse.coins[0])
+  passing = glimpsed.count(coin => likeness(coin.portrait, reign.queen()) >= 80)
+  expect tab.count(css(".passes")) == if errand == :dispute { 0 } else { passing }
+
   for place, habit in Habit.all {
     candidate = ".candidate:nth-of-type({place + 1})"
     expect text_of(tab, "{candidate} .hint") == habit.label
-    expect_penny(tab, candidate, reign.meeting(reign.town, errand, habit).purse.coins[0])
+    expect_penny(tab, candidate, glimpsed[place])
   }
 
   place = rng.below(3)
