@@ -29,10 +29,10 @@ pub view Till(money: Coinage, town: Town) {
 }
 
 // Every issue so far, with its likeness today.
-pub view Issues(reign: Reign) {
+pub view Issues(reign: Reign, marks_passing: Bool = true) {
   <ol class="issues" aria-label="How like you each penny is today">
     for issue in reign.money.issues key issue.coin.number {
-      <li class.passes={passes_for(issue.coin, reign.queen())}>
+      <li class.passes={marks_passing and passes_for(issue.coin, reign.queen())}>
         <Penny coin={issue.coin}/>
         <small>"{issue.coin.year}"</small>
         <strong>"{likeness(issue.coin.portrait, reign.queen())}%"</strong>

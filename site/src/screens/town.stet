@@ -28,7 +28,7 @@ pub view Arrival(reign: Reign) {
         <Till money={reign.money} town={reign.town}/>
         <p><b>"{share_like_queen(reign, reign.town)} in 100"</b> " pennies here look like you."</p>
       </div>
-      if @errand == :dispute { <Issues reign={reign}/> }
+      if @errand == :dispute { <Issues reign={reign} marks_passing={false}/> }
       <Chest reign={reign}/>
     </aside>
     if @errand is some(errand) {
@@ -67,7 +67,7 @@ pub fn headwear_for(errand: Errand?) -> Headwear {
 table goal(errand: Errand) -> Str {
   :overhear => "Nobody tells a queen the truth. Pick someone whose pennies don’t look like you."
   :command  => "Only a queen will be obeyed. Pick someone with a penny that looks like you."
-  :dispute  => "You both claim the crown. Whoever is closer to any one penny in the purse wins."
+  :dispute  => "You both claim the crown. Each is matched to her best penny in the purse, and the closer match wins."
 }
 
 view Candidate(meeting: Encounter) {
@@ -84,7 +84,10 @@ view Candidate(meeting: Encounter) {
     <span class="clues" id="purse-{meeting.habit.name}">
       <span class="hint">{meeting.habit.label}</span>
       if meeting.purse.coins.first() is some(coin) {
-        <span class="glimpse" class.passes={passes_for(coin, meeting.queen)}>
+        <span
+          class="glimpse"
+          class.passes={meeting.errand != :dispute and passes_for(coin, meeting.queen)}
+        >
           <Penny coin={coin}/>
           for _ in 1..meeting.purse.coins.size {
             <span class="unseen" aria-hidden="true">"?"</span>
