@@ -2,6 +2,7 @@ import json
 import test_tabs { css, open_tab, wait }
 import ./pages { open_played, open_reign, play_to_the_end, standing, text_of, true_penny }
 import ./rules/players { moves_until }
+import ./rules/reign { Stage }
 import ./rules/save { Saved }
 
 with test_tabs
@@ -94,6 +95,14 @@ test "on a phone, each screen fits and starts at the top" {
     tab.click(step)
     expect tab.bounding_box(css(".top-bar")).y == 0.0
   }
+}
+
+test "on the narrowest phone, nothing spills out of any screen's panels" {
+  set_time_limit(2m)
+  stage = each(Stage.minting, :on_the_road, :in_town, :met, :at_assize, :ended)
+  tab = open_played(7, 25, reign => reign.year() >= 1526 and reign.stage == stage)
+  tab.resize(320, 568)
+  expect not tab.overflows_horizontally(css("html, .panel"))
 }
 
 test "no run of clicks breaks the page" {
