@@ -73,6 +73,8 @@
     gap: 14px;
   }
 
+  .tools { padding-inline: 12px; }
+  .tools .segmented button { font-size: 0.9rem; }
   .mint figcaption { font-size: 0.85rem; }
   .mirror, .die { align-self: end; }
   .die figcaption, .mirror figcaption { min-height: 2.9em; }

@@ -90,9 +90,9 @@
   .setting, .outcome .speech { font-size: 1.08rem; }
   .town { grid-template-columns: minmax(0, 1fr); gap: 14px; }
   .faces { grid-auto-columns: 68px; }
-  .stake { grid-template-columns: auto 1fr; align-items: center; gap: 12px; padding: 12px; }
-  .local-money { grid-template-columns: 60px 1fr; }
-  .stake :is(.chest, .issues) { grid-column: 1 / -1; }
+  .stake { display: flex; flex-wrap: wrap; align-items: center; gap: 12px; padding: 12px; }
+  .local-money { flex: 1 1 min-content; grid-template-columns: 60px 1fr; }
+  .stake :is(.chest, .issues) { flex-basis: 100%; }
   .folk { grid-template: none / minmax(0, 1fr); gap: 10px; }
   .folk .candidate { grid-template-columns: 104px 1fr; align-items: center; gap: 0 16px; justify-items: start; padding: 12px; text-align: start; }
   .candidate .cameo { grid-row: span 2; width: 100%; }
