@@ -11,6 +11,24 @@ where the pennies still look like you.
 
 It's written in Stet, whose pages are experimental. It has been tried only in Chromium.
 
+## Questions for the owner
+
+The brief doesn't settle these. The figures are for 100 seeds and the tests' computer player, who can
+see into purses.
+
+- **Should early vanity cost more?** A queen who is a goddess on five pennies, and puts her face of
+  1531 on the sixth, keeps the crown 94 times. She averages 505 renown, and an honest queen 388.
+- **Should a lost reign set the record?** A queen who is always a goddess always loses the crown, and
+  still averages 488.
+- **Should people remember pennies?** The brief says "coins that they have handled". Here those are
+  the three in a purse, which is dealt afresh each year, so someone who knew her last year may not now.
+- **Should a witness weigh the whole purse?** Only each claimant's best penny counts, so the queen can
+  be closer to two of the three and lose.
+- **Should a queen who made herself older have her own epitaph?** Six pennies of a crone earn "the
+  Well-Preserved".
+- **Should saves outlast a change to the rules?** A save is a seed and moves, with no version, so it's
+  played back by today's rules. A browser that's killed can also lose its last minute of saves.
+
 ## How to play
 
 1. **At the mint,** every five years, adjust five features of your portrait. A chart shows the years
@@ -23,7 +41,9 @@ It's written in Stet, whose pages are experimental. It has been tried only in Ch
 5. **From 1511** a young impostor, Nan Simnel, claims towns. In 1531 each town sends a witness to the
    Great Assize, and they decide which of you is queen.
 
-The reign is saved in the browser after every move.
+The reign is saved in the browser after every move, and so is a half-made portrait. Every tab plays
+the same reign, and a press in one that has fallen behind only brings it up to date. If the save
+can't be read, the first screen says so.
 
 ## The rules that it keeps
 
@@ -35,7 +55,8 @@ These hold for every seed and every move, in the code under site/src/rules.
   when one of those pennies is at least 80% like it. An order is obeyed exactly when they do, and the
   truth is overheard exactly when they don't. In a town, the queen is judged as she looks that year,
   by the purse of the person that she chose, from that town and year.
-- **A purse holds only pennies of issues that are in its town.**
+- **A purse holds only pennies of issues that are in its town,** and no town ever runs out. That a
+  purse gets all three of its pennies is checked on every draw.
 - **No penny is anywhere before its issue,** or sooner than it could have come from the mint at one
   road a year. That covers towns, purses and the queen's chest.
 - **Pennies travel along roads.** Only the mint, trade and the chest change what a town holds. The
@@ -44,7 +65,8 @@ These hold for every seed and every move, in the code under site/src/rules.
   penny is made or lost. The queen, who carries the chest, moves only along roads.
 - **The chest** is filled with the newest issue by every year in Crownbridge, and by nothing else. It
   keeps that issue until it's filled again or scattered. Scattering empties it, and adds one chestful
-  of that issue to the town where she is, and nothing anywhere else.
+  of that issue to the town where she is, and nothing anywhere else. Each penny in that town's purses
+  either stays, or is changed for one of the chest's issue.
 - **A penny bears exactly the portrait that she approved,** and is never redrawn.
 - **A witness backs the closer likeness:** the claimant who is more like some penny in the purse than
   the other is like any. Being the true queen is no help, and nobody who holds her exact portrait
@@ -66,24 +88,28 @@ These hold for every seed and every move, in the code under site/src/rules.
 - **The figures that she plans by.** The mint's forecast is the portrait's true likeness in each year
   that's left. A town's share of pennies like her is 0 exactly when none of them passes for her, and
   100 only when all do. The penny that stands for a town is its commonest.
+- **The save.** A move or a portrait is saved exactly when the seed and moves are still the ones that
+  the player saw. A new reign replaces only the one that she chose to leave, and never lowers the
+  record.
 
 ### Where the proofs stop
 
 - They stop at the page. That a button makes the right move, that a screen draws what the rules say,
-  and that a save plays back as the same reign are only tested.
+  that the save is told what the player saw, and that it plays back as the same reign are only tested.
 - They take the map and the amounts from the code: which roads there are, their traffic, the share
   that's melted, the new metal and the size of the chest. The tests have their own copy of each.
-- They say which pennies a purse may hold, and not how many or how likely each is. An empty purse would
-  satisfy them.
-- They're about calls that return. That no move panics is only tested: the compiler guards the sums
-  and indexes that it can't prove safe, and checks those as the game runs.
+- They say which pennies a purse may hold, and not how likely each is. A scattering that reached no
+  purse would satisfy them.
+- They're about calls that return, and most assume that a purse can be drawn. That no move panics is
+  only tested: the compiler guards the sums and indexes that it can't prove safe, and checks those as
+  the game runs.
 
 ### Only tested
 
 - That pennies do spread, how fast, and that old ones linger in the hills.
-- That a purse has three pennies, drawn by its town's mix, and that spenders hold newer ones than
-  hoarders do.
-- How many towns have each kind of errand, the fashions, renown, epitaphs and the best record.
+- That a purse is drawn by its town's mix, that spenders hold newer pennies than hoarders do, and who
+  picks up scattered ones.
+- How many towns have each kind of errand, the fashions, renown, epitaphs and what sets the record.
 - A town's share of pennies like her, when it's between 0 and 100, and the years in which the mint says
   that a penny will pass.
 - That a seed deals the same reign as before, and that moves are saved in the same words. Saved reigns
@@ -112,7 +138,7 @@ These hold for every seed and every move, in the code under site/src/rules.
 | In site/src | What it has |
 |-|-|
 | rules/ | The game, with no vars or views, and all the claims. Start at reign.stet |
-| game.stet | The saved seed and moves, from which the reign is played again |
+| game.stet | The browser's copy of the save, from which the reign is played again |
 | screens/ | A view for each stage of a reign, with its page tests |
 | art/ | The faces, the pennies and the map |
 | tales/ | What people say |
