@@ -88,6 +88,8 @@ pub fn Coinage.pass_year(edit self) {
   }
 
   @issues = @issues.map(issue => Issue { coin: issue.coin, spread: issue.spread.after_a_year() })
+  prove @issues.sum(issue => issue.spread.at(capital))
+    == (old @issues).map(issue => issue.spread.after_a_year()).sum(spread => spread.at(capital))
   @year += 1
   @recoin()
 }
@@ -104,9 +106,12 @@ pub fn Coinage.scatter(edit self, number: Size, town: Town, pennies: Pennies) {
 
 fn Coinage.recoin(edit self) {
   melted: Pennies = @issues.sum(issue => issue.due_for_melting())
+  spec in_capital = @issues.sum(issue => issue.spread.at(capital))
   @issues = @issues.map(issue => issue.melted_down())
+  prove @issues.sum(issue => issue.spread.at(capital)) == in_capital - melted
   edit newest = @issues[@issues.size - 1].spread
   newest.set(capital, newest.at(capital) + melted + new_metal)
+  prove @issues.sum(issue => issue.spread.at(capital)) == in_capital + new_metal
 }
 
 fn Issue.due_for_melting(self) -> Pennies { @spread.at(capital) * recoinage / 100 }
