@@ -1,6 +1,6 @@
 // Simple players, for tests that need a reign played to some point.
 import ./court { flattered }
-import ./face { Percent }
+import ./face { Face, Percent }
 import ./purse { Habit }
 import ./realm { Town }
 import ./reign { Move, Reign, Stage }
@@ -42,4 +42,29 @@ pub fn moves_until(seed: u32, flattery: Percent, is_done: fn(Reign) -> Bool) -> 
 
 pub fn whole_reign(seed: u32, flattery: Percent) -> Reign {
   Reign.replay(seed, moves_until(seed, flattery, _ => false))
+}
+
+// The moves of a queen who spends each year where `town_in` says, approaches whoever takes whatever
+// comes, and never scatters.
+pub fn moves_by_plan(
+  seed: u32,
+  portrait_in: fn(Reign) -> Face,
+  town_in: fn(Int) -> Town,
+  is_done: fn(Reign) -> Bool,
+) -> List<Move> {
+  var reign = Reign(seed), moves = List<Move>()
+  while reign.stage != :ended and not is_done(reign) {
+    move: Move = match reign.stage {
+      :minting => :strike(portrait_in(reign))
+      :on_the_road => :travel(town_in(reign.year()))
+      :in_town if reign.errands.has(reign.town) => :approach(:earner)
+      else => next_move(reign, 0)
+    }
+
+    expect reign.allows(move)
+    reign.play(move)
+    moves.push(move)
+  }
+
+  moves
 }

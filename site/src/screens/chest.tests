@@ -1,5 +1,7 @@
 import test_tabs { css }
 import ../pages { open_reign, text_of, true_penny }
+import ../rules/players { moves_by_plan }
+import ../rules/realm { Town }
 
 with test_tabs
 
@@ -16,4 +18,23 @@ test "pennies carried from the capital make a town know her" {
   expect text_of(tab, ".local-money b") == "73 in 100"
   expect text_of(tab, ".chest p").starts_with("Your chest is empty.")
   expect not tab.is_visible("Scatter them here") and tab.count(css(".candidate")) == 3
+}
+
+test "the first penny can be scattered in High Cold under the last, and the page reloads" {
+  way = [Town.crownbridge, :fleecing, :tinhollow]
+  moves = moves_by_plan(
+    7,
+    reign => reign.queen(),
+    year => way.get(year - 1501) else :high_cold,
+    reign => reign.year() == 1526 and reign.stage == :in_town,
+  )
+
+  tab = open_reign(7, moves)
+  expect text_of(tab, ".chest p").starts_with("Your chest holds 600 pennies of 1501")
+  expect text_of(tab, ".local-money b") == "17 in 100"
+  tab.click("Scatter them here")
+  expect text_of(tab, ".local-money b") == "10 in 100"
+  before = tab.screen()
+  tab.reload()
+  expect tab.screen() == before
 }
