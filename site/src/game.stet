@@ -1,4 +1,9 @@
 // The game in progress, which is whatever the browser has saved.
+
+// A move is saved before it's played, so one that panicked would do so again on every load. This
+// covers all that's imported from here too.
+must not panic
+
 import storage
 import ./rules/face { Face }
 import ./rules/reign { Move }

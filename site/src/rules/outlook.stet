@@ -1,4 +1,6 @@
 // Figures that help the queen to plan. None of them decides anything.
+must not panic
+
 import ./calendar { Year, assize_year }
 import ./face { Face, Percent, likeness }
 import ./coinage { Coin, Coinage }

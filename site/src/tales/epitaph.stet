@@ -1,4 +1,6 @@
 // How history remembers a reign.
+must not panic
+
 import ../rules/face { Face, likeness }
 import ../rules/reign { Move, Reign }
 
