@@ -51,12 +51,14 @@ can't be read, the first screen says so.
 
 These hold for every seed and every move, in the code under site/src/rules.
 
+- **No move or replay panics,** whatever the save holds. Nor does working out her renown, her epitaph
+  or the figures that she plans by.
 - **People judge a face only against the pennies in their purse.** Someone recognizes a face exactly
   when one of those pennies is at least 80% like it. An order is obeyed exactly when they do, and the
   truth is overheard exactly when they don't. In a town, the queen is judged as she looks that year,
   by the purse of the person that she chose, from that town and year.
-- **A purse holds only pennies of issues that are in its town,** and no town ever runs out. That a
-  purse gets all three of its pennies is checked on every draw.
+- **A purse holds only pennies of issues that are in its town,** and no town ever runs out. The
+  random draw always succeeds, so every purse has its three pennies.
 - **No penny is anywhere before its issue,** or sooner than it could have come from the mint at one
   road a year. That covers towns, purses and the queen's chest.
 - **Pennies travel along roads.** Only the mint, trade and the chest change what a town holds. The
@@ -100,9 +102,8 @@ These hold for every seed and every move, in the code under site/src/rules.
   that's melted, the new metal and the size of the chest. The tests have their own copy of each.
 - They say which pennies a purse may hold, and not how likely each is. A scattering that reached no
   purse would satisfy them.
-- They're about calls that return, and most assume that a purse can be drawn. That no move panics is
-  only tested: the compiler guards the sums and indexes that it can't prove safe, and checks those as
-  the game runs.
+- That drawing a screen doesn't panic is only tested. There the compiler guards the sums and indexes
+  that it can't prove safe, and checks those as the game runs.
 
 ### Only tested
 

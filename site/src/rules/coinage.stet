@@ -1,12 +1,12 @@
 // All the money in the realm. Other files can change it only by the methods here.
-import ./calendar { coronation }
+import ./calendar { Year, assize_year, coronation, issue_count }
 import ./face { Face }
-import ./realm { Town, capital }
-import ./trade { Pennies, Spread }
+import ./realm { Town, capital, town_count }
+import ./trade { Pennies, Spread, most_pennies }
 
 // The late queen left the realm short of coin, so the mint strikes some from new metal too.
-const inheritance_per_town = 300
-const new_metal = 400
+pub const inheritance_per_town = 300
+pub const new_metal = 400
 
 // The percentage of the capital's pennies that the mint melts down and strikes again, at each
 // issue and at the end of each year. It reaches no other town, which is why old pennies linger.
@@ -29,8 +29,9 @@ pub spec fn Coin.can_reach(self, town: Town, year: Int) -> Bool {
 
 pub data Issue { coin: Coin, spread: Spread }
 
-pub type Coinage { pub readonly year: Int, pub readonly issues: List<Issue> }
-  claim @issues.size > 0
+pub type Coinage { pub readonly year: Year, pub readonly issues: List<Issue> }
+  claim 0 < @issues.size <= issue_count + 1
+  claim @total() <= most_pennies
   claim every number, issue in @issues { issue.coin.number == number and issue.coin.year <= @year }
   // No penny is anywhere before its issue, or sooner than the roads could have brought it there.
   claim every issue in @issues {
@@ -46,6 +47,7 @@ pub type Coinage { pub readonly year: Int, pub readonly issues: List<Issue> }
 pub fn Coinage.new() -> Coinage {
   claim result.year == coronation and result.coins() == [mothers_coin]
   claim every town: Town { result.pennies_in(town) == inheritance_per_town }
+  claim result.total() == town_count * inheritance_per_town
 
   Coinage {
     year: coronation,
@@ -56,12 +58,28 @@ pub fn Coinage.new() -> Coinage {
 // The design of every issue so far.
 pub spec fn Coinage.coins(self) -> [Coin] { @issues.map(issue => issue.coin) }
 
+// Every penny in every town.
+pub spec fn Coinage.total(self) -> Int { total_of(@issues) }
+
+spec fn total_of(issues: [Issue]) -> Int {
+  claim every issue in issues { issue.spread.total() <= result }
+
+  issues.sum(issue => issue.spread.total())
+}
+
 pub fn Coinage.newest(self) -> Coin { @issues[@issues.size - 1].coin }
 
-pub fn Coinage.pennies_in(self, town: Town) -> Int { @issues.sum(issue => issue.spread.at(town)) }
+pub fn Coinage.pennies_in(self, town: Town) -> Int {
+  claim never panics
+  claim result <= most_pennies
+
+  proof sum_le(@issues, issue => issue.spread.at(town), issue => issue.spread.total())
+  @issues.sum(issue => issue.spread.at(town))
+}
 
 pub fn Coinage.strike(edit self, portrait: Face) {
-  claim @year == old @year
+  proved require @issues.size <= issue_count and @total() + new_metal <= most_pennies
+  claim @year == old @year and @total() == old @total() + new_metal
   claim @newest() == Coin { number: old @issues.size, year: @year, portrait }
   claim every town: Town {
     town == capital or @issues[@issues.size - 1].spread.at(town) == 0
@@ -73,10 +91,13 @@ pub fn Coinage.strike(edit self, portrait: Face) {
 
   coin = Coin { number: @issues.size, year: @year, portrait }
   @issues.push(Issue { coin, spread: Spread.even(0) })
+  prove @total() == old @total()
   @recoin()
 }
 
 pub fn Coinage.pass_year(edit self) {
+  proved require @year < assize_year and @total() + new_metal <= most_pennies
+  claim @total() == old @total() + new_metal
   claim @year == old @year + 1 and @coins() == old @coins()
   claim @follows_a_year(old self)
 
@@ -90,6 +111,7 @@ pub fn Coinage.pass_year(edit self) {
   @issues = @issues.map(issue => Issue { coin: issue.coin, spread: issue.spread.after_a_year() })
   prove @issues.sum(issue => issue.spread.at(capital))
     == (old @issues).map(issue => issue.spread.after_a_year()).sum(spread => spread.at(capital))
+  prove @issues.sum(issue => issue.spread.total()) == old @total()
   @year += 1
   @recoin()
 }
@@ -97,6 +119,8 @@ pub fn Coinage.pass_year(edit self) {
 // Puts pennies that the queen has brought with her into a town's hands.
 pub fn Coinage.scatter(edit self, number: Size, town: Town, pennies: Pennies) {
   proved require number < @issues.size and @issues[number].coin.can_reach(town, @year)
+  proved require @total() + pennies <= most_pennies
+  claim @total() == old @total() + pennies
   claim @year == old @year and @coins() == old @coins()
   claim @follows_a_scattering(old self, number, town, pennies)
 
@@ -105,18 +129,37 @@ pub fn Coinage.scatter(edit self, number: Size, town: Town, pennies: Pennies) {
 }
 
 fn Coinage.recoin(edit self) {
+  proved require @total() + new_metal <= most_pennies
+  claim @total() == old @total() + new_metal
+  claim @year == old @year and @issues.size == old @issues.size
+  claim every number, issue in old @issues { @issues[number].coin == issue.coin }
+  claim @is_recoined_from((old @issues).map(issue => issue.spread))
+
+  proof sum_le(@issues, issue => issue.due_for_melting(), issue => issue.spread.total())
   melted: Pennies = @issues.sum(issue => issue.due_for_melting())
   spec in_capital = @issues.sum(issue => issue.spread.at(capital))
   @issues = @issues.map(issue => issue.melted_down())
   prove @issues.sum(issue => issue.spread.at(capital)) == in_capital - melted
+  prove @issues.sum(issue => issue.spread.total()) == old @total() - melted
+  prove @issues[@issues.size - 1].spread.total() <= total_of(@issues)
   edit newest = @issues[@issues.size - 1].spread
-  newest.set(capital, newest.at(capital) + melted + new_metal)
+  held = newest.at(capital)
+  prove held <= most_pennies and melted <= most_pennies
+  newest.set(capital, held + melted + new_metal)
   prove @issues.sum(issue => issue.spread.at(capital)) == in_capital + new_metal
+  prove @issues.sum(issue => issue.spread.total()) == old @total() + new_metal
 }
 
-fn Issue.due_for_melting(self) -> Pennies { @spread.at(capital) * recoinage / 100 }
+fn Issue.due_for_melting(self) -> Pennies {
+  proved require @spread.total() <= most_pennies
+
+  @spread.at(capital) * recoinage / 100
+}
 
 fn Issue.melted_down(self) -> Issue {
+  proved require @spread.total() <= most_pennies
+  claim result.spread.total() == @spread.total() - @due_for_melting()
+
   var spread = @spread
   spread.set(capital, spread.at(capital) - @due_for_melting())
   Issue { coin: @coin, spread }

@@ -34,7 +34,11 @@ pub fn Encounter.outcome(self) -> Outcome {
   }
 }
 
-pub fn Encounter.renown(self) -> Int { renown_for(@errand, @outcome()) }
+pub fn Encounter.renown(self) -> Int {
+  claim -10 <= result <= 20
+
+  renown_for(@errand, @outcome())
+}
 
 pub table renown_for(errand: Errand, outcome: Outcome) -> Int {
   :dispute | :won  => 20

@@ -24,6 +24,7 @@ pub type Fortune {
       and @impostor.last.wear(feature) <= 4
       and @queen.last.wear(feature) >= 13
   }
+  claim @fashions.size > 0
 
 pub fn Fortune.new(seed: u32) -> Fortune {
   var rng = random.new(seed)
@@ -60,6 +61,7 @@ pub fn Fortune.errands(self, issue: Size) -> List<Errand> {
 }
 
 pub fn Fortune.purse(self, money: Coinage, town: Town, habit: Habit) -> Purse {
+  claim never panics
   claim result.town == town and result.year == money.year
   claim every coin in result.coins {
     money.issues.any(issue => issue.coin == coin and issue.spread.at(town) > 0)

@@ -7,6 +7,7 @@ import ./coinage { Coin, Coinage }
 import ./judgment { passes_for, recognition }
 import ./realm { Town }
 import ./reign { Reign }
+import ./trade { most_pennies }
 
 pub data Forecast { key year: Year, likeness: Percent }
 
@@ -64,13 +65,18 @@ pub fn share_like_queen(reign: Reign, town: Town) -> Percent {
 }
 
 pub fn share_of(money: Coinage, town: Town, counts: fn(Coin) -> Bool) -> Percent {
+  proof sum_le(
+    money.issues,
+    issue => if counts(issue.coin) { issue.spread.at(town) } else { 0 },
+    issue => issue.spread.total(),
+  )
   part = money.issues.sum(issue => if counts(issue.coin) { issue.spread.at(town) } else { 0 })
   percent(part, money.pennies_in(town))
 }
 
 // Players take 0% and 100% for certainties, so nothing else is rounded to them.
 fn percent(part: Int, whole: Int) -> Percent {
-  require 0 <= part <= whole
+  require 0 <= part <= whole <= most_pennies
   claim (result == 0) == (part == 0)
   claim (result == 100) == (0 < part == whole)
 

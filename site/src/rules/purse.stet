@@ -1,8 +1,10 @@
 // The pennies that one person has handled.
 import json { Json }
 import random
+import ./calendar { issue_count }
 import ./coinage { Coin, Coinage }
 import ./realm { Town }
+import ./trade { most_pennies }
 
 pub const purse_size = 3
 
@@ -30,14 +32,24 @@ pub fn Purse.new(money: Coinage, town: Town, habit: Habit, edit rng: random.Rng)
 
   present = money.issues.filter(issue => issue.spread.at(town) > 0)
   weights = present.map(issue => F64(issue.spread.at(town)))
+  prove every issue in present { 1 <= issue.spread.at(town) <= most_pennies }
   var coins = List<Coin>()
   for _ in 0..purse_size {
-    first = rng.weighted(weights) else panic("no town runs out of pennies")
-    second = rng.weighted(weights) else panic("no town runs out of pennies")
+    (first, second) = (draw(weights, edit rng), draw(weights, edit rng))
     coins.push(present[habit.keeps(first, second)].coin)
   }
 
   Purse { town, year: money.year, coins }
+}
+
+// A draw fails if its weights add up to nothing or to infinity, which these can't.
+fn draw(weights: [F64], edit rng: random.Rng) -> Int {
+  proved require 1 <= weights.size <= issue_count + 1
+  proved require every weight in weights { 1.0 <= weight <= F64(most_pennies) }
+  claim never panics
+  claim 0 <= result < weights.size
+
+  rng.weighted(weights) else never
 }
 
 // This purse, once an issue has been scattered in its town. `offered` is what its owner would draw

@@ -79,6 +79,12 @@ pub type Reign {
     sitting(@money.issues.size - 1) <= @money.year < sitting(@money.issues.size)
   }
   claim every number in 1..@money.issues.size { @money.issues[number].coin.year == sitting(number) }
+  // The realm gains new metal at each issue and in each year, and at most one chestful a year.
+  claim @money.total()
+    <= town_count * coinage.inheritance_per_town
+      + coinage.new_metal * (@money.issues.size - 1)
+      + (coinage.new_metal + chest_size) * (@money.year - coronation)
+      + (if @scattering is none { 0 } else { chest_size })
   // No errand is left over at the mint or the assize, and the impostor claims no town before 1511.
   claim if @stage is :minting | :at_assize | :ended { @errands.is_empty() }
   claim every _, errand in @errands { errand != :dispute or @money.year >= 1511 }
@@ -139,6 +145,7 @@ pub fn Reign.is_impostor_abroad(self) -> Bool {
 
 // What this person has in their purse now.
 fn Reign.purse(self, town: Town, habit: Habit) -> Purse {
+  claim never panics
   claim result.town == town and result.year == @money.year
   claim match @scattering {
     none => result == @fortune.purse(@money, town, habit)
@@ -156,6 +163,7 @@ fn Reign.purse(self, town: Town, habit: Habit) -> Purse {
 
 // What would come of approaching this person now.
 pub fn Reign.meeting(self, town: Town, errand: Errand, habit: Habit) -> Encounter {
+  claim never panics
   claim result.purse.town == town and result.purse.year == @money.year
   claim result.queen == @queen() and result.impostor == @impostor() and result.errand == errand
   claim result.habit == habit and result.purse == @purse(town, habit)
@@ -324,7 +332,7 @@ fn Reign.strike(edit self, portrait: Face) {
 }
 
 fn Reign.scatter(edit self) {
-  proved require @stage == :in_town
+  proved require @allows(:scatter)
 
   number = @chest else panic("the chest is empty")
   @scattering = Scattering { number, before: @money }
@@ -333,7 +341,7 @@ fn Reign.scatter(edit self) {
 }
 
 fn Reign.approach(edit self, habit: Habit) {
-  proved require @stage == :in_town
+  proved require @allows(:approach(habit))
 
   // She is judged as she looks today, by a purse from the town where she is.
   claim @encounters.last() is some(met)
@@ -392,17 +400,30 @@ pub fn Reign.tally(self) -> Tally {
 }
 
 // The queen's own pennies, without her mother's.
-pub fn Reign.own_coins(self) -> List<Coin> { @money.issues[1..].map(issue => issue.coin) }
+pub fn Reign.own_coins(self) -> List<Coin> {
+  claim result.size == @money.issues.size - 1
+  claim every coin in result { coronation <= coin.year <= assize_year }
+
+  @money.issues[1..].map(issue => issue.coin)
+}
 
 pub fn Reign.delight_in(self, coin: Coin) -> Int {
+  proved require coronation <= coin.year <= assize_year
+  claim never panics
+  claim -120 <= result <= 120
+
   court.delight(@fortune.queen_in(coin.year), coin.portrait, @fortune.fashion(coin.number))
 }
 
-pub data Renown { portraits: Int, errands: Int, crown: Int }
+pub type Renown { pub readonly portraits: Int, pub readonly errands: Int, pub readonly crown: Int }
+  // The total can't overflow.
+  claim @portraits.abs() + @errands.abs() + @crown.abs() <= Int.max_value()
 
 pub fn Renown.total(self) -> Int { @portraits + @errands + @crown }
 
 pub fn Reign.renown(self) -> Renown {
+  proof sum_bounds(@own_coins(), coin => @delight_in(coin), -120, 120)
+  proof sum_bounds(@encounters, encounter => encounter.renown(), -10, 20)
   Renown {
     portraits: @own_coins().sum(coin => @delight_in(coin)),
     errands: @encounters.sum(encounter => encounter.renown()),

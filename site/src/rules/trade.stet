@@ -3,16 +3,30 @@ import ./realm { Road, Town, are_neighbors, roads, town_count }
 
 pub type Pennies = Int where it >= 0
 
+// No reign has this many, which is how the prover knows that no sum of pennies overflows.
+pub const most_pennies = 1_000_000
+
 // How many pennies of one issue are in each town.
 pub type Spread { counts: [Pennies; town_count] }
 
-pub fn Spread.even(pennies: Pennies) -> Spread { Spread { counts: [pennies; town_count] } }
+pub fn Spread.even(pennies: Pennies) -> Spread {
+  claim result.total() == town_count * pennies
+
+  Spread { counts: [pennies; town_count] }
+}
 
 pub fn Spread.at(self, town: Town) -> Pennies { @counts[Int(town)] }
 
-spec fn Spread.total(self) -> Int { @counts.sum() }
+pub spec fn Spread.total(self) -> Int {
+  opaque
+
+  claim every town: Town { 0 <= @at(town) <= result }
+
+  @counts.sum()
+}
 
 pub fn Spread.set(edit self, town: Town, pennies: Pennies) {
+  claim @total() == old @total() - old @at(town) + pennies
   claim every other: Town {
     @at(other) == (if other == town { pennies } else { old @at(other) })
   }
@@ -21,6 +35,9 @@ pub fn Spread.set(edit self, town: Town, pennies: Pennies) {
 }
 
 pub fn Spread.after_a_year(self) -> Spread {
+  proved require @total() <= most_pennies
+  claim never panics
+
   // Trade neither makes nor loses a penny.
   claim result.total() == @total()
 
@@ -56,6 +73,8 @@ spec fn Spread.brought_by(self, road: Road, town: Town) -> Int {
 }
 
 fn Spread.carry(edit self, from: Town, to: Town, load: Pennies) {
+  proved require load <= @at(from) and @total() <= most_pennies
+
   @counts[Int(from)] -= load
   @counts[Int(to)] += load
 }

@@ -8,11 +8,15 @@ pub data Epitaph { title: Text, words: Text }
 
 // The average likeness of her pennies to her face when each was struck.
 pub fn candor(reign: Reign) -> Int {
+  require reign.money.issues.size > 1
+
   coins = reign.own_coins()
   coins.sum(coin => likeness(coin.portrait, reign.fortune.queen_in(coin.year))) / coins.size
 }
 
 pub fn epitaph(reign: Reign) -> Epitaph {
+  require reign.stage == :ended
+
   (title, words) = remembered_as(reign.tally().keeps_crown(), reign.renown().total(), candor(reign))
   Epitaph { title, words }
 }
