@@ -1,7 +1,7 @@
 // What happens to the save when the page and the storage disagree.
 import json
 import test_tabs { BrowserTab, css, open_tab, role }
-import ./pages { move_on, open_played, open_reign, standing }
+import ./pages { move_on, open_played, open_reign, standing, stored }
 import ./rules/face { Feature }
 import ./rules/players { moves_until }
 import ./rules/reign { Stage }
@@ -12,8 +12,6 @@ with test_tabs
 fn miss_a_save(tab: BrowserTab, saved: Saved) {
   tab.store(:local, "penny", json.encode(saved), is_heard: false)
 }
-
-fn stored(tab: BrowserTab) -> Saved? { json.try_decode<Saved>(try tab.stored(:local, "penny")) }
 
 test "a first screen that was left open doesn't erase a reign and a record from another tab" {
   tab = open_tab("/")

@@ -10,12 +10,18 @@ import ./rules/save { Saved }
 pub const true_penny = Move.strike(Face { hair: 4, eyes: 2, nose: 4, mouth: 4, chin: 4 })
 
 // Opens the page on a saved reign.
-pub fn open_reign(seed: u32, moves: [Move] = []) -> BrowserTab {
+pub fn open_reign(seed: u32, moves: [Move] = [], record: Int? = none) -> BrowserTab {
+  open_save(json.encode(Saved { seed, moves, earlier_best: record }))
+}
+
+pub fn open_save(text: Str) -> BrowserTab {
   tab = open_blank_tab()
-  tab.store(:local, "penny", json.encode(Saved { seed, moves }))
+  tab.store(:local, "penny", text)
   tab.visit("/")
   tab
 }
+
+pub fn stored(tab: BrowserTab) -> Saved? { json.try_decode<Saved>(try tab.stored(:local, "penny")) }
 
 // Opens the page on a reign that a simple player has played up to some point.
 pub fn open_played(seed: u32, flattery: Percent, until: fn(Reign) -> Bool) -> BrowserTab {

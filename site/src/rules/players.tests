@@ -68,3 +68,8 @@ pub fn moves_by_plan(
 
   moves
 }
+
+// A whole reign of seed 7, in which she never leaves Crownbridge.
+pub fn moves_at_home(portrait_in: fn(Reign) -> Face) -> List<Move> {
+  moves_by_plan(7, portrait_in, _ => :crownbridge, _ => false)
+}

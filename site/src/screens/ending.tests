@@ -1,7 +1,9 @@
 // With seed 7, the queen's wear adds up to 18, 25, 36, 45, 55 and 64 at the six sittings, and to 4,
 // 5, 5, 8, 14 and 14 in the feature that's in fashion.
 import test_tabs { css }
-import ../pages { open_played, standing, text_of }
+import ../pages { open_played, open_reign, standing, stored, text_of }
+import ../rules/face { Face }
+import ../rules/players { moves_at_home, moves_until }
 
 with test_tabs
 
@@ -38,4 +40,31 @@ test "a tied assize leaves the queen her crown" {
   tab = open_played(2, 30, _ => false)
   expect text_of(tab, ".verdict") == "You keep the crown, 4 to 4"
   expect tab.texts(css(".figures dd"))[2] == "+100"
+}
+
+test "a deposed queen sees her renown, and that it sets no record" {
+  record = each(some(150), none)
+  tab = open_reign(7, moves_at_home(_ => Face.even(0)), record: record)
+  expect text_of(tab, ".verdict") == "Nan Simnel takes the crown, 9 to 0"
+  expect text_of(tab, ".total dd") == "313"
+  expect tab.is_visible("A reign that loses the crown sets no record.")
+  tab.click("Reign again")
+  expect standing(tab)[0] == "1501" and stored(tab)?.earlier_best == record
+}
+
+test "a kept crown sets the record" {
+  tab = open_reign(7, moves_at_home(reign => reign.queen()))
+  expect text_of(tab, ".verdict") == "You keep the crown, 6 to 3"
+  expect text_of(tab, ".total dd") == "150" and not tab.screen().contains("no record")
+  tab.click("Reign again")
+  expect stored(tab)?.earlier_best == 150
+}
+
+test "a crown that's kept on a tie sets the record too" {
+  tab = open_reign(2, moves_until(2, 30, _ => false), record: 150)
+  expect text_of(tab, ".verdict") == "You keep the crown, 4 to 4"
+  expect not tab.screen().contains("no record")
+  total = text_of(tab, ".total dd")
+  tab.click("Reign again")
+  expect total != "150" and stored(tab)?.earlier_best == total.to_int()
 }
