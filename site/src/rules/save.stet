@@ -54,10 +54,24 @@ pub fn Saved.begin(edit self, seed: u32, after: u32?) {
   // The record is never lost or lowered.
   claim if old @earlier_best is some(before) { @earlier_best is some(best) and best >= before }
 
+  // Only a kept crown changes the record, and then to that reign's renown. None is overlooked.
+  spec earned = (old self).renown_with_crown()
+  claim @earlier_best == old @earlier_best or (earned is not none and @earlier_best == earned)
+  claim if old @seed == after and earned is some(renown) {
+    @earlier_best is some(best) and best >= renown
+  }
+
   if @seed != after { return }
   if @reign() is some(reign) and reign.stage == :ended {
     @earlier_best = max(reign.renown().total(), @earlier_best else Int.min_value())
   }
 
   self = Saved { seed, moves: [], portrait: none, earlier_best: @earlier_best }
+}
+
+// Her renown, if she has heard the verdict and the impostor didn't have more witnesses.
+spec fn Saved.renown_with_crown(self) -> Int? {
+  reign = try @reign()
+  if reign.stage != :ended or reign.tally().impostor > reign.tally().queen { return none }
+  reign.renown().total()
 }
