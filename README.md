@@ -18,8 +18,6 @@ see into purses.
 
 - **Should early vanity cost more?** A queen who is a goddess on five pennies, and puts her face of
   1531 on the sixth, keeps the crown 94 times. She averages 505 renown, and an honest queen 388.
-- **Should a lost reign set the record?** A queen who is always a goddess always loses the crown, and
-  still averages 488.
 - **Should people remember pennies?** The brief says "coins that they have handled". Here those are
   the three in a purse, which is dealt afresh each year, so someone who knew her last year may not now.
 - **Should a witness weigh the whole purse?** Only each claimant's best penny counts, so the queen can
@@ -40,6 +38,8 @@ see into purses.
 4. **A year in Crownbridge** fills your chest with the newest penny, to scatter where you like.
 5. **From 1511** a young impostor, Nan Simnel, claims towns. In 1531 each town sends a witness to the
    Great Assize, and they decide which of you is queen.
+6. **Your record** is the most renown of any reign that kept the crown. A record that was saved
+   before that was the rule still stands.
 
 The reign is saved in the browser after every move, and so is a half-made portrait. Every tab plays
 the same reign, and a press in one that has fallen behind only brings it up to date. If the save
@@ -91,8 +91,9 @@ These hold for every seed and every move, in the code under site/src/rules.
   that's left. A town's share of pennies like her is 0 exactly when none of them passes for her, and
   100 only when all do. The penny that stands for a town is its commonest.
 - **The save.** A move or a portrait is saved exactly when the seed and moves are still the ones that
-  the player saw. A new reign replaces only the one that she chose to leave, and never lowers the
-  record.
+  the player saw. A new reign replaces only the one that she chose to leave.
+- **The record.** A new reign never lowers it. It rises exactly when the reign that she leaves has
+  ended with the crown kept, on a tie too, and with more renown, and it rises to that renown.
 
 ### Where the proofs stop
 
@@ -110,7 +111,7 @@ These hold for every seed and every move, in the code under site/src/rules.
 - That pennies do spread, how fast, and that old ones linger in the hills.
 - That a purse is drawn by its town's mix, that spenders hold newer pennies than hoarders do, and who
   picks up scattered ones.
-- How many towns have each kind of errand, the fashions, renown, epitaphs and what sets the record.
+- How many towns have each kind of errand, the fashions, renown and epitaphs.
 - A town's share of pennies like her, when it's between 0 and 100, and the years in which the mint says
   that a penny will pass.
 - That a seed deals the same reign as before, and that moves are saved in the same words. Saved reigns

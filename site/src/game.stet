@@ -16,7 +16,7 @@ pub live seed = @slot.value.seed
 pub live current = @slot.value.reign()
 pub live portrait = @slot.value.portrait
 
-// The most renown of any finished reign before this one.
+// The most renown of any earlier reign that kept the crown.
 pub live earlier_best = @slot.value.earlier_best
 
 // This changes whenever there's a new screen to show, so that nothing on the last one carries over.

@@ -18,7 +18,12 @@ pub data Saved {
 
 pub Saved is Json
 
-pub fn Saved.reign(self) -> Reign? { @seed.map(seed => Reign.replay(seed, @moves)) }
+pub fn Saved.reign(self) -> Reign? {
+  claim never panics
+  claim terminates
+
+  @seed.map(seed => Reign.replay(seed, @moves))
+}
 
 fn Saved.is_still_at(self, seen: Saved) -> Bool { @seed == seen.seed and @moves == seen.moves }
 
@@ -62,7 +67,7 @@ pub fn Saved.begin(edit self, seed: u32, after: u32?) {
   }
 
   if @seed != after { return }
-  if @reign() is some(reign) and reign.stage == :ended {
+  if @reign() is some(reign) and reign.stage == :ended and reign.tally().keeps_crown() {
     @earlier_best = max(reign.renown().total(), @earlier_best else Int.min_value())
   }
 

@@ -42,6 +42,9 @@ pub view Ending(reign: Reign) {
         <div><dt>"Your best before"</dt><dd class="record">"{best}"</dd></div>
       }
     </dl>
+    if not @tally.keeps_crown() {
+      <p class="hint">"A reign that loses the crown sets no record."</p>
+    }
     <button class="primary" on.click={game.begin(game.seed)}>"Reign again"</button>
   </main>
 }
