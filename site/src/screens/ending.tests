@@ -68,3 +68,34 @@ test "a crown that's kept on a tie sets the record too" {
   tab.click("Reign again")
   expect total != "150" and stored(tab)?.earlier_best == total.to_int()
 }
+
+test "a queen who is a crone on every penny is the Venerable" {
+  tab = open_reign(7, moves_at_home(_ => Face.even(20)))
+  expect text_of(tab, ".verdict") == "You keep the crown, 9 to 0"
+  expect text_of(tab, ".total dd") == "-287"
+  expect text_of(tab, "h2") == "Aldith the Venerable"
+}
+
+test "a queen who is only a little older on her pennies is still the Plain" {
+  (notches, likeness, renown, title) = each((3, 85, 42, "Venerable"), (2, 90, 78, "Plain"))
+  tab = open_reign(
+    7,
+    moves_at_home(reign => Face.from(feature => reign.queen().wear(feature) + notches)),
+  )
+
+  expect tab.texts(css(".cabinet span")).all(text => text.ends_with(": {likeness}% true"))
+  expect text_of(tab, ".total dd") == "{renown}" and text_of(tab, "h2") == "Aldith the {title}"
+}
+
+test "one more notch of age in all makes her the Venerable, whatever the court made of it" {
+  (first_eyes, portraits, renown, title) =
+    each((6, "+3", 153, "Well-Preserved"), (7, "+2", 152, "Venerable"))
+  tab = open_reign(7, moves_at_home(reign => {
+    face = reign.queen()
+    eyes = face.eyes + (if reign.year() == 1501 { first_eyes } else { 6 })
+    Face { ..face, eyes, nose: face.nose - 3, mouth: face.mouth - 3 }
+  }))
+
+  expect tab.texts(css(".figures dd"))[0] == portraits
+  expect text_of(tab, ".total dd") == "{renown}" and text_of(tab, "h2") == "Aldith the {title}"
+}
