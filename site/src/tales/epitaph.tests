@@ -1,0 +1,33 @@
+import random
+import ../rules/face { Feature }
+import ../rules/players { moves_at_home }
+
+fn age_of(face: Face) -> Int { face.hair + face.eyes + face.nose + face.mouth + face.chin }
+
+test "whichever way her portraits stray, the epitaph is true to them" (whims: u32) {
+  // She leans young or old, and each feature strays from that, so the notches often nearly cancel.
+  var rng = random.new(whims), added_age = 0, notches_wrong = 0
+  lean = rng.between(-2, 2)
+  reign = Reign.replay(7, moves_at_home(sitting => {
+    truth = sitting.queen()
+    portrait = Face.from(feature => (truth.wear(feature) + lean + rng.between(-4, 4)).clamp(0, 20))
+    added_age += age_of(portrait) - age_of(truth)
+    notches_wrong += Feature.all.sum(it => (portrait.wear(it) - truth.wear(it)).abs())
+    portrait
+  }))
+
+  is_honest = notches_wrong <= 6 * 10
+  expected = if not reign.tally().keeps_crown() {
+    if is_honest { "the Forgotten" } else { "the Ever-Young" }
+  } else if reign.renown().total() >= 480 {
+    "the Great"
+  } else if is_honest {
+    "the Plain"
+  } else if added_age > 0 {
+    "the Venerable"
+  } else {
+    "the Well-Preserved"
+  }
+
+  expect epitaph(reign).title == expected
+}
