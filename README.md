@@ -22,8 +22,6 @@ see into purses.
   the three in a purse, which is dealt afresh each year, so someone who knew her last year may not now.
 - **Should a witness weigh the whole purse?** Only each claimant's best penny counts, so the queen can
   be closer to two of the three and lose.
-- **Should a queen who made herself older have her own epitaph?** Six pennies of a crone earn "the
-  Well-Preserved".
 - **Should saves outlast a change to the rules?** A save is a seed and moves, with no version, so it's
   played back by today's rules. A browser that's killed can also lose its last minute of saves.
 
@@ -133,6 +131,9 @@ These hold for every seed and every move, in the code under site/src/rules.
 - A friendly town sends the witness who suits the queen best, and any other town sends the one who
   suits her worst. Friendship never changes how a witness judges.
 - The realm starts with the late queen's pennies, so an aging Aldith may be known by her mother's face.
+- A queen who keeps the crown, and is neither "the Great" nor "the Plain", is "the Venerable" if her
+  six portraits have more notches of age in all than the faces that sat for them. Otherwise she's "the
+  Well-Preserved".
 - The mint melts down old pennies only in the capital, and adds new metal there each year.
 
 ## The code

@@ -3,6 +3,8 @@ import ./face { Face, Feature }
 
 // How many notches younger than the truth a portrait is, in all. It's negative for a cruel one.
 pub fn flattery(truth: Face, portrait: Face) -> Int {
+  claim -100 <= result <= 100
+
   Feature.all.sum(feature => truth.wear(feature) - portrait.wear(feature))
 }
 

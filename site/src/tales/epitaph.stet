@@ -1,6 +1,7 @@
 // How history remembers a reign.
 must not panic
 
+import ../rules/court { flattery }
 import ../rules/face { Face, likeness }
 import ../rules/reign { Move, Reign }
 
@@ -14,14 +15,29 @@ pub fn candor(reign: Reign) -> Int {
   coins.sum(coin => likeness(coin.portrait, reign.fortune.queen_in(coin.year))) / coins.size
 }
 
+// Whether her pennies have more notches of age, in all, than the faces that sat for them.
+fn looks_older_on_pennies(reign: Reign) -> Bool {
+  reign.own_coins().sum(coin => flattery(reign.fortune.queen_in(coin.year), coin.portrait)) < 0
+}
+
 pub fn epitaph(reign: Reign) -> Epitaph {
   require reign.stage == :ended
 
-  (title, words) = remembered_as(reign.tally().keeps_crown(), reign.renown().total(), candor(reign))
+  (title, words) = remembered_as(
+    reign.tally().keeps_crown(),
+    reign.renown().total(),
+    candor(reign),
+    looks_older_on_pennies(reign),
+  )
   Epitaph { title, words }
 }
 
-fn remembered_as(keeps_crown: Bool, renown: Int, likeness_on_average: Int) -> (Str, Str) {
+fn remembered_as(
+  keeps_crown: Bool,
+  renown: Int,
+  likeness_on_average: Int,
+  looks_older: Bool,
+) -> (Str, Str) {
   is_honest = likeness_on_average >= 90
   if not keeps_crown {
     return if is_honest {
@@ -47,6 +63,11 @@ fn remembered_as(keeps_crown: Bool, renown: Int, likeness_on_average: Int) -> (S
       "the Plain",
       "No poet ever praised your pennies, but any shepherd could pick you out of a crowd. Nan goes back to her geese.",
     )
+  } else if looks_older {
+    (
+      "the Venerable",
+      "Your pennies grew old before you did, and everyone who met you was pleasantly surprised. Nan goes back to her geese.",
+    )
   } else {
     (
       "the Well-Preserved",
@@ -55,11 +76,13 @@ fn remembered_as(keeps_crown: Bool, renown: Int, likeness_on_average: Int) -> (S
   }
 }
 
-expect remembered_as(false, 900, 90).0 == "the Forgotten"
-expect remembered_as(false, 900, 89).0 == "the Ever-Young"
-expect remembered_as(true, 480, 100).0 == "the Great"
-expect remembered_as(true, 479, 90).0 == "the Plain"
-expect remembered_as(true, 479, 89).0 == "the Well-Preserved"
+expect remembered_as(false, 900, 90, each(false, true)).0 == "the Forgotten"
+expect remembered_as(false, 900, 89, each(false, true)).0 == "the Ever-Young"
+expect remembered_as(true, 480, 100, false).0 == "the Great"
+expect remembered_as(true, 480, 89, true).0 == "the Great"
+expect remembered_as(true, 479, 90, each(false, true)).0 == "the Plain"
+expect remembered_as(true, 479, 89, false).0 == "the Well-Preserved"
+expect remembered_as(true, 479, 89, true).0 == "the Venerable"
 
 test "candor sets each penny against the face that sat for it" {
   var reign = Reign(7)
