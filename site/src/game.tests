@@ -1,9 +1,9 @@
 // What happens to the save when the page and the storage disagree.
 import json
 import test_tabs { BrowserTab, css, open_tab, role }
-import ./pages { move_on, open_played, open_reign, standing, stored }
+import ./pages { move_on, open_played, open_reign, open_save, standing, stored, text_of }
 import ./rules/face { Feature }
-import ./rules/players { moves_until }
+import ./rules/players { moves_by_plan, moves_until }
 import ./rules/reign { Stage }
 
 with test_tabs
@@ -104,4 +104,44 @@ test "a save that can't be read is reported, and isn't destroyed by the next rei
   expect tab.has_text(role(:alert), "couldn’t be read")
   tab.click("Take the crown")
   expect tab.stored(:local, "penny.unread") == damaged and tab.count(role(:alert)) == 0
+}
+
+test "a damaged move costs the reign, but not the record" {
+  tab = open_save(`{"seed":7,"moves":[{"strike":{"hair":99}}],"earlier_best":500}`)
+  expect text_of(tab, "[role=alert]")
+    == "Your saved reign couldn’t be read. Taking the crown begins a new one, and your record of 500 is kept."
+  tab.click("Take the crown")
+  expect stored(tab)?.earlier_best == 500
+}
+
+test "a save that isn't JSON has no record" {
+  tab = open_save(each("nonsense", `{"earlier_best":500,"seed":7,"moves":[{"str`))
+  expect text_of(tab, "[role=alert]")
+    == "Your saved reign couldn’t be read. Taking the crown begins a new one, and a new record."
+  tab.click("Take the crown")
+  expect stored(tab) is some(saved) and saved.earlier_best is none
+}
+
+// An honest queen who has stayed at home until 1510, and has a record of 500.
+fn save_of_1510(first_fields: Str) -> Text {
+  moves = moves_by_plan(7, it => it.queen(), _ => :crownbridge, it => it.year() == 1510)
+  "\{{first_fields}\"seed\":7,\"moves\":{json.encode(moves)},\"earlier_best\":500}"
+}
+
+test "a save of edition 1 plays on, and so does one that names no edition" {
+  tab = open_save(save_of_1510(each("", `"edition":1,`)))
+  expect text_of(tab, "h2") == "Where will you spend 1510?" and tab.count(role(:alert)) == 0
+  tab.click("Ride to Saltmouth")
+  tab.reload()
+  expect text_of(tab, "h2") == "Saltmouth, 1510" and stored(tab)?.earlier_best == 500
+}
+
+test "a save of another edition isn't played back, and its record carries over" {
+  tab = open_save(save_of_1510(`"edition":2,`))
+  expect tab.is_visible("Take the crown")
+  expect text_of(tab, "[role=alert]")
+    == "Your saved reign was played by other rules, and can’t go on. Taking the crown begins a new one, and your record of 500 is kept."
+  tab.click("Take the crown")
+  tab.reload()
+  expect standing(tab)[0] == "1501" and stored(tab)?.earlier_best == 500
 }
