@@ -3,7 +3,7 @@ import json
 import test_tabs { BrowserTab, css, open_tab, role }
 import ./pages { move_on, open_played, open_reign, open_save, standing, stored, text_of }
 import ./rules/face { Feature }
-import ./rules/players { moves_by_plan, moves_until }
+import ./rules/players { moves_at_home, moves_by_plan, moves_until }
 import ./rules/reign { Stage }
 
 with test_tabs
@@ -144,4 +144,68 @@ test "a save of another edition isn't played back, and its record carries over" 
   tab.click("Take the crown")
   tab.reload()
   expect standing(tab)[0] == "1501" and stored(tab)?.earlier_best == 500
+}
+
+// A finished reign that would set a record of 150 if it were played back.
+fn finished_moves() -> Text { json.encode(moves_at_home(reign => reign.queen())) }
+
+test "whatever stops a reign from being played back, she's told why, and what becomes of her record" {
+  set_time_limit(2m)
+  moves = finished_moves()
+  (fields, reason) = each(
+    ("\"seed\":-1,\"moves\":{moves}", "couldn’t be read"),
+    ("\"moves\":{moves}", "couldn’t be read"),
+    ("\"seed\":7,\"moves\":{moves.replace("hear_verdict", "abdicate")}", "couldn’t be read"),
+    ("\"seed\":7,\"moves\":{moves},\"portrait\":[]", "couldn’t be read"),
+    ("\"seed\":7,\"seed\":8,\"moves\":{moves}", "couldn’t be read"),
+    (`"edition":1,"seed":7,"moves":{"a":1e999,"a":[[null]]}`, "couldn’t be read"),
+    ("\"edition\":[],\"seed\":7,\"moves\":{moves}", "couldn’t be read"),
+    ("\"edition\":0,\"seed\":7,\"moves\":{moves}", "other rules"),
+    ("\"seed\":7,\"moves\":{moves},\"edition\":2", "other rules"),
+    (`"edition":2,"seed":"seven","moves":["abdicate"]`, "other rules"),
+  )
+
+  (record_field, record) = each(
+    (`,"earlier_best":100`, some(100)),
+    (`,"earlier_best":-287`, some(-287)),
+    (`,"earlier_best":"high"`, none),
+    ("", none),
+  )
+
+  text = "\{{fields}{record_field}}"
+  tab = open_save(text)
+  tab.reload()
+  notice = text_of(tab, "[role=alert]")
+  expect notice.contains(reason)
+  expect notice.ends_with(
+    if record is some(it) { "record of {it} is kept." } else { "a new record." }
+  )
+  tab.click("Take the crown")
+  tab.reload()
+  expect standing(tab)[0] == "1501" and tab.count(role(:alert)) == 0
+  expect stored(tab)?.earlier_best == record and tab.stored(:local, "penny.unread") == text
+}
+
+test "whichever screen a tab was left on, a press leaves a save that it can't play as it is" {
+  set_time_limit(2m)
+  stage = each(none, some(Stage.minting), :on_the_road, :in_town, :met, :at_assize, :ended)
+  seen = moves_until(7, 0, reign => reign.stage == stage)
+  tab = if stage is none { open_tab("/") } else { open_reign(7, seen) }
+  newer = each(
+    `{"seed":7,"moves":[{"strike":{"hair":99}}],"earlier_best":500}`,
+    "\{\"edition\":2,\"seed\":7,\"moves\":{json.encode(seen)},\"earlier_best\":500}",
+  )
+
+  tab.store(:local, "penny", newer, is_heard: false)
+  if stage == :minting and each(true, false) { tab.type("Nose", "20") } else { move_on(tab) }
+  expect tab.stored(:local, "penny") == newer
+  expect tab.has_text(role(:alert), "your record of 500 is kept")
+}
+
+test "a save with a move that the rules forbid doesn't pass for the reign that she played" {
+  set_time_limit(2m)
+  var moves = moves_at_home(reign => reign.queen())
+  expect open_reign(7, moves).count(role(:alert)) == 0
+  moves[each(0, 1, 40, moves.size - 1)] = :travel(:high_cold)
+  expect open_reign(7, moves).has_text(role(:alert), "may not be as you played it")
 }
