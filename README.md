@@ -22,8 +22,6 @@ see into purses.
   the three in a purse, which is dealt afresh each year, so someone who knew her last year may not now.
 - **Should a witness weigh the whole purse?** Only each claimant's best penny counts, so the queen can
   be closer to two of the three and lose.
-- **Should saves outlast a change to the rules?** A save is a seed and moves, with no version, so it's
-  played back by today's rules. A browser that's killed can also lose its last minute of saves.
 
 ## How to play
 
@@ -39,9 +37,28 @@ see into purses.
 6. **Your record** is the most renown of any reign that kept the crown. A record that was saved
    before that was the rule still stands.
 
+## Saves
+
 The reign is saved in the browser after every move, and so is a half-made portrait. Every tab plays
-the same reign, and a press in one that has fallen behind only brings it up to date. If the save
-can't be read, the first screen says so.
+the same reign, and a press in one that has fallen behind only brings it up to date. A browser that's
+killed can lose its last minute of saves.
+
+A save is a seed, the moves, the record, and the edition of the rules that it was played by. Today's
+rules are edition 1, and so is a save that names none.
+
+- **A save that can't be read, or is of another edition, isn't played back,** and adds nothing to the
+  record. The first screen says which it is, and whether the record carries over, which it does if the
+  save is JSON and its record can be read. Once a new reign begins, the old text is kept under
+  `penny.unread` if there's room.
+- **A move that can be read, but that the rules forbid, is left out.** The reign goes on, under a
+  notice that it may not be as it was played. Damage that leaves a lawful reign isn't noticed.
+
+**The edition must go up** whenever the same seed and moves could give another reign, or a save's words
+change their meaning. That's any change to which moves are allowed or what one does, to what a seed
+deals, to the map or the amounts, to how faces are judged, or to renown or the verdict. It includes a
+bug's fix, and a new version of Stet whose random numbers differ. Wording, pictures and the layout don't
+count. Raise `current_edition` in rules/save.stet, and keep the names and meanings of `edition` and
+`earlier_best`, so that every edition can read them.
 
 ## The rules that it keeps
 
@@ -89,7 +106,9 @@ These hold for every seed and every move, in the code under site/src/rules.
   that's left. A town's share of pennies like her is 0 exactly when none of them passes for her, and
   100 only when all do. The penny that stands for a town is its commonest.
 - **The save.** A move or a portrait is saved exactly when the seed and moves are still the ones that
-  the player saw. A new reign replaces only the one that she chose to leave.
+  the player saw. A new reign replaces only the one that she chose to leave, or the unplayable save
+  that she was told of, and is marked with today's edition. A save that's read as being of another
+  edition gives no reign to play back.
 - **The record.** A new reign never lowers it. It rises exactly when the reign that she leaves has
   ended with the crown kept, on a tie too, and with more renown, and it rises to that renown.
 
@@ -113,7 +132,8 @@ These hold for every seed and every move, in the code under site/src/rules.
 - A town's share of pennies like her, when it's between 0 and 100, and the years in which the mint says
   that a penny will pass.
 - That a seed deals the same reign as before, and that moves are saved in the same words. Saved reigns
-  depend on both.
+  depend on both, and nothing else notices that the edition should go up.
+- Reading the edition and the record out of a save's text, and noticing a forbidden move.
 - That honesty usually keeps the crown and steady vanity loses it, for a simple computer player.
 - Whole reigns of random choices, beside a plain model that has its own money, chest, friends, renown
   and votes (rules/model.tests).

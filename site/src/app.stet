@@ -19,6 +19,12 @@ view Page() {
     <SharedShapes/>
     if game.current is some(reign) {
       <TopBar reign={reign}/>
+      if game.has_forbidden_move {
+        <p class="hers" role="alert">
+          "Your save has a move that the rules forbid. It was left out, so this reign may not be as "
+          "you played it."
+        </p>
+      }
       <Screen reign={reign} key={game.turn}/>
     } else {
       <Welcome/>

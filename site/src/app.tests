@@ -125,7 +125,7 @@ test "each move is saved, in the words that earlier saves use" {
   }
 
   expect tab.stored(:local, "penny")
-    == `{"seed":7,"moves":[{"strike":{"hair":4,"eyes":2,"nose":4,"mouth":4,"chin":4}},`
+    == `{"edition":1,"seed":7,"moves":[{"strike":{"hair":4,"eyes":2,"nose":4,"mouth":4,"chin":4}},`
       + `{"travel":"crownbridge"},{"approach":"hoarder"},"ride_on",{"travel":"saltmouth"},"scatter"]}`
 }
 

@@ -7,11 +7,20 @@ must not panic
 import storage
 import ./rules/face { Face }
 import ./rules/reign { Move }
-import ./rules/save { Saved }
+import ./rules/save { Saved, current_edition }
 
-live slot = storage.slot("penny", Saved {})
+live slot = storage.slot(
+  "penny",
+  Saved { edition: current_edition },
+  from_text: read_save,
+  to_text: Saved.to_text,
+)
 
-pub live is_unreadable = @slot.is_unreadable
+// Any text is a Saved, if only one that says why it can't be played.
+fn read_save(text: Str) -> Saved? { Saved.from_text(text) }
+
+pub live unplayable = @slot.value.unplayable
+pub live has_forbidden_move = @slot.value.has_forbidden_move()
 pub live seed = @slot.value.seed
 pub live current = @slot.value.reign()
 pub live portrait = @slot.value.portrait
@@ -25,7 +34,11 @@ pub live turn = @current.map(reign => "{@seed else 0} {reign.year()} {reign.stag
 // `after` is the seed of the reign that the player chose to leave.
 pub fn begin(after: u32?) {
   next = u32(Random.below(1_000_000_000))
-  @slot.change(saved => saved.begin(next, after))
+  told_of = @unplayable
+  @slot.change(saved => saved.begin(next, after, told_of))
+
+  // What was replaced is kept, if there's room, in case someone can mend it.
+  if @seed == next and told_of is some(it) { _ = Storage.set(:local, "penny.unread", it.text) }
 }
 
 pub fn play(move: Move) {

@@ -9,6 +9,7 @@
 
 .page > main { max-width: 1280px; margin: 0 auto; padding: 20px 28px 28px; animation: appear 0.35s; }
 .page :is(figure, dl, dd, p, h2, h3) { margin: 0; }
+.page > [role="alert"] { padding: 10px 14px 0; text-align: center; }
 
 .top-bar {
   display: flex;

@@ -145,8 +145,7 @@ test "the queen ages as the years pass, and the impostor is still young" {
   expect reign.impostor() == Face { hair: 1, eyes: 1, nose: 1, mouth: 1, chin: 0 }
 }
 
-// A save is only a seed and moves, so a change to what a seed deals would rewrite every saved
-// reign.
+// A save is only a seed and moves, so if these figures change, `current_edition` has to go up.
 test "a seed deals the same reign that it always has" {
   reign = whole_reign(7, 25)
   expect reign.renown().total() == 468

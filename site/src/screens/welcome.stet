@@ -49,9 +49,17 @@ pub view Welcome() {
       "travel a realm that knows you only where the pennies still do. In thirty years, you’ll "
       "have to prove who you are."
     </p>
-    if game.is_unreadable {
+    if game.unplayable is some(save) {
       <p class="hers" role="alert">
-        "Your saved reign couldn’t be read. Taking the crown begins a new one, and a new record."
+        match save.reason {
+          :damaged => "Your saved reign couldn’t be read. "
+          :other_edition => "Your saved reign was played by other rules, and can’t go on. "
+        }
+        if game.earlier_best is some(best) {
+          "Taking the crown begins a new one, and your record of {best} is kept."
+        } else {
+          "Taking the crown begins a new one, and a new record."
+        }
       </p>
     }
     <button class="primary" on.click={game.begin(none)}>"Take the crown"</button>
