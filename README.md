@@ -11,18 +11,6 @@ where the pennies still look like you.
 
 It's written in Stet, whose pages are experimental. It has been tried only in Chromium.
 
-## Questions for the owner
-
-The brief doesn't settle these. The figures are for 100 seeds and the tests' computer player, who can
-see into purses.
-
-- **Should early vanity cost more?** A queen who is a goddess on five pennies, and puts her face of
-  1531 on the sixth, keeps the crown 94 times. She averages 505 renown, and an honest queen 388.
-- **Should people remember pennies?** The brief says "coins that they have handled". Here those are
-  the three in a purse, which is dealt afresh each year, so someone who knew her last year may not now.
-- **Should a witness weigh the whole purse?** Only each claimant's best penny counts, so the queen can
-  be closer to two of the three and lose.
-
 ## How to play
 
 1. **At the mint,** every five years, adjust five features of your portrait. A chart shows the years
@@ -144,10 +132,11 @@ These hold for every seed and every move, in the code under site/src/rules.
 
 ### Where the brief was silent
 
-- The pennies that someone "has handled" are the three in their purse. Nobody remembers a penny that
+- The pennies that someone "has handled" are the three in this year's purse. Nobody remembers a penny that
   they've spent, or an earlier visit from the queen.
 - A witness goes by each claimant's best penny, even if neither reaches 80%. On an exact tie they back
   neither, and if the Assize is tied the queen keeps the crown.
+- Early vanity followed by a true last penny is a fair gamble, and costs nothing extra.
 - A friendly town sends the witness who suits the queen best, and any other town sends the one who
   suits her worst. Friendship never changes how a witness judges.
 - The realm starts with the late queen's pennies, so an aging Aldith may be known by her mother's face.
