@@ -132,8 +132,8 @@ These hold for every seed and every move, in the code under site/src/rules.
 
 ### Where the brief was silent
 
-- The pennies that someone "has handled" are the three in this year's purse. Nobody remembers a penny that
-  they've spent, or an earlier visit from the queen.
+- The pennies that someone "has handled" are the three in this year's purse. Nobody remembers a
+  penny that they've spent, or an earlier visit from the queen.
 - A witness goes by each claimant's best penny, even if neither reaches 80%. On an exact tie they back
   neither, and if the Assize is tied the queen keeps the crown.
 - Early vanity followed by a true last penny is a fair gamble, and costs nothing extra.

@@ -91,7 +91,6 @@ pub fn Coinage.strike(edit self, portrait: Face) {
 
   coin = Coin { number: @issues.size, year: @year, portrait }
   @issues.push(Issue { coin, spread: Spread.even(0) })
-  prove @total() == old @total()
   @recoin()
 }
 
@@ -139,6 +138,11 @@ fn Coinage.recoin(edit self) {
   melted: Pennies = @issues.sum(issue => issue.due_for_melting())
   spec in_capital = @issues.sum(issue => issue.spread.at(capital))
   @issues = @issues.map(issue => issue.melted_down())
+  proof sum_same(
+    old @issues,
+    issue => issue.melted_down().spread.total(),
+    issue => issue.spread.total() - issue.due_for_melting(),
+  )
   prove @issues.sum(issue => issue.spread.at(capital)) == in_capital - melted
   prove @issues.sum(issue => issue.spread.total()) == old @total() - melted
   prove @issues[@issues.size - 1].spread.total() <= total_of(@issues)
@@ -159,6 +163,11 @@ fn Issue.due_for_melting(self) -> Pennies {
 fn Issue.melted_down(self) -> Issue {
   proved require @spread.total() <= most_pennies
   claim result.spread.total() == @spread.total() - @due_for_melting()
+  claim result.coin == @coin
+  claim every town: Town {
+    result.spread.at(town)
+      == @spread.at(town) - (if town == capital { @due_for_melting() } else { 0 })
+  }
 
   var spread = @spread
   spread.set(capital, spread.at(capital) - @due_for_melting())

@@ -322,6 +322,12 @@ fn Reign.strike(edit self, portrait: Face) {
   proved require @stage == :minting
 
   @money.strike(portrait)
+
+  // The older issues keep their years.
+  prove every number in 0..old @money.issues.size {
+    @money.issues[number].coin == (old @money).issues[number].coin
+  }
+
   errands = @fortune.errands(@money.newest().number)
   @errands = Map.of(Town.all, town => (town, errands[Int(town)]))
   prove every town: Town {
