@@ -22,8 +22,32 @@ It's written in Stet, whose pages are experimental. It has been tried only in Ch
 4. **A year in Crownbridge** fills your chest with the newest penny, to scatter where you like.
 5. **From 1511** a young impostor, Nan Simnel, claims towns. In 1531 each town sends a witness to the
    Great Assize, and they decide which of you is queen.
-6. **Your record** is the most renown of any reign that kept the crown. A record that was saved
+6. **Her forgers** flood towns with whichever of your pennies is most like her. Overhear a truth to
+   find one, and be recognized in his town to arrest him.
+7. **Your record** is the most renown of any reign that kept the crown. A record that was saved
    before that was the rule still stands.
+
+### Forgers
+
+- **They arrive in secret.** When the penny of 1506, 1511, 1516 or 1521 is struck, one settles in each
+  town that Nan will claim at the next issue, unless it has one. He stays until he's arrested, and a
+  cleared town can get another, who has to be found afresh.
+- **They forge.** At each year's end, before trade and the mint's work, each adds 150 pennies to his
+  town. Of the issues that it then holds, he copies the one most like Nan that year, or the oldest on
+  a tie. His pennies are just like yours.
+- **Each truth that you overhear names one** whom you didn't know of: the nearest by roads, or on a tie
+  the one whose town the Assize hears first. From then on he's marked, and his town shows which penny
+  he's copying. Until then only the town's figures and pennies can give him away before the verdict.
+  Nan isn't named before 1511.
+- **In a known forger's town you may order his arrest,** as the year's one meeting, with the same three
+  people and purses. The errand waits, and Nan's claim stays unanswered. If there's no errand, you may
+  let the year pass instead.
+- **If you're recognized,** you gain 20 renown and the town's friendship, and he's gone. At that year's
+  end, all the town's pennies of the issue that he'd have copied are struck again as the issue there
+  that's most like you, or the oldest on a tie. **If you aren't,** you lose the town's friendship but
+  no renown, and may try in another year.
+- **The ending** counts arrests among your travels, and shows where each forger was caught or is still
+  at large.
 
 ## Saves
 
@@ -32,7 +56,7 @@ the same reign, and a press in one that has fallen behind only brings it up to d
 killed can lose its last minute of saves.
 
 A save is a seed, the moves, the record, and the edition of the rules that it was played by. Today's
-rules are edition 1, and so is a save that names none.
+rules are edition 2, which brought the forgers. A save that names none is of edition 1.
 
 - **A save that can't be read, or is of another edition, isn't played back,** and adds nothing to the
   record. The first screen says which it is, and whether the record carries over, which it does if the
