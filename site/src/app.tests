@@ -1,9 +1,8 @@
 import json
 import test_tabs { css, open_tab, wait }
-import ./pages { open_played, open_reign, play_to_the_end, standing, text_of, true_penny }
+import ./pages { open_played, open_reign, play_to_the_end, save_of, standing, text_of, true_penny }
 import ./rules/players { moves_until }
 import ./rules/reign { Stage }
-import ./rules/save { Saved }
 
 with test_tabs
 
@@ -70,7 +69,11 @@ test "two tabs play the same reign" {
 
 test "a save that can't be read leads to the first screen" {
   tab = open_tab("/")
-  tab.store(:local, "penny", each("nonsense", `{"seed":7,"moves":[{"strike":{"hair":99}}]}`))
+  tab.store(
+    :local,
+    "penny",
+    each("nonsense", `{"edition":2,"seed":7,"moves":[{"strike":{"hair":99}}]}`),
+  )
   tab.reload()
   tab.click("Take the crown")
   expect tab.is_visible("Strike this penny")
@@ -125,7 +128,7 @@ test "each move is saved, in the words that earlier saves use" {
   }
 
   expect tab.stored(:local, "penny")
-    == `{"edition":1,"seed":7,"moves":[{"strike":{"hair":4,"eyes":2,"nose":4,"mouth":4,"chin":4}},`
+    == `{"edition":2,"seed":7,"moves":[{"strike":{"hair":4,"eyes":2,"nose":4,"mouth":4,"chin":4}},`
       + `{"travel":"crownbridge"},{"approach":"hoarder"},"ride_on",{"travel":"saltmouth"},"scatter"]}`
 }
 
@@ -141,12 +144,11 @@ test "the record is the best finished reign, and outlasts a worse one and an abd
   // This reign ends with 430 renown.
   (earlier, record) = each((429, 430), (431, 431))
   tab = open_tab("/")
-  tab.store(:local, "penny", json.encode(Saved {
-    seed: 7,
-    moves: moves_until(7, 0, _ => false),
-    earlier_best: earlier,
-  }))
-
+  tab.store(
+    :local,
+    "penny",
+    json.encode(save_of(7, moves_until(7, 0, _ => false), record: earlier)),
+  )
   expect text_of(tab, ".record") == "{earlier}" and standing(tab)[3] == "430"
   tab.click("Reign again")
   tab.click("Abdicate")

@@ -1,7 +1,7 @@
 // What happens to the save when the page and the storage disagree.
 import json
 import test_tabs { BrowserTab, css, open_tab, role }
-import ./pages { move_on, open_played, open_reign, open_save, standing, stored, text_of }
+import ./pages { move_on, open_played, open_reign, open_save, save_of, standing, stored, text_of }
 import ./rules/face { Feature }
 import ./rules/players { moves_at_home, moves_by_plan, moves_until }
 import ./rules/reign { Stage }
@@ -15,7 +15,7 @@ fn miss_a_save(tab: BrowserTab, saved: Saved) {
 
 test "a first screen that was left open doesn't erase a reign and a record from another tab" {
   tab = open_tab("/")
-  newer = Saved { seed: 7, moves: moves_until(7, 0, it => it.year() == 1520), earlier_best: 500 }
+  newer = save_of(7, moves_until(7, 0, it => it.year() == 1520), record: 500)
   miss_a_save(tab, newer)
   tab.click("Take the crown")
   expect stored(tab) == newer and standing(tab)[0] == "1520"
@@ -23,7 +23,7 @@ test "a first screen that was left open doesn't erase a reign and a record from 
 
 test "a mint that was left open in 1501 doesn't strike the penny of 1526" {
   tab = open_reign(7)
-  newer = Saved { seed: 7, moves: moves_until(7, 0, it => it.year() == 1526) }
+  newer = save_of(7, moves_until(7, 0, it => it.year() == 1526))
   miss_a_save(tab, newer)
   tab.click("Strike this penny")
   expect stored(tab) == newer and standing(tab)[0] == "1526"
@@ -50,9 +50,9 @@ test "whichever screen a tab was left on, pressing it only shows the newer save"
     moves_until(7, 0, it => it.stage == stage and (it.year() == 1526 or it.witnesses.size > 3))
   another = moves_until(8, 0, reign => reign.stage == stage)
   newer = if each(true, false) and later != seen {
-    Saved { seed: 7, moves: later }
+    save_of(7, later)
   } else {
-    Saved { seed: 8, moves: another, earlier_best: 500 }
+    save_of(8, another, record: 500)
   }
 
   miss_a_save(tab, newer)
@@ -89,14 +89,14 @@ test "whatever has been done on a screen is still there after a reload, and in a
 
 test "a slider at a mint that was left open doesn't touch a later die" {
   tab = open_reign(7)
-  newer = Saved { seed: 7, moves: moves_until(7, 0, it => it.year() == 1526) }
+  newer = save_of(7, moves_until(7, 0, it => it.year() == 1526))
   miss_a_save(tab, newer)
   tab.type("Nose", "20")
   expect stored(tab) == newer and standing(tab)[0] == "1526"
 }
 
 test "a save that can't be read is reported, and isn't destroyed by the next reign" {
-  damaged = `{"seed":7,"moves":[{"strike":{"hair":99}}],"earlier_best":500}`
+  damaged = `{"edition":2,"seed":7,"moves":[{"strike":{"hair":99}}],"earlier_best":500}`
   tab = open_tab("/")
   expect tab.count(role(:alert)) == 0
   tab.store(:local, "penny", damaged)
@@ -107,7 +107,7 @@ test "a save that can't be read is reported, and isn't destroyed by the next rei
 }
 
 test "a damaged move costs the reign, but not the record" {
-  tab = open_save(`{"seed":7,"moves":[{"strike":{"hair":99}}],"earlier_best":500}`)
+  tab = open_save(`{"edition":2,"seed":7,"moves":[{"strike":{"hair":99}}],"earlier_best":500}`)
   expect text_of(tab, "[role=alert]")
     == "Your saved reign couldn’t be read. Taking the crown begins a new one, and your record of 500 is kept."
   tab.click("Take the crown")
@@ -128,8 +128,8 @@ fn save_of_1510(first_fields: Str) -> Text {
   "\{{first_fields}\"seed\":7,\"moves\":{json.encode(moves)},\"earlier_best\":500}"
 }
 
-test "a save of edition 1 plays on, and so does one that names no edition" {
-  tab = open_save(save_of_1510(each("", `"edition":1,`)))
+test "a save of edition 2 plays on" {
+  tab = open_save(save_of_1510(`"edition":2,`))
   expect text_of(tab, "h2") == "Where will you spend 1510?" and tab.count(role(:alert)) == 0
   tab.click("Ride to Saltmouth")
   tab.reload()
@@ -137,13 +137,14 @@ test "a save of edition 1 plays on, and so does one that names no edition" {
 }
 
 test "a save of another edition isn't played back, and its record carries over" {
-  tab = open_save(save_of_1510(`"edition":2,`))
+  tab = open_save(save_of_1510(each("", `"edition":1,`, `"edition":3,`)))
   expect tab.is_visible("Take the crown")
   expect text_of(tab, "[role=alert]")
     == "Your saved reign was played by other rules, and can’t go on. Taking the crown begins a new one, and your record of 500 is kept."
   tab.click("Take the crown")
   tab.reload()
   expect standing(tab)[0] == "1501" and stored(tab)?.earlier_best == 500
+  expect stored(tab)?.edition == 2
 }
 
 // A finished reign that would set a record of 150 if it were played back.
@@ -153,16 +154,20 @@ test "whatever stops a reign from being played back, she's told why, and what be
   set_time_limit(2m)
   moves = finished_moves()
   (fields, reason) = each(
-    ("\"seed\":-1,\"moves\":{moves}", "couldn’t be read"),
-    ("\"moves\":{moves}", "couldn’t be read"),
-    ("\"seed\":7,\"moves\":{moves.replace("hear_verdict", "abdicate")}", "couldn’t be read"),
-    ("\"seed\":7,\"moves\":{moves},\"portrait\":[]", "couldn’t be read"),
-    ("\"seed\":7,\"seed\":8,\"moves\":{moves}", "couldn’t be read"),
-    (`"edition":1,"seed":7,"moves":{"a":1e999,"a":[[null]]}`, "couldn’t be read"),
+    ("\"edition\":2,\"seed\":-1,\"moves\":{moves}", "couldn’t be read"),
+    ("\"edition\":2,\"moves\":{moves}", "couldn’t be read"),
+    (
+      "\"edition\":2,\"seed\":7,\"moves\":{moves.replace("hear_verdict", "abdicate")}",
+      "couldn’t be read",
+    ),
+    ("\"edition\":2,\"seed\":7,\"moves\":{moves},\"portrait\":[]", "couldn’t be read"),
+    ("\"edition\":2,\"seed\":7,\"seed\":8,\"moves\":{moves}", "couldn’t be read"),
+    (`"edition":2,"seed":7,"moves":{"a":1e999,"a":[[null]]}`, "couldn’t be read"),
     ("\"edition\":[],\"seed\":7,\"moves\":{moves}", "couldn’t be read"),
     ("\"edition\":0,\"seed\":7,\"moves\":{moves}", "other rules"),
-    ("\"seed\":7,\"moves\":{moves},\"edition\":2", "other rules"),
-    (`"edition":2,"seed":"seven","moves":["abdicate"]`, "other rules"),
+    ("\"seed\":7,\"moves\":{moves},\"edition\":3", "other rules"),
+    ("\"seed\":7,\"moves\":{moves}", "other rules"),
+    (`"edition":3,"seed":"seven","moves":["abdicate"]`, "other rules"),
   )
 
   (record_field, record) = each(
@@ -192,8 +197,8 @@ test "whichever screen a tab was left on, a press leaves a save that it can't pl
   seen = moves_until(7, 0, reign => reign.stage == stage)
   tab = if stage is none { open_tab("/") } else { open_reign(7, seen) }
   newer = each(
-    `{"seed":7,"moves":[{"strike":{"hair":99}}],"earlier_best":500}`,
-    "\{\"edition\":2,\"seed\":7,\"moves\":{json.encode(seen)},\"earlier_best\":500}",
+    `{"edition":2,"seed":7,"moves":[{"strike":{"hair":99}}],"earlier_best":500}`,
+    "\{\"edition\":1,\"seed\":7,\"moves\":{json.encode(seen)},\"earlier_best\":500}",
   )
 
   tab.store(:local, "penny", newer, is_heard: false)

@@ -4,14 +4,18 @@ import test_tabs { BrowserTab, css, open_blank_tab }
 import ./rules/face { Face, Percent }
 import ./rules/players { moves_until }
 import ./rules/reign { Move, Reign }
-import ./rules/save { Saved }
+import ./rules/save { Saved, current_edition }
 
 // The first penny of seed 7, exactly as the queen looks.
 pub const true_penny = Move.strike(Face { hair: 4, eyes: 2, nose: 4, mouth: 4, chin: 4 })
 
+pub fn save_of(seed: u32, moves: [Move], record: Int? = none) -> Saved {
+  Saved { edition: current_edition, seed, moves, earlier_best: record }
+}
+
 // Opens the page on a saved reign.
 pub fn open_reign(seed: u32, moves: [Move] = [], record: Int? = none) -> BrowserTab {
-  open_save(json.encode(Saved { seed, moves, earlier_best: record }))
+  open_save(json.encode(save_of(seed, moves, record: record)))
 }
 
 pub fn open_save(text: Str) -> BrowserTab {
