@@ -10,6 +10,7 @@ import ./screens/ending { Ending }
 import ./screens/help { Help }
 import ./screens/meeting { Meeting }
 import ./screens/mint { Mint }
+import ./screens/parts { figure }
 import ./screens/road { Road }
 import ./screens/town { Arrival }
 import ./screens/welcome { Welcome }
@@ -58,7 +59,7 @@ view TopBar(reign: Reign) {
       <div><dt>"Year"</dt><dd>"{reign.year()}"</dd></div>
       <div><dt>"Age"</dt><dd>"{queens_age(reign.year())}"</dd></div>
       <div><dt>"Friends"</dt><dd>"{reign.friends.size} of {town_count}"</dd></div>
-      <div><dt>"Renown"</dt><dd>"{reign.renown().total()}"</dd></div>
+      <div><dt>"Renown"</dt><dd>{figure(reign.renown().total())}</dd></div>
     </dl>
     <div class="menu">
       <button class="ghost small" on.click={@shows_help = true}>"Rules"</button>

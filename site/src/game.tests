@@ -170,11 +170,11 @@ test "whatever stops a reign from being played back, she's told why, and what be
     (`"edition":3,"seed":"seven","moves":["abdicate"]`, "other rules"),
   )
 
-  (record_field, record) = each(
-    (`,"earlier_best":100`, some(100)),
-    (`,"earlier_best":-287`, some(-287)),
-    (`,"earlier_best":"high"`, none),
-    ("", none),
+  (record_field, record, ending) = each(
+    (`,"earlier_best":100`, some(100), "record of 100 is kept."),
+    (`,"earlier_best":-287`, some(-287), "record of −287 is kept."),
+    (`,"earlier_best":"high"`, none, "a new record."),
+    ("", none, "a new record."),
   )
 
   text = "\{{fields}{record_field}}"
@@ -182,9 +182,7 @@ test "whatever stops a reign from being played back, she's told why, and what be
   tab.reload()
   notice = text_of(tab, "[role=alert]")
   expect notice.contains(reason)
-  expect notice.ends_with(
-    if record is some(it) { "record of {it} is kept." } else { "a new record." }
-  )
+  expect notice.ends_with(ending)
   tab.click("Take the crown")
   tab.reload()
   expect standing(tab)[0] == "1501" and tab.count(role(:alert)) == 0

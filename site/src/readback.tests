@@ -24,7 +24,7 @@ test "every screen shows the reign as the rules have it, and every control makes
       "{reign.year()}",
       "{reign.year() - 1471}",
       "{reign.friends.size} of 9",
-      "{reign.renown().total()}",
+      "{reign.renown().total()}".replace("-", "−"),
     ]
     if reign.year() >= 1526 { expect not tab.screen().contains("next penny") }
     move = match reign.stage {

@@ -4,7 +4,7 @@ import ../game
 import ../rules/face { likeness }
 import ../rules/reign { Reign }
 import ../tales/epitaph { epitaph }
-import ./parts { Title, signed }
+import ./parts { Title, figure, signed }
 
 pub view Ending(reign: Reign) {
   live tally = reign.tally()
@@ -37,9 +37,9 @@ pub view Ending(reign: Reign) {
       <div><dt>"Portraits"</dt><dd>{signed(@renown.portraits)}</dd></div>
       <div><dt>"Travels"</dt><dd>{signed(@renown.errands)}</dd></div>
       <div><dt>"The crown"</dt><dd>{signed(@renown.crown)}</dd></div>
-      <div class="total"><dt>"Renown"</dt><dd>"{@renown.total()}"</dd></div>
+      <div class="total"><dt>"Renown"</dt><dd>{figure(@renown.total())}</dd></div>
       if game.earlier_best is some(best) {
-        <div><dt>"Your best before"</dt><dd class="record">"{best}"</dd></div>
+        <div><dt>"Your best before"</dt><dd class="record">{figure(best)}</dd></div>
       }
     </dl>
     if not @tally.keeps_crown() {

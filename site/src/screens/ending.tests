@@ -72,7 +72,7 @@ test "a crown that's kept on a tie sets the record too" {
 test "a queen who is a crone on every penny is the Venerable" {
   tab = open_reign(7, moves_at_home(_ => Face.even(20)))
   expect text_of(tab, ".verdict") == "You keep the crown, 9 to 0"
-  expect text_of(tab, ".total dd") == "-287"
+  expect text_of(tab, ".total dd") == "−287"
   expect text_of(tab, "h2") == "Aldith the Venerable"
 }
 
@@ -98,4 +98,10 @@ test "one more notch of age in all makes her the Venerable, whatever the court m
 
   expect tab.texts(css(".figures dd"))[0] == portraits
   expect text_of(tab, ".total dd") == "{renown}" and text_of(tab, "h2") == "Aldith the {title}"
+}
+
+test "a negative total has a true minus sign, wherever it's shown" {
+  tab = open_reign(7, moves_at_home(_ => Face.even(20)), record: -300)
+  expect text_of(tab, ".total dd") == "−287" and standing(tab)[3] == "−287"
+  expect text_of(tab, ".record") == "−300"
 }

@@ -6,8 +6,14 @@ import ../rules/encounter { Errand }
 import ../rules/realm { Town }
 import ../rules/reign { Move }
 
+// A number as it's printed, with a true minus sign in place of a hyphen.
+pub fn figure(number: Int) -> Text { "{number}".replace("-", "−") }
+
+expect [figure(-287), figure(0), figure(50)] == ["−287", "0", "50"]
+expect figure(Int.min_value()) == "−9223372036854775808"
+
 pub fn signed(number: Int) -> Text {
-  if number < 0 { "−{number.abs()}" } else { "+{number}" }
+  if number < 0 { figure(number) } else { "+{number}" }
 }
 
 // What will end this year's errands.

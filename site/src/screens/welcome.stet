@@ -6,6 +6,7 @@ import ../rules/coinage { Coin }
 import ../rules/face { likeness }
 import ../rules/fortune { Fortune }
 import ../rules/judgment { passes_for }
+import ./parts { figure }
 
 pub view Welcome() {
   var year: Year = coronation
@@ -56,7 +57,7 @@ pub view Welcome() {
           :other_edition => "Your saved reign was played by other rules, and can’t go on. "
         }
         if game.earlier_best is some(best) {
-          "Taking the crown begins a new one, and your record of {best} is kept."
+          "Taking the crown begins a new one, and your record of {figure(best)} is kept."
         } else {
           "Taking the crown begins a new one, and a new record."
         }
