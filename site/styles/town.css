@@ -3,7 +3,7 @@
 .scene { display: flex; flex-wrap: wrap; align-items: center; justify-content: center; gap: 6px 12px; text-align: center; }
 .setting { flex-basis: 100%; font-size: 1.25rem; }
 
-.town { display: grid; grid-template-columns: 290px minmax(0, 1fr); gap: 22px 26px; }
+.town { display: grid; grid-template-columns: 320px minmax(0, 1fr); gap: 22px 26px; }
 .town .scene { grid-column: 1 / -1; }
 .stake { display: grid; align-content: start; gap: 18px; }
 .faces { display: grid; grid-auto-flow: column; grid-auto-columns: minmax(0, 1fr); gap: 12px; }
@@ -13,7 +13,9 @@
 .chest p { font-size: 0.92rem; }
 .chest > svg:not(.penny) { width: 28px; height: 28px; justify-self: center; color: var(--faded); }
 .chest button { grid-column: 1 / -1; border-color: var(--gold); color: var(--gold); }
-.stake .issues { grid-template-columns: repeat(7, minmax(0, 1fr)); gap: 3px; font-size: 0.85rem; }
+.rivalry { display: grid; grid-template-columns: auto minmax(0, 1fr); align-items: end; gap: 4px; font-size: 0.8rem; }
+.rivalry .labels { display: grid; font-weight: 700; line-height: 1.2; }
+.rivalry .issues { grid-template-columns: repeat(7, minmax(0, 1fr)); gap: 3px; }
 .quiet { place-self: center; }
 
 .folk { display: grid; grid-template: auto 1fr / repeat(3, minmax(0, 1fr)); gap: 14px 18px; }
@@ -92,7 +94,7 @@
   .faces { grid-auto-columns: 68px; }
   .stake { display: flex; flex-wrap: wrap; align-items: center; gap: 12px; padding: 12px; }
   .local-money { flex: 1 1 min-content; grid-template-columns: 60px 1fr; }
-  .stake :is(.chest, .issues) { flex-basis: 100%; }
+  .stake :is(.chest, .rivalry) { flex-basis: 100%; }
   .folk { grid-template: none / minmax(0, 1fr); gap: 10px; }
   .folk .candidate { grid-template-columns: 104px 1fr; align-items: center; gap: 0 16px; justify-items: start; padding: 12px; text-align: start; }
   .candidate .cameo { grid-row: span 2; width: 100%; }

@@ -28,7 +28,7 @@ pub view Arrival(reign: Reign) {
         <Till money={reign.money} town={reign.town}/>
         <p><b>"{share_like_queen(reign, reign.town)} in 100"</b> " pennies here look like you."</p>
       </div>
-      if @errand == :dispute { <Issues reign={reign} marks_passing={false}/> }
+      if @errand == :dispute { <Rivalry reign={reign}/> }
       <Chest reign={reign}/>
     </aside>
     if @errand is some(errand) {
@@ -44,6 +44,14 @@ pub view Arrival(reign: Reign) {
       </section>
     }
   </main>
+}
+
+// How like each claimant every issue is, with a label beside each row.
+view Rivalry(reign: Reign) {
+  <div class="rivalry">
+    <p class="labels"><span>"You"</span><span class="hers">"Nan"</span></p>
+    <Issues reign={reign} marks_passing={false}/>
+  </div>
 }
 
 pub view Scene(reign: Reign, errand: Errand?) {

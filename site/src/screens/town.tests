@@ -72,3 +72,18 @@ test "before a dispute, the page doesn't make a losing penny look like a winning
   expect text_of(tab, ".goal")
     == "You both claim the crown. Each is matched to her best penny in the purse, and the closer match wins."
 }
+
+test "in a claimed town, each row of likenesses has its label beside it" {
+  tab = pages.open_played(9, 25, reign => {
+    reign.stage == :in_town and reign.errands.get(reign.town) == :dispute
+  })
+
+  tab.resize(each(1280, 320), 800)
+  expect tab.texts(css(".rivalry .labels span")) == ["You", "Nan"]
+  expect tab.texts(css(".rivalry strong")) == ["67%", "76%", "82%", "90%"]
+  expect tab.texts(css(".rivalry li .hers")) == ["38%", "95%", "89%", "81%"]
+  for (label, row) in [(":first-child", "strong"), (":last-child", ".hers")] {
+    top = tab.bounding_box(css(".rivalry .labels > {label}")).y
+    expect (top - tab.bounding_box(css(".rivalry li:first-child {row}")).y).abs() < 1.0
+  }
+}
