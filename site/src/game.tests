@@ -147,8 +147,8 @@ test "a save of another edition isn't played back, and its record carries over" 
   expect stored(tab)?.edition == 2
 }
 
-// A finished reign that would set a record of 150 if it were played back.
-fn finished_moves() -> Text { json.encode(moves_at_home(reign => reign.queen())) }
+// A finished reign that would set a record of 430 if it were played back.
+fn finished_moves() -> Text { json.encode(moves_until(7, 0, _ => false)) }
 
 test "whatever stops a reign from being played back, she's told why, and what becomes of her record" {
   set_time_limit(2m)

@@ -67,6 +67,10 @@ spec fn total_of(issues: [Issue]) -> Int {
   issues.sum(issue => issue.spread.total())
 }
 
+pub spec fn Coinage.holds(self, number: Size, town: Town) -> Bool {
+  number < @issues.size and @issues[number].spread.at(town) > 0
+}
+
 pub fn Coinage.newest(self) -> Coin { @issues[@issues.size - 1].coin }
 
 pub fn Coinage.pennies_in(self, town: Town) -> Int {
@@ -115,7 +119,7 @@ pub fn Coinage.pass_year(edit self) {
   @recoin()
 }
 
-// Puts pennies that the queen has brought with her into a town's hands.
+// Puts pennies that the queen has brought with her, or that a forger has made, into a town's hands.
 pub fn Coinage.scatter(edit self, number: Size, town: Town, pennies: Pennies) {
   proved require number < @issues.size and @issues[number].coin.can_reach(town, @year)
   proved require @total() + pennies <= most_pennies

@@ -23,6 +23,7 @@ type Model {
   chest: Int? = none,
   errands: List<Errand?> = [],
   is_friend: [Bool; 9] = [false; 9],
+  has_forger: [Bool; 9] = [false; 9],
   renown: Int = 0,
 }
 
@@ -79,8 +80,25 @@ fn Model.meet(edit self, errand: Errand, purse: [Size], queen: Face, impostor: F
   }
 }
 
-fn Model.end_year(edit self, year: Int) {
+// The issue in a town that differs least from a face. A later one has to do better to count.
+fn Model.likest(self, town: Int, face: Face) -> Size {
+  var best: Size = 0, least = 101
+  for issue, counts in @pennies {
+    if counts[town] > 0 and @distance([issue], face) < least {
+      (best, least) = (issue, @distance([issue], face))
+    }
+  }
+
+  best
+}
+
+fn Model.end_year(edit self, year: Int, impostor: Face) {
   if @town == 0 { @chest = @portraits.size - 1 }
+  for town in 0..9 {
+    copied = @likest(town, impostor)
+    if @has_forger[town] { @pennies[copied][town] += 150 }
+  }
+
   for edit issue in @pennies {
     last_year = copy issue
     for (a, b, traffic) in roads {
@@ -139,6 +157,12 @@ test "a queen who chooses at random has the reign that the model gives her" (
         .retouched(Feature.all[rng.below(5)], rng.below(21))
       issue = model.portraits.size
       model.strike(portrait, queen, fortune.fashion(issue), fortune.errands(issue))
+      for town, errand in fortune.errands(issue + 1) {
+        if errand == :dispute and year is 1506 | 1511 | 1516 | 1521 {
+          model.has_forger[town] = true
+        }
+      }
+
       real.play(:strike(portrait))
     }
 
@@ -168,7 +192,7 @@ test "a queen who chooses at random has the reign that the model gives her" (
     }
 
     model.expect_to_match(real.reign)
-    model.end_year(year)
+    model.end_year(year, impostor)
     real.play(:ride_on)
     model.expect_to_match(real.reign)
   }
@@ -189,5 +213,6 @@ test "a queen who chooses at random has the reign that the model gives her" (
   if votes.sum() >= 0 { model.renown += 100 }
   real.play(:hear_verdict)
   model.expect_to_match(real.reign)
+  expect real.reign.forgers_at_large() == Town.all.filter(town => model.has_forger[Int(town)])
   expect Reign.replay(seed, real.moves) == real.reign
 }

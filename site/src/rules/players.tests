@@ -29,15 +29,21 @@ fn winner(reign: Reign, town: Town) -> Habit? {
   Habit.all.first_where(habit => reign.meeting(town, errand, habit).outcome() == :won)
 }
 
-pub fn moves_until(seed: u32, flattery: Percent, is_done: fn(Reign) -> Bool) -> List<Move> {
+// The moves of a queen who does whatever `choose` says, until the verdict or until `is_done`.
+pub fn moves_of(seed: u32, choose: fn(Reign) -> Move, is_done: fn(Reign) -> Bool) -> List<Move> {
   var reign = Reign(seed), moves = List<Move>()
   while reign.stage != :ended and not is_done(reign) {
-    move = next_move(reign, flattery)
+    move = choose(reign)
+    expect reign.allows(move)
     reign.play(move)
     moves.push(move)
   }
 
   moves
+}
+
+pub fn moves_until(seed: u32, flattery: Percent, is_done: fn(Reign) -> Bool) -> List<Move> {
+  moves_of(seed, reign => next_move(reign, flattery), is_done)
 }
 
 pub fn whole_reign(seed: u32, flattery: Percent) -> Reign {
@@ -52,24 +58,30 @@ pub fn moves_by_plan(
   town_in: fn(Int) -> Town,
   is_done: fn(Reign) -> Bool,
 ) -> List<Move> {
-  var reign = Reign(seed), moves = List<Move>()
-  while reign.stage != :ended and not is_done(reign) {
-    move: Move = match reign.stage {
+  moves_of(
+    seed,
+    reign => match reign.stage {
       :minting => :strike(portrait_in(reign))
       :on_the_road => :travel(town_in(reign.year()))
       :in_town if reign.errands.has(reign.town) => :approach(:earner)
       else => next_move(reign, 0)
-    }
-
-    expect reign.allows(move)
-    reign.play(move)
-    moves.push(move)
-  }
-
-  moves
+    },
+    is_done,
+  )
 }
 
 // A whole reign of seed 7, in which she never leaves Crownbridge.
 pub fn moves_at_home(portrait_in: fn(Reign) -> Face) -> List<Move> {
   moves_by_plan(7, portrait_in, _ => :crownbridge, _ => false)
+}
+
+// A whole reign of seed 7, in which she goes from one errand to the next.
+pub fn moves_on_tour(portrait_in: fn(Reign) -> Face) -> List<Move> {
+  moves_of(
+    7,
+    reign => {
+      if reign.stage == :minting { :strike(portrait_in(reign)) } else { next_move(reign, 0) }
+    },
+    _ => false,
+  )
 }

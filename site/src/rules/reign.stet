@@ -2,11 +2,12 @@
 // there and rides on. Every fifth year begins at the mint.
 import json { Json }
 import ./assize { Tally, choose_witness, crown_renown, suits_the_caller, tally, vote }
-import ./calendar { Year, assize_year, coronation, years_per_issue }
+import ./calendar { Year, assize_year, coronation, issue_count, years_per_issue }
 import ./coinage { Coin, Coinage }
 import ./court
 import ./encounter { Encounter, Errand }
 import ./face { Face }
+import ./forgery { after_forging, forged_each_year }
 import ./fortune { Fortune, impostors_debut }
 import ./purse { Habit, Purse }
 import ./realm { Town, are_neighbors, capital, town_count }
@@ -43,6 +44,8 @@ pub type Reign {
   pub readonly friends: Set<Town> = Set(),
   // The friends that were lost at the latest issue, because the impostor went unanswered there.
   pub readonly deserters: List<Town> = [],
+  // The towns that have a forger. It's private, so that no screen can give one away.
+  forgers: Set<Town> = Set(),
   pub readonly encounters: List<Encounter> = [],
   pub readonly witnesses: List<Encounter> = [],
 }
@@ -79,11 +82,13 @@ pub type Reign {
     sitting(@money.issues.size - 1) <= @money.year < sitting(@money.issues.size)
   }
   claim every number in 1..@money.issues.size { @money.issues[number].coin.year == sitting(number) }
-  // The realm gains new metal at each issue and in each year, and at most one chestful a year.
+  // The realm gains new metal at each issue and in each year. In a year it also gains at most one
+  // chestful, and one forger's work in each town.
   claim @money.total()
     <= town_count * coinage.inheritance_per_town
       + coinage.new_metal * (@money.issues.size - 1)
-      + (coinage.new_metal + chest_size) * (@money.year - coronation)
+      + (coinage.new_metal + chest_size + town_count * forged_each_year)
+        * (@money.year - coronation)
       + (if @scattering is none { 0 } else { chest_size })
   // No errand is left over at the mint or the assize, and the impostor claims no town before 1511.
   claim if @stage is :minting | :at_assize | :ended { @errands.is_empty() }
@@ -112,7 +117,7 @@ spec fn journeys_left(stage: Stage) -> Int {
 pub fn Reign.new(seed: u32) -> Reign {
   claim result.fortune == Fortune(seed) and result.stage == :minting and result.town == capital
   claim result.chest is none and result.money == Coinage()
-  claim result.friends.is_empty() and result.encounters.is_empty()
+  claim result.friends.is_empty() and result.encounters.is_empty() and result.forgers.is_empty()
 
   Reign { fortune: Fortune(seed) }
 }
@@ -234,12 +239,12 @@ pub fn Reign.play(edit self, move: Move) {
     @money.coins() == before.money.coins()
   }
 
-  // Only the mint, trade and the chest move pennies. What she scatters is the issue that she
-  // carried, and it lands in the town where she is.
+  // Only the mint, trade, the chest and the forgers move pennies. What she scatters is the issue
+  // that she carried, and it lands in the town where she is.
   claim if is_played {
     match move {
       :strike(_) => @money.follows_a_strike(before.money)
-      :ride_on => @money.follows_a_year(before.money)
+      :ride_on => @money.follows_a_year(before.money_before_trade())
       :scatter => before.chest is some(number)
         and @money.follows_a_scattering(before.money, number, @town, chest_size)
       else => identical(@money, before.money)
@@ -301,6 +306,16 @@ pub fn Reign.play(edit self, move: Move) {
     }
   }
 
+  // With each penny from 1506 to 1521, a forger settles wherever the impostor's next claims will
+  // be. None comes at any other time, and none leaves.
+  claim every town: Town {
+    settles = is_played
+      and move is :strike(_)
+      and 1506 <= @money.year <= 1521
+      and @fortune.errands(before.money.issues.size + 1)[Int(town)] == :dispute
+    @forgers.has(town) == (before.forgers.has(town) or settles)
+  }
+
   // Testimony stands once it's given.
   claim @witnesses.size
     == before.witnesses.size + (if is_played and move == :call_witness { 1 } else { 0 })
@@ -332,6 +347,13 @@ fn Reign.strike(edit self, portrait: Face) {
   @errands = Map.of(Town.all, town => (town, errands[Int(town)]))
   prove every town: Town {
     Town.all[Int(town)] == town and @errands.get(town) == errands[Int(town)]
+  }
+
+  if @money.newest().number < issue_count {
+    next_errands = @fortune.errands(@money.newest().number + 1)
+    for town in Town.all {
+      if next_errands[Int(town)] == :dispute { @forgers.add(town) }
+    }
   }
 
   @stage = :on_the_road
@@ -368,9 +390,17 @@ fn Reign.approach(edit self, habit: Habit) {
   @stage = :met
 }
 
+// The money at the year's end, when the forgers have done their work.
+fn Reign.money_before_trade(self) -> Coinage {
+  claim never panics
+
+  after_forging(@money, @forgers, @impostor())
+}
+
 fn Reign.end_year(edit self) {
   proved require @stage is :in_town | :met
 
+  @money = @money_before_trade()
   if @town == capital { @chest = @money.issues.size - 1 }
   @scattering = none
   @money.pass_year()
@@ -403,6 +433,14 @@ pub fn Reign.tally(self) -> Tally {
   claim result.impostor == @witnesses.count(witness => vote(witness) == :impostor)
 
   tally(@witnesses)
+}
+
+// The towns whose forgers were never caught, which only the verdict reveals.
+pub fn Reign.forgers_at_large(self) -> List<Town> {
+  require @stage == :ended
+  claim every town: Town { result.has(town) == @forgers.has(town) }
+
+  Town.all.filter(town => @forgers.has(town))
 }
 
 // The queen's own pennies, without her mother's.

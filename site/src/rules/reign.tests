@@ -84,7 +84,7 @@ fn crowns_kept(flattery: face.Percent) -> Size {
 }
 
 test "honesty usually keeps the crown, and unbroken vanity loses it" {
-  expect crowns_kept(0) >= 17
+  expect 12 <= crowns_kept(0) <= 15
   expect crowns_kept(70) <= 1
 }
 
@@ -132,9 +132,9 @@ test "the penny bears the portrait that she approved" (portrait: Face) {
 }
 
 test "a witness who backs neither is counted for nobody" {
-  reign = whole_reign(7, 35)
-  expect reign.witnesses[Int(Town.eelmarsh)].outcome() == :drawn
-  expect reign.tally() == Tally { queen: 0, impostor: 8 }
+  reign = whole_reign(7, 33)
+  expect reign.witnesses[Int(each(Town.crownbridge, :fleecing))].outcome() == :drawn
+  expect reign.tally() == Tally { queen: 0, impostor: 7 }
 }
 
 test "the queen ages as the years pass, and the impostor is still young" {
@@ -148,13 +148,13 @@ test "the queen ages as the years pass, and the impostor is still young" {
 // A save is only a seed and moves, so if these figures change, `current_edition` has to go up.
 test "a seed deals the same reign that it always has" {
   reign = whole_reign(7, 25)
-  expect reign.renown().total() == 468
+  expect reign.renown().total() == 368
   expect reign.witnesses.map(witness => witness.purse.coins.map(coin => "{coin.number}").join(""))
-    == ["666", "665", "656", "666", "566", "556", "020", "640", "131"]
+    == ["666", "664", "646", "610", "465", "546", "113", "641", "111"]
 }
 
 test "scattering pennies that look like her doesn't make someone forget her" {
-  var reign = Reign(34)
+  var reign = Reign(2174)
   reign.tour([:crownbridge; 20])
   reign.play(:strike(reign.queen()))
   reign.tour([:crownbridge, :fleecing, :tinhollow])

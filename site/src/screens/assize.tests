@@ -4,8 +4,8 @@ import ../pages { best_figure, open_played, text_of }
 with test_tabs
 
 test "each witness's vote follows from the purse on the screen, and the tally from the votes" {
-  // At 35, Eelmarsh's witness backs neither.
-  tab = open_played(7, each(0, 25, 35, 100), reign => reign.stage == :at_assize)
+  // At 33, the witnesses of Crownbridge and Fleecing back neither.
+  tab = open_played(7, each(0, 25, 33, 100), reign => reign.stage == :at_assize)
   var votes = List<Text>()
   for town in Town.all {
     expect not tab.is_visible("Hear the verdict")

@@ -31,9 +31,9 @@ test "the first penny can be scattered in High Cold under the last, and the page
 
   tab = open_reign(7, moves)
   expect text_of(tab, ".chest p").starts_with("Your chest holds 600 pennies of 1501")
-  expect text_of(tab, ".local-money b") == "17 in 100"
+  expect text_of(tab, ".local-money b") == "7 in 100"
   tab.click("Scatter them here")
-  expect text_of(tab, ".local-money b") == "10 in 100"
+  expect text_of(tab, ".local-money b") == "6 in 100"
   before = tab.screen()
   tab.reload()
   expect tab.screen() == before

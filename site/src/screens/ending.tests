@@ -3,7 +3,7 @@
 import test_tabs { css }
 import ../pages { open_played, open_reign, standing, stored, text_of }
 import ../rules/face { Face }
-import ../rules/players { moves_at_home, moves_until }
+import ../rules/players { moves_at_home, moves_on_tour, moves_until }
 
 with test_tabs
 
@@ -37,7 +37,7 @@ test "an honest queen keeps her crown, and the next reign remembers her renown" 
 }
 
 test "a tied assize leaves the queen her crown" {
-  tab = open_played(2, 30, _ => false)
+  tab = open_played(16, 20, _ => false)
   expect text_of(tab, ".verdict") == "You keep the crown, 4 to 4"
   expect tab.texts(css(".figures dd"))[2] == "+100"
 }
@@ -53,15 +53,15 @@ test "a deposed queen sees her renown, and that it sets no record" {
 }
 
 test "a kept crown sets the record" {
-  tab = open_reign(7, moves_at_home(reign => reign.queen()))
+  tab = open_reign(7, moves_on_tour(reign => reign.queen()))
   expect text_of(tab, ".verdict") == "You keep the crown, 6 to 3"
-  expect text_of(tab, ".total dd") == "150" and not tab.screen().contains("no record")
+  expect text_of(tab, ".total dd") == "430" and not tab.screen().contains("no record")
   tab.click("Reign again")
-  expect stored(tab)?.earlier_best == 150
+  expect stored(tab)?.earlier_best == 430
 }
 
 test "a crown that's kept on a tie sets the record too" {
-  tab = open_reign(2, moves_until(2, 30, _ => false), record: 150)
+  tab = open_reign(16, moves_until(16, 20, _ => false), record: 150)
   expect text_of(tab, ".verdict") == "You keep the crown, 4 to 4"
   expect not tab.screen().contains("no record")
   total = text_of(tab, ".total dd")
@@ -89,8 +89,8 @@ test "a queen who is only a little older on her pennies is still the Plain" {
 
 test "one more notch of age in all makes her the Venerable, whatever the court made of it" {
   (first_eyes, portraits, renown, title) =
-    each((6, "+3", 153, "Well-Preserved"), (7, "+2", 152, "Venerable"))
-  tab = open_reign(7, moves_at_home(reign => {
+    each((6, "+3", 373, "Well-Preserved"), (7, "+2", 372, "Venerable"))
+  tab = open_reign(7, moves_on_tour(reign => {
     face = reign.queen()
     eyes = face.eyes + (if reign.year() == 1501 { first_eyes } else { 6 })
     Face { ..face, eyes, nose: face.nose - 3, mouth: face.mouth - 3 }

@@ -1,6 +1,6 @@
 import random
 import ../rules/face { Feature }
-import ../rules/players { moves_at_home }
+import ../rules/players { moves_on_tour }
 
 fn age_of(face: Face) -> Int { face.hair + face.eyes + face.nose + face.mouth + face.chin }
 
@@ -8,7 +8,7 @@ test "whichever way her portraits stray, the epitaph is true to them" (whims: u3
   // She leans young or old, and each feature strays from that, so the notches often nearly cancel.
   var rng = random.new(whims), added_age = 0, notches_wrong = 0
   lean = rng.between(-2, 2)
-  reign = Reign.replay(7, moves_at_home(sitting => {
+  reign = Reign.replay(7, moves_on_tour(sitting => {
     truth = sitting.queen()
     portrait = Face.from(feature => (truth.wear(feature) + lean + rng.between(-4, 4)).clamp(0, 20))
     added_age += age_of(portrait) - age_of(truth)

@@ -1,0 +1,44 @@
+// What Nan's forgers do to the money.
+import ./coinage { Coin, Coinage }
+import ./face { Face, likeness }
+import ./realm { Town, town_count }
+import ./trade { most_pennies }
+
+pub const forged_each_year = 150
+
+// Of the issues that are in a town, the one most like a face, or the oldest of those that tie.
+pub fn most_like(money: Coinage, town: Town, face: Face) -> Coin {
+  claim never panics
+  claim money.holds(result.number, town) and result == money.issues[result.number].coin
+  claim every number, issue in money.issues {
+    lead = likeness(result.portrait, face) - likeness(issue.coin.portrait, face)
+    issue.spread.at(town) == 0 or lead > 0 or (lead == 0 and result.number <= number)
+  }
+
+  present = money.issues.filter(issue => issue.spread.at(town) > 0)
+  present.max_by(issue => likeness(issue.coin.portrait, face))?.coin else never
+}
+
+// The money once each of these towns' forgers has done a year's work.
+pub fn after_forging(money: Coinage, forgers: Set<Town>, impostor: Face) -> Coinage {
+  proved require money.total() + town_count * forged_each_year <= most_pennies
+  claim never panics
+  claim result.total() <= money.total() + town_count * forged_each_year
+  claim result.year == money.year and result.coins() == money.coins()
+  claim every number, issue in money.issues {
+    every town: Town {
+      is_copied = forgers.has(town) and number == most_like(money, town, impostor).number
+      result.issues[number].spread.at(town)
+        == issue.spread.at(town) + (if is_copied { 150 } else { 0 })
+    }
+  }
+
+  var next = money
+  for town in Town.all {
+    if forgers.has(town) {
+      next.scatter(most_like(money, town, impostor).number, town, forged_each_year)
+    }
+  }
+
+  next
+}
