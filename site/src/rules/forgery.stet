@@ -1,7 +1,7 @@
-// What Nan's forgers do to the money.
+// What Nan's forgers do to the money, and which of them the queen hears of.
 import ./coinage { Coin, Coinage }
 import ./face { Face, likeness }
-import ./realm { Town, town_count }
+import ./realm { Town, roads_between, town_count }
 import ./trade { most_pennies }
 
 pub const forged_each_year = 150
@@ -41,4 +41,23 @@ pub fn after_forging(money: Coinage, forgers: Set<Town>, impostor: Face) -> Coin
   }
 
   next
+}
+
+// The forger whom a truth that's overheard in this town would name.
+pub fn nearest_unknown(forgers: Set<Town>, known: Set<Town>, here: Town) -> Town? {
+  claim never panics
+  claim if result is some(named) { forgers.has(named) and not known.has(named) }
+
+  // Any other that she doesn't know of is farther off, or as far and heard later at the assize.
+  claim every other: Town {
+    if forgers.has(other) and not known.has(other) {
+      result is some(named)
+        and (roads_between(here, named) < roads_between(here, other)
+          or (roads_between(here, named) == roads_between(here, other)
+            and Int(named) <= Int(other)))
+    }
+  }
+
+  unknown = Town.all.filter(town => forgers.has(town) and not known.has(town))
+  unknown.min_by(town => roads_between(here, town))
 }

@@ -1,6 +1,6 @@
 import ./outlook { share_like_queen }
-import ./players { moves_by_plan }
-import ./reign { Reign }
+import ./players { moves_by_plan, moves_to_fleecing, moves_to_tinhollow }
+import ./reign { Move, Reign }
 
 fn counts_in(reign: Reign, town: Town) -> List<Int> {
   reign.money.issues.map(issue => Int(issue.spread.at(town)))
@@ -47,4 +47,63 @@ test "of the issues that are equally like a face, the oldest that's in the town 
   expect [Town.crownbridge, :saltmouth, :high_cold].map(
     town => most_like(money, town, Face.even(4)).number
   ) == [3, 1, 0]
+}
+
+fn make(edit reign: Reign, moves: [Move]) {
+  for move in moves {
+    expect reign.allows(move)
+    reign.play(move)
+  }
+}
+
+// Ends the year, and stays in a town until she has come to it in this one. She tries each errand
+// that she finds on the way, and any penny that she strikes is honest, unless `portrait` is given.
+fn stay(edit reign: Reign, town: Town, until: Int, portrait: Face? = none) {
+  while reign.year() < until {
+    reign.play(:approach(:earner))
+    make(edit reign, [:ride_on])
+    reign.play(:strike(portrait else reign.queen()))
+    make(edit reign, [:travel(town)])
+  }
+}
+
+// In 1508 she has just heard of Tinhollow's forger, in Tinhollow.
+fn after_the_widow() -> Reign {
+  Reign.replay(7, moves_to_tinhollow() + [Move.approach(:hoarder)])
+}
+
+fn copied(reign: Reign, town: Town) -> Int { most_like(reign.money, town, reign.impostor()).year }
+
+test "the widow names the forger in her own town, who works on if he's left alone" {
+  expect Reign.replay(7, moves_to_tinhollow()).known_forgers.is_empty()
+  var reign = after_the_widow()
+  expect reign.gossip == :tinhollow and reign.renown().total() == 30
+  stay(edit reign, :tinhollow, 1509)
+  expect reign.known_forgers == Set.of([Town.tinhollow]) and reign.gossip is none
+  expect copied(reign, :tinhollow) == 1501
+  stay(edit reign, :tinhollow, 1510)
+  expect counts_in(reign, :tinhollow) == [255, 551, 77]
+}
+
+test "a forger turns to a younger penny only once it has reached his town" {
+  var reign = after_the_widow()
+  for (year, copy_of, goddesses) in [
+    (1511, 1501, 0), (1512, 1501, 0), (1513, 1511, 22), (1514, 1511, 184),
+  ] {
+    stay(edit reign, :tinhollow, year, portrait: Face.even(0))
+    expect copied(reign, :tinhollow) == copy_of and counts_in(reign, :tinhollow)[3] == goddesses
+  }
+}
+
+test "of two forgers who are as near, she hears of the one whose town the assize hears first" {
+  reign = Reign.replay(7, moves_to_fleecing() + [Move.approach(:earner)])
+  expect reign.known_forgers == Set.of([Town.saltmouth]) and copied(reign, :saltmouth) == 1501
+}
+
+test "gossip goes by the number of roads, and passes over forgers that she knows of" {
+  forgers = Set.of([Town.crownbridge, :eelmarsh, :high_cold])
+  expect nearest_unknown(forgers, Set(), :tinhollow) == :high_cold
+  expect nearest_unknown(forgers, Set.of([Town.high_cold]), :high_cold) == :eelmarsh
+  expect nearest_unknown(forgers, forgers, :high_cold) is none
+  expect nearest_unknown(Set(), Set(), :high_cold) is none
 }

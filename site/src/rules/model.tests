@@ -24,6 +24,8 @@ type Model {
   errands: List<Errand?> = [],
   is_friend: [Bool; 9] = [false; 9],
   has_forger: [Bool; 9] = [false; 9],
+  knows_forger: [Bool; 9] = [false; 9],
+  gossip: Int? = none,
   renown: Int = 0,
 }
 
@@ -77,7 +79,24 @@ fn Model.meet(edit self, errand: Errand, purse: [Size], queen: Face, impostor: F
     is_known = @distance(purse, queen) <= 20
     @is_friend[@town] = is_known == (errand == :command)
     if @is_friend[@town] { @renown += 10 }
+    if errand == :overhear and not is_known { @hear_gossip() }
   }
+}
+
+// She asks after forgers in her own town, and then one road further out each time.
+fn Model.hear_gossip(edit self) {
+  var reached: List<Int> = [@town]
+  while @gossip is none {
+    @gossip = reached.filter(town => @has_forger[town] and not @knows_forger[town]).min()
+    if reached.size == 9 { break }
+    for (a, b, _) in roads.filter(((a, b, _)) => reached.has(a) != reached.has(b)) {
+      for town in [a, b] {
+        if not reached.has(town) { reached.push(town) }
+      }
+    }
+  }
+
+  if @gossip is some(town) { @knows_forger[town] = true }
 }
 
 // The issue in a town that differs least from a face. A later one has to do better to count.
@@ -94,6 +113,7 @@ fn Model.likest(self, town: Int, face: Face) -> Size {
 
 fn Model.end_year(edit self, year: Int, impostor: Face) {
   if @town == 0 { @chest = @portraits.size - 1 }
+  @gossip = none
   for town in 0..9 {
     copied = @likest(town, impostor)
     if @has_forger[town] { @pennies[copied][town] += 150 }
@@ -131,6 +151,8 @@ fn Model.expect_to_match(self, reign: Reign) {
   expect Int(reign.town) == @town and reign.chest.map(number => Int(number)) == @chest
   expect Town.all.map(town => reign.errands.get(town)) == @errands
   expect Town.all.map(town => reign.friends.has(town)) == @is_friend
+  expect Town.all.map(town => reign.known_forgers.has(town)) == @knows_forger
+  expect reign.gossip.map(town => Int(town)) == @gossip
   expect reign.renown().total() == @renown
 }
 

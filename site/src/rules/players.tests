@@ -85,3 +85,24 @@ pub fn moves_on_tour(portrait_in: fn(Reign) -> Face) -> List<Move> {
     _ => false,
   )
 }
+
+// Seed 7 to the point in 1508 where an honest queen has come to Tinhollow, whose widow will tell
+// her of its forger.
+pub fn moves_to_tinhollow() -> List<Move> {
+  moves_by_plan(
+    7,
+    reign => reign.queen(),
+    year => if year <= 1506 { :crownbridge } else if year == 1507 { :fleecing } else { :tinhollow },
+    reign => reign.year() == 1508 and reign.stage == :in_town,
+  )
+}
+
+// Seed 7 to the point in 1511 where a goddess has come to overhear a truth in Fleecing.
+pub fn moves_to_fleecing() -> List<Move> {
+  moves_by_plan(
+    7,
+    _ => Face.even(0),
+    year => if year <= 1505 { :crownbridge } else { :fleecing },
+    reign => reign.year() == 1511 and reign.stage == :in_town,
+  )
+}

@@ -64,5 +64,33 @@ pub proof fn distances_follow_the_roads(town: Town, other: Town) {
   }
 }
 
+// The fewest roads that lead from one town to another.
+pub fn roads_between(from: Town, to: Town) -> Int { Int(distances_from(from)[Int(to)]) }
+
+// These are in the order of `Town.all`.
+table distances_from(town: Town) -> [u8; town_count] {
+  :crownbridge => [0, 1, 1, 1, 2, 2, 2, 3, 3]
+  :saltmouth   => [1, 0, 2, 1, 2, 3, 2, 3, 3]
+  :barleywick  => [1, 2, 0, 2, 1, 1, 3, 2, 3]
+  :fleecing    => [1, 1, 2, 0, 1, 3, 1, 2, 2]
+  :nunsford    => [2, 2, 1, 1, 0, 2, 2, 1, 2]
+  :eelmarsh    => [2, 3, 1, 3, 2, 0, 3, 1, 2]
+  :tinhollow   => [2, 2, 3, 1, 2, 3, 0, 2, 1]
+  :ravenscar   => [3, 3, 2, 2, 1, 1, 2, 0, 1]
+  :high_cold   => [3, 3, 3, 2, 2, 2, 1, 1, 0]
+}
+
+// Likewise, these say that `roads_between` is the shortest way.
+pub proof fn no_way_is_shorter(from: Town, town: Town, other: Town) {
+  claim (roads_between(from, town) == 0) == (town == from)
+  claim if are_neighbors(town, other) {
+    roads_between(from, town) <= roads_between(from, other) + 1
+  }
+
+  claim town == from or any nearer: Town {
+    are_neighbors(town, nearer) and roads_between(from, nearer) == roads_between(from, town) - 1
+  }
+}
+
 expect Town.all.size == town_count
 expect are_neighbors(:saltmouth, :crownbridge) and not are_neighbors(:crownbridge, :high_cold)

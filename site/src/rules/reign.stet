@@ -7,7 +7,7 @@ import ./coinage { Coin, Coinage }
 import ./court
 import ./encounter { Encounter, Errand }
 import ./face { Face }
-import ./forgery { after_forging, forged_each_year }
+import ./forgery { after_forging, forged_each_year, nearest_unknown }
 import ./fortune { Fortune, impostors_debut }
 import ./purse { Habit, Purse }
 import ./realm { Town, are_neighbors, capital, town_count }
@@ -46,6 +46,9 @@ pub type Reign {
   pub readonly deserters: List<Town> = [],
   // The towns that have a forger. It's private, so that no screen can give one away.
   forgers: Set<Town> = Set(),
+  pub readonly known_forgers: Set<Town> = Set(),
+  // The town whose forger she heard of in this year's meeting.
+  pub readonly gossip: Town? = none,
   pub readonly encounters: List<Encounter> = [],
   pub readonly witnesses: List<Encounter> = [],
 }
@@ -93,6 +96,11 @@ pub type Reign {
   // No errand is left over at the mint or the assize, and the impostor claims no town before 1511.
   claim if @stage is :minting | :at_assize | :ended { @errands.is_empty() }
   claim every _, errand in @errands { errand != :dispute or @money.year >= 1511 }
+  // What she has heard of forgers is true.
+  claim every town: Town {
+    if @known_forgers.has(town) { @forgers.has(town) }
+  }
+  claim if @gossip is some(town) { @stage == :met and @known_forgers.has(town) }
   // The chest goes by road like any other penny. Until she has made the year's journey, it's a road
   // short of where it could be.
   claim if @chest is some(number) {
@@ -117,7 +125,8 @@ spec fn journeys_left(stage: Stage) -> Int {
 pub fn Reign.new(seed: u32) -> Reign {
   claim result.fortune == Fortune(seed) and result.stage == :minting and result.town == capital
   claim result.chest is none and result.money == Coinage()
-  claim result.friends.is_empty() and result.encounters.is_empty() and result.forgers.is_empty()
+  claim result.friends.is_empty() and result.encounters.is_empty()
+  claim result.forgers.is_empty() and result.known_forgers.is_empty()
 
   Reign { fortune: Fortune(seed) }
 }
@@ -316,6 +325,18 @@ pub fn Reign.play(edit self, move: Move) {
     @forgers.has(town) == (before.forgers.has(town) or settles)
   }
 
+  // Each truth that she overhears names the nearest forger that she didn't know of, if there is
+  // one. She learns of them in no other way, and never forgets one.
+  claim if is_played and @just_won(:overhear) {
+    @gossip == nearest_unknown(before.forgers, before.known_forgers, @town)
+  } else if is_played {
+    @gossip is none
+  }
+
+  claim every town: Town {
+    @known_forgers.has(town) == (before.known_forgers.has(town) or @gossip == town)
+  }
+
   // Testimony stands once it's given.
   claim @witnesses.size
     == before.witnesses.size + (if is_played and move == :call_witness { 1 } else { 0 })
@@ -386,8 +407,21 @@ fn Reign.approach(edit self, habit: Habit) {
     :drawn => {}
   }
 
+  if errand == :overhear and encounter.outcome() == :won {
+    @gossip = nearest_unknown(@forgers, @known_forgers, @town)
+    if @gossip is some(town) { @known_forgers.add(town) }
+  }
+
   @encounters.push(encounter)
   @stage = :met
+}
+
+// Whether this year's meeting was about this, and went her way.
+spec fn Reign.just_won(self, errand: Errand) -> Bool {
+  @stage == :met
+    and @encounters.last() is some(met)
+    and met.errand == errand
+    and met.outcome() == :won
 }
 
 // The money at the year's end, when the forgers have done their work.
@@ -403,6 +437,7 @@ fn Reign.end_year(edit self) {
   @money = @money_before_trade()
   if @town == capital { @chest = @money.issues.size - 1 }
   @scattering = none
+  @gossip = none
   @money.pass_year()
   @stage = :on_the_road
   if (@money.year - coronation) % years_per_issue != 0 { return }
