@@ -131,6 +131,18 @@ pub fn Coinage.scatter(edit self, number: Size, town: Town, pennies: Pennies) {
   spread.set(town, spread.at(town) + pennies)
 }
 
+// Strikes all of a town's pennies of one issue again, as another issue that's already there.
+pub fn Coinage.restrike(edit self, town: Town, from: Size, to: Size) {
+  proved require @holds(from, town) and @holds(to, town)
+  claim @total() == old @total() and @year == old @year and @coins() == old @coins()
+  claim @follows_a_restrike(old self, town, from, to)
+
+  pennies = @issues[from].spread.at(town)
+  @issues[from].spread.set(town, 0)
+  edit spread = @issues[to].spread
+  spread.set(town, spread.at(town) + pennies)
+}
+
 fn Coinage.recoin(edit self) {
   proved require @total() + new_metal <= most_pennies
   claim @total() == old @total() + new_metal
@@ -178,7 +190,7 @@ fn Issue.melted_down(self) -> Issue {
   Issue { coin: @coin, spread }
 }
 
-// The rest of this file says where every penny is after each of the three things that can happen to
+// The rest of this file says where every penny is after each of the things that can happen to
 // the money. The claims above use it, and so do those on the queen's moves.
 
 // A new issue starts with nothing, and then the mint goes to work.
@@ -203,6 +215,23 @@ pub spec fn Coinage.follows_a_scattering(
     every place: Town {
       gain = if other == number and place == town { pennies } else { 0 }
       @issues[other].spread.at(place) == issue.spread.at(place) + gain
+    }
+  }
+}
+
+// In one town, one issue gains all that another had, and every other count is as it was.
+pub spec fn Coinage.follows_a_restrike(
+  self,
+  before: Coinage,
+  town: Town,
+  from: Size,
+  to: Size,
+) -> Bool {
+  @issues.size == before.issues.size and every number, issue in before.issues {
+    every place: Town {
+      moved = if place == town { before.issues[from].spread.at(town) } else { 0 }
+      gain = (if number == to { moved } else { 0 }) - (if number == from { moved } else { 0 })
+      @issues[number].spread.at(place) == issue.spread.at(place) + gain
     }
   }
 }

@@ -3,7 +3,8 @@ import ./face { Face, likeness }
 import ./judgment { backing, recognizes }
 import ./purse { Habit, Purse }
 
-pub type Errand = overhear | command | dispute
+// A town's own errand is one of the first three. An arrest is the queen's idea.
+pub type Errand = overhear | command | dispute | arrest
 pub type Outcome = won | lost | drawn
 
 pub data Encounter { errand: Errand, habit: Habit, purse: Purse, queen: Face, impostor: Face }
@@ -14,7 +15,7 @@ pub fn Encounter.outcome(self) -> Outcome {
     result == (if is_known { :lost } else { :won })
   }
 
-  claim if @errand == :command {
+  claim if @errand is :command | :arrest {
     result == (if is_known { :won } else { :lost })
   }
 
@@ -25,7 +26,7 @@ pub fn Encounter.outcome(self) -> Outcome {
 
   match @errand {
     :overhear => if recognizes(@purse.coins, @queen) { :lost } else { :won }
-    :command => if recognizes(@purse.coins, @queen) { :won } else { :lost }
+    :command | :arrest => if recognizes(@purse.coins, @queen) { :won } else { :lost }
     :dispute => match backing(@purse.coins, @queen, @impostor) {
       :queen => :won
       :impostor => :lost
@@ -43,6 +44,7 @@ pub fn Encounter.renown(self) -> Int {
 pub table renown_for(errand: Errand, outcome: Outcome) -> Int {
   :dispute | :won  => 20
   :dispute | :lost => -10
+  :arrest  | :won  => 20
   _        | :won  => 10
   _        | _     => 0
 }

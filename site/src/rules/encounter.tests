@@ -14,6 +14,8 @@ const unknown = Face.even(3)
 
 expect meeting(:command, known) == (:won, 10)
 expect meeting(:command, unknown) == (:lost, 0)
+expect meeting(:arrest, known, impostor: known) == (:won, 20)
+expect meeting(:arrest, unknown) == (:lost, 0)
 expect meeting(:overhear, known) == (:lost, 0)
 expect meeting(:overhear, unknown) == (:won, 10)
 expect meeting(:dispute, unknown) == (:won, 20)

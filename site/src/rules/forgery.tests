@@ -1,5 +1,6 @@
 import ./outlook { share_like_queen }
 import ./players { moves_by_plan, moves_to_fleecing, moves_to_tinhollow }
+import ./purse { Habit }
 import ./reign { Move, Reign }
 
 fn counts_in(reign: Reign, town: Town) -> List<Int> {
@@ -106,4 +107,57 @@ test "gossip goes by the number of roads, and passes over forgers that she knows
   expect nearest_unknown(forgers, Set.of([Town.high_cold]), :high_cold) == :eelmarsh
   expect nearest_unknown(forgers, forgers, :high_cold) is none
   expect nearest_unknown(Set(), Set(), :high_cold) is none
+}
+
+test "an arrest turns the town's copied pennies into those most like her" {
+  var reign = after_the_widow()
+  expect not reign.allows(:arrest(:earner))
+  stay(edit reign, :tinhollow, 1509)
+  make(edit reign, [:arrest(:earner)])
+  expect reign.encounters.last()?.purse.coins.map(coin => coin.year) == [1501, 1501, 1506]
+  expect reign.renown().total() == 50 and counts_in(reign, :tinhollow)[1] == 462
+  expect reign.restrike() is some(it) and (it.from.year, it.to.year) == (1501, 1506)
+  stay(edit reign, :tinhollow, 1510)
+  expect counts_in(reign, :tinhollow) == [255, 35, 465] and reign.known_forgers.is_empty()
+}
+
+test "an arrest wins a claimed town's friendship, but doesn't answer Nan" {
+  var reign = after_the_widow()
+  stay(edit reign, :tinhollow, 1511)
+  make(edit reign, [:arrest(:spender)])
+  expect reign.renown().total() == 50 and reign.friends.has(:tinhollow)
+  expect reign.errands.get(:tinhollow) == :dispute and not reign.allows(:approach(:spender))
+  stay(edit reign, :fleecing, 1515)
+  expect reign.friends.has(:tinhollow)
+  stay(edit reign, :fleecing, 1516)
+  expect not reign.friends.has(:tinhollow) and reign.deserters == [:tinhollow]
+}
+
+test "an arrest that's ignored costs her the town's friendship, and leaves the errand and the forger" {
+  var reign = Reign.replay(7, moves_to_fleecing())
+  stay(edit reign, :saltmouth, 1512)
+  make(edit reign, [:arrest(:earner)])
+  expect reign.restrike() is none and reign.renown().total() == 113
+  stay(edit reign, :saltmouth, 1513)
+  make(edit reign, [:approach(:earner)])
+  expect reign.renown().total() == 123
+    and reign.friends.has(:saltmouth)
+    and reign.gossip == :tinhollow
+  stay(edit reign, :saltmouth, 1514)
+  make(edit reign, [:arrest(:earner)])
+  expect reign.renown().total() == 123 and not reign.friends.has(:saltmouth)
+  expect reign.known_forgers == Set.of([Town.saltmouth, :tinhollow])
+}
+
+test "she can't arrest a forger whom she hasn't heard of" {
+  var reign = Reign.replay(7, moves_to_tinhollow())
+  before = copy reign
+  reign.play(:arrest(each(Habit.spender, :earner, :hoarder)))
+  expect reign == before
+}
+
+test "striking an issue again as itself changes nothing" {
+  var money = Coinage()
+  money.restrike(:high_cold, 0, 0)
+  expect money == Coinage()
 }

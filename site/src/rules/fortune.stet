@@ -49,6 +49,7 @@ pub fn Fortune.fashion(self, issue: Size) -> Feature { @fashions[issue % @fashio
 // What each town needs of the queen under one issue, in the order of `Town.all`.
 pub fn Fortune.errands(self, issue: Size) -> List<Errand> {
   claim result.size == town_count and result.has(:dispute) == (issue >= impostors_debut)
+  claim not result.has(:arrest)
 
   disputes = if issue < impostors_debut { 0 } else if issue < impostors_debut + 2 { 1 } else { 2 }
   var errands = List.filled_by(town_count, place => {

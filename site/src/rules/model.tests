@@ -26,6 +26,7 @@ type Model {
   has_forger: [Bool; 9] = [false; 9],
   knows_forger: [Bool; 9] = [false; 9],
   gossip: Int? = none,
+  has_just_caught_one: Bool = false,
   renown: Int = 0,
 }
 
@@ -83,6 +84,13 @@ fn Model.meet(edit self, errand: Errand, purse: [Size], queen: Face, impostor: F
   }
 }
 
+fn Model.arrest(edit self, purse: [Size], queen: Face) {
+  @is_friend[@town] = @distance(purse, queen) <= 20
+  if not @is_friend[@town] { return }
+  @renown += 20
+  (@has_forger[@town], @knows_forger[@town], @has_just_caught_one) = (false, false, true)
+}
+
 // She asks after forgers in her own town, and then one road further out each time.
 fn Model.hear_gossip(edit self) {
   var reached: List<Int> = [@town]
@@ -111,12 +119,18 @@ fn Model.likest(self, town: Int, face: Face) -> Size {
   best
 }
 
-fn Model.end_year(edit self, year: Int, impostor: Face) {
+fn Model.end_year(edit self, year: Int, queen: Face, impostor: Face) {
   if @town == 0 { @chest = @portraits.size - 1 }
   @gossip = none
   for town in 0..9 {
     copied = @likest(town, impostor)
     if @has_forger[town] { @pennies[copied][town] += 150 }
+  }
+
+  if replace(edit @has_just_caught_one, false) {
+    (copied, truest) = (@likest(@town, impostor), @likest(@town, queen))
+    melted = replace(edit @pennies[copied][@town], 0)
+    @pennies[truest][@town] += melted
   }
 
   for edit issue in @pennies {
@@ -207,14 +221,19 @@ test "a queen who chooses at random has the reign that the model gives her" (
       }
     }
 
-    if model.errands[model.town] is some(errand) {
+    expect real.reign.allows(:arrest(habit)) == model.knows_forger[model.town]
+    if model.knows_forger[model.town] and rng.chance(0.6) {
+      expect real.reign.meeting(town, :arrest, habit).purse.coins.map(coin => coin.number) == purse
+      model.arrest(purse, queen)
+      real.play(:arrest(habit))
+    } else if model.errands[model.town] is some(errand) {
       expect real.reign.meeting(town, errand, habit).purse.coins.map(coin => coin.number) == purse
       model.meet(errand, purse, queen, impostor)
       real.play(:approach(habit))
     }
 
     model.expect_to_match(real.reign)
-    model.end_year(year, impostor)
+    model.end_year(year, queen, impostor)
     real.play(:ride_on)
     model.expect_to_match(real.reign)
   }

@@ -6,8 +6,8 @@ import ./calendar { Year, assize_year, coronation, issue_count, years_per_issue 
 import ./coinage { Coin, Coinage }
 import ./court
 import ./encounter { Encounter, Errand }
-import ./face { Face }
-import ./forgery { after_forging, forged_each_year, nearest_unknown }
+import ./face { Face, likeness }
+import ./forgery { after_forging, forged_each_year, most_like, nearest_unknown }
 import ./fortune { Fortune, impostors_debut }
 import ./purse { Habit, Purse }
 import ./realm { Town, are_neighbors, capital, town_count }
@@ -21,6 +21,7 @@ pub type Move =
   | travel(Town)
   | scatter
   | approach(Habit)
+  | arrest(Habit)
   | ride_on
   | call_witness
   | hear_verdict
@@ -29,6 +30,9 @@ pub Move is Json
 
 // The issue that the queen has scattered, and the money as it was just before.
 data Scattering { number: Size, before: Coinage }
+
+// What an arrest does to a town's money at the year's end.
+pub data Restrike { from: Coin, to: Coin }
 
 pub type Reign {
   pub readonly fortune: Fortune,
@@ -96,6 +100,7 @@ pub type Reign {
   // No errand is left over at the mint or the assize, and the impostor claims no town before 1511.
   claim if @stage is :minting | :at_assize | :ended { @errands.is_empty() }
   claim every _, errand in @errands { errand != :dispute or @money.year >= 1511 }
+  claim every _, errand in @errands { errand != :arrest }
   // What she has heard of forgers is true.
   claim every town: Town {
     if @known_forgers.has(town) { @forgers.has(town) }
@@ -192,6 +197,7 @@ pub fn Reign.allows(self, move: Move) -> Bool {
     :travel(town) => @stage == :on_the_road and (town == @town or are_neighbors(@town, town))
     :scatter => @stage == :in_town and @chest is not none
     :approach(_) => @stage == :in_town and @errands.has(@town)
+    :arrest(_) => @stage == :in_town and @known_forgers.has(@town)
     :ride_on => @stage == :met or (@stage == :in_town and not @errands.has(@town))
     :call_witness => @stage == :at_assize and @witnesses.size < town_count
     :hear_verdict => @stage == :at_assize and @witnesses.size == town_count
@@ -206,6 +212,7 @@ pub proof fn there_is_always_a_move(reign: Reign, portrait: Face, town: Town, ha
       reign.allows(:travel(town)) == (town == reign.town or are_neighbors(reign.town, town))
     :in_town => reign.allows(:approach(habit)) == reign.errands.has(reign.town)
       and reign.allows(:ride_on) != reign.errands.has(reign.town)
+      and reign.allows(:arrest(habit)) == reign.known_forgers.has(reign.town)
       and reign.allows(:scatter) == (reign.chest is not none)
     :met => reign.allows(:ride_on)
     :at_assize => reign.allows(:call_witness) != reign.allows(:hear_verdict)
@@ -228,7 +235,7 @@ pub fn Reign.play(edit self, move: Move) {
       :strike(_) => before.stage == :minting and @stage == :on_the_road
       :travel(_) => before.stage == :on_the_road and @stage == :in_town
       :scatter => before.stage == :in_town and @stage == :in_town
-      :approach(_) => before.stage == :in_town and @stage == :met
+      :approach(_) | :arrest(_) => before.stage == :in_town and @stage == :met
       :ride_on => before.stage is :in_town | :met and @stage is :on_the_road | :minting | :at_assize
       :call_witness => before.stage == :at_assize and @stage == :at_assize
       :hear_verdict => before.stage == :at_assize and @stage == :ended
@@ -279,11 +286,13 @@ pub fn Reign.play(edit self, move: Move) {
     }
   }
 
-  // The one she approaches is the person on offer, about that town's errand. Nothing else adds to
-  // her encounters, or changes an earlier one.
+  // The one she approaches is the person on offer, about that town's errand or the arrest. Nothing
+  // else adds to her encounters, or changes an earlier one.
   claim if is_played and move is :approach(habit) {
     before.errands.get(@town) is some(errand)
       and @encounters == before.encounters + [before.meeting(@town, errand, habit)]
+  } else if is_played and move is :arrest(habit) {
+    @encounters == before.encounters + [before.meeting(@town, :arrest, habit)]
   } else {
     @encounters == before.encounters
   }
@@ -304,7 +313,7 @@ pub fn Reign.play(edit self, move: Move) {
   // next issue or the assize, and nothing else does.
   claim every town: Town {
     was_friend = before.friends.has(town)
-    if is_played and move is :approach(_) and town == @town {
+    if is_played and move is :approach(_) | :arrest(_) and town == @town {
       outcome = @encounters[@encounters.size - 1].outcome()
       @friends.has(town) == (outcome == :won or (outcome == :drawn and was_friend))
     } else if is_played and move == :ride_on and @stage != :on_the_road {
@@ -316,17 +325,30 @@ pub fn Reign.play(edit self, move: Move) {
   }
 
   // With each penny from 1506 to 1521, a forger settles wherever the impostor's next claims will
-  // be. None comes at any other time, and none leaves.
+  // be. None comes at any other time, and only an arrest that's obeyed removes one.
   claim every town: Town {
     settles = is_played
       and move is :strike(_)
       and 1506 <= @money.year <= 1521
       and @fortune.errands(before.money.issues.size + 1)[Int(town)] == :dispute
-    @forgers.has(town) == (before.forgers.has(town) or settles)
+    is_caught = is_played and town == @town and @just_won(:arrest)
+    @forgers.has(town) == ((before.forgers.has(town) or settles) and not is_caught)
+  }
+
+  // No forger is stopped unless she had heard of him, and someone in his town has just known her.
+  claim every town: Town {
+    if before.forgers.has(town) and not @forgers.has(town) {
+      before.known_forgers.has(town)
+        and before.town == town
+        and move is :arrest(habit)
+        and any coin in before.purse(town, habit).coins {
+          likeness(coin.portrait, before.queen()) >= 80
+        }
+    }
   }
 
   // Each truth that she overhears names the nearest forger that she didn't know of, if there is
-  // one. She learns of them in no other way, and never forgets one.
+  // one. She learns of them in no other way, and knows of each until he's caught.
   claim if is_played and @just_won(:overhear) {
     @gossip == nearest_unknown(before.forgers, before.known_forgers, @town)
   } else if is_played {
@@ -334,7 +356,8 @@ pub fn Reign.play(edit self, move: Move) {
   }
 
   claim every town: Town {
-    @known_forgers.has(town) == (before.known_forgers.has(town) or @gossip == town)
+    @known_forgers.has(town)
+      == (@forgers.has(town) and (before.known_forgers.has(town) or @gossip == town))
   }
 
   // Testimony stands once it's given.
@@ -348,6 +371,7 @@ pub fn Reign.play(edit self, move: Move) {
     :travel(town) => (@town, @stage) = (town, :in_town)
     :scatter => @scatter()
     :approach(habit) => @approach(habit)
+    :arrest(habit) => @arrest(habit)
     :ride_on => @end_year()
     :call_witness => @witnesses.push(@witness_from(Town.all[@witnesses.size]))
     :hear_verdict => @stage = :ended
@@ -392,6 +416,27 @@ fn Reign.scatter(edit self) {
 fn Reign.approach(edit self, habit: Habit) {
   proved require @allows(:approach(habit))
 
+  errand = @errands.swap_remove(@town) else panic("the town has no errand")
+  @meet(errand, habit)
+  if @just_won(:overhear) {
+    @gossip = nearest_unknown(@forgers, @known_forgers, @town)
+    if @gossip is some(town) { @known_forgers.add(town) }
+  }
+}
+
+fn Reign.arrest(edit self, habit: Habit) {
+  proved require @allows(:arrest(habit))
+
+  @meet(:arrest, habit)
+  if @just_won(:arrest) {
+    @forgers.swap_remove(@town)
+    @known_forgers.swap_remove(@town)
+  }
+}
+
+fn Reign.meet(edit self, errand: Errand, habit: Habit) {
+  proved require @stage == :in_town
+
   // She is judged as she looks today, by a purse from the town where she is.
   claim @encounters.last() is some(met)
     and met.queen == @queen()
@@ -399,7 +444,6 @@ fn Reign.approach(edit self, habit: Habit) {
     and met.purse.town == @town
     and met.purse.year == @money.year
 
-  errand = @errands.swap_remove(@town) else panic("the town has no errand")
   encounter = @meeting(@town, errand, habit)
   match encounter.outcome() {
     :won => @friends.add(@town)
@@ -407,28 +451,56 @@ fn Reign.approach(edit self, habit: Habit) {
     :drawn => {}
   }
 
-  if errand == :overhear and encounter.outcome() == :won {
-    @gossip = nearest_unknown(@forgers, @known_forgers, @town)
-    if @gossip is some(town) { @known_forgers.add(town) }
-  }
-
   @encounters.push(encounter)
   @stage = :met
 }
 
 // Whether this year's meeting was about this, and went her way.
-spec fn Reign.just_won(self, errand: Errand) -> Bool {
+fn Reign.just_won(self, errand: Errand) -> Bool {
   @stage == :met
     and @encounters.last() is some(met)
     and met.errand == errand
     and met.outcome() == :won
 }
 
-// The money at the year's end, when the forgers have done their work.
+// What a forger in her town would copy, if the year ended now.
+pub fn Reign.copied_penny(self) -> Coin { most_like(@money, @town, @impostor()) }
+
+// What will be struck as what, if she has caught a forger this year.
+pub fn Reign.restrike(self) -> Restrike? {
+  claim (result is not none) == @just_won(:arrest)
+  claim if result is some(it) {
+    it.from == most_like(@money, @town, @impostor()) and it.to == most_like(@money, @town, @queen())
+  }
+
+  if not @just_won(:arrest) { return none }
+  Restrike { from: @copied_penny(), to: most_like(@money, @town, @queen()) }
+}
+
+// The money at the year's end, after the forging and any restriking.
 fn Reign.money_before_trade(self) -> Coinage {
   claim never panics
+  spec forged = after_forging(@money, @forgers, @impostor())
+  claim match @restrike() {
+    none => result == forged
+    some(it) => result.follows_a_restrike(forged, @town, it.from.number, it.to.number)
+  }
 
-  after_forging(@money, @forgers, @impostor())
+  // Neither brings a town an issue that it didn't have, and only a forger changes how many pennies
+  // it has.
+  claim every town: Town {
+    every number, issue in @money.issues {
+      issue.spread.at(town) > 0 or result.issues[number].spread.at(town) == 0
+    }
+  }
+
+  claim every town: Town {
+    result.pennies_in(town) == @money.pennies_in(town) + (if @forgers.has(town) { 150 } else { 0 })
+  }
+
+  var money = after_forging(@money, @forgers, @impostor())
+  if @restrike() is some(it) { money.restrike(@town, it.from.number, it.to.number) }
+  money
 }
 
 fn Reign.end_year(edit self) {

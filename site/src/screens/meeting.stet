@@ -41,6 +41,8 @@ pub table headline(errand: Errand, outcome: Outcome) -> Str {
   :dispute  | :won   => "The witness backs you"
   :dispute  | :lost  => "The witness backs Nan Simnel"
   :dispute  | :drawn => "The witness backs neither of you"
+  :arrest   | :won   => "Recognized, and the forger is taken"
+  :arrest   | _      => "Taken for nobody, and the forger works on"
 }
 
 pub view Comparison(encounter: Encounter) {

@@ -35,6 +35,7 @@ pub fn need(errand: Errand?) -> Str {
     some(:overhear) => "Overhear the truth"
     some(:command) => "Give an order"
     some(:dispute) => "Face the impostor"
+    some(:arrest) => "Arrest the forger"
     none => "Nothing more to do"
   }
 }
@@ -44,6 +45,7 @@ pub view ErrandIcon(errand: Errand?) {
     some(:overhear) => <span class="errand overhear"><Icon name={icons.ear}/></span>
     some(:command) => <span class="errand command"><Icon name={icons.crown}/></span>
     some(:dispute) => <span class="errand dispute"><Icon name={icons.swords}/></span>
+    some(:arrest) => <span class="errand arrest"><Icon name={icons.gavel}/></span>
     none => <span class="errand"><Icon name={icons.check}/></span>
   }
 }

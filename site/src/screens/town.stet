@@ -76,6 +76,7 @@ table goal(errand: Errand) -> Str {
   :overhear => "Nobody tells a queen the truth. Pick someone whose pennies don’t look like you."
   :command  => "Only a queen will be obeyed. Pick someone with a penny that looks like you."
   :dispute  => "You both claim the crown. Each is matched to her best penny in the purse, and the closer match wins."
+  :arrest   => "Only a queen can have him arrested. Pick someone with a penny that looks like you."
 }
 
 view Candidate(meeting: Encounter) {

@@ -4,6 +4,7 @@ import ../rules/face
 import ../rules/realm { Town }
 import ../rules/reign { Reign }
 import ./claims
+import ./forgers
 import ./orders
 import ./rumors
 
@@ -28,6 +29,7 @@ pub fn tale_for(reign: Reign, town: Town, errand: Errand) -> Tale {
     :overhear => rumors.in_town(town)[times_before % 2]
     :command => orders.in_town(town)[times_before % 2]
     :dispute => claims.in_town(town)
+    :arrest => forgers.in_town(town)
   }
 }
 
