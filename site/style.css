@@ -4,6 +4,7 @@
 @import "./styles/mint.css";
 @import "./styles/road.css";
 @import "./styles/town.css";
+@import "./styles/forger.css";
 @import "./styles/assize.css";
 @import "./styles/ending.css";
 @import "./styles/welcome.css";
@@ -24,4 +25,5 @@
   --gold: #e6b84c;
   --good: #9bdc9f;
   --bad: #f4a08f;
+  --forger: #7a45a8;
 }

@@ -7,6 +7,7 @@ import ./pages { figures, open_reign, standing, text_of }
 import ./rules/coinage { Coin }
 import ./rules/encounter { Encounter }
 import ./rules/face { Face, Feature, likeness }
+import ./rules/forgery
 import ./rules/outlook
 import ./rules/purse { Habit }
 import ./rules/realm { Town, roads }
@@ -84,6 +85,11 @@ fn ride(tab: BrowserTab, reign: Reign, edit rng: random.Rng) -> Move {
   choices = Town.all.filter(town => reign.allows(:travel(town)))
   expect tab.count(css(".marker:enabled")) == choices.size
   expect tab.texts(css(".destination b")) == choices.map(town => "{share(reign, town)} in 100")
+  for choice in choices {
+    expect tab.count(css("#about-{choice.name} .forger-mark"))
+      == Int(reign.known_forgers.has(choice))
+  }
+
   town = choices[rng.below(choices.size)]
   tab.click(
     if rng.chance(0.5) {
@@ -103,6 +109,7 @@ fn visit(tab: BrowserTab, reign: Reign, edit rng: random.Rng) -> Move {
   expect_till(tab, ".local-money", reign, reign.town)
   expect_face(tab, ".faces .cameo:first-child", reign.queen())
   expect_chest(tab, reign)
+  expect_forgery(tab, reign)
   if reign.chest is not none and rng.chance(0.25) {
     tab.click("Scatter them here")
     return :scatter
@@ -131,6 +138,8 @@ fn visit(tab: BrowserTab, reign: Reign, edit rng: random.Rng) -> Move {
 
 fn leave(tab: BrowserTab, reign: Reign) -> Move {
   expect_encounter(tab, reign.encounters[reign.encounters.size - 1])
+  expect_forgery(tab, reign)
+  expect tab.texts(css(".gossip b")).first() == reign.gossip?.title
   tab.click("Let the year pass")
   :ride_on
 }
@@ -170,11 +179,21 @@ fn expect_encounter(tab: BrowserTab, encounter: Encounter) {
 fn expect_marker(tab: BrowserTab, reign: Reign, town: Town) {
   marker = "#{town.name}"
   expect_till(tab, marker, reign, town)
+  expect tab.count(css("{marker} .forger-mark")) == Int(reign.known_forgers.has(town))
   expect tab.count(css("{marker} .friend")) == Int(reign.friends.has(town))
   if reign.errands.get(town) is some(errand) {
     expect tab.count(css("{marker} .errand.{errand.name}")) == 1
   } else {
     expect tab.count(css("{marker} .errand")) == 0
+  }
+}
+
+fn expect_forgery(tab: BrowserTab, reign: Reign) {
+  expect tab.count(css(".forgery")) == Int(reign.known_forgers.has(reign.town))
+  if reign.known_forgers.has(reign.town) {
+    coin = forgery.most_like(reign.money, reign.town, reign.impostor())
+    expect_penny(tab, ".forgery", coin)
+    expect text_of(tab, ".forgery p").ends_with("the penny of {coin.year}.")
   }
 }
 

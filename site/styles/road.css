@@ -98,7 +98,7 @@
 .errand.overhear { background: #34639c; }
 .errand.command { background: #a96d08; }
 .errand.dispute { background: #b3223c; }
-.errand.arrest { background: #6b3a96; }
+.errand.arrest { background: var(--forger); }
 .marker .errand { position: absolute; top: -10%; right: -22%; width: 44%; box-shadow: 0 0 0 2px #fffbe9; }
 
 .choices { display: grid; align-content: start; gap: 7px; }

@@ -94,7 +94,7 @@
   .faces { grid-auto-columns: 68px; }
   .stake { display: flex; flex-wrap: wrap; align-items: center; gap: 12px; padding: 12px; }
   .local-money { flex: 1 1 min-content; grid-template-columns: 60px 1fr; }
-  .stake :is(.chest, .rivalry) { flex-basis: 100%; }
+  .stake :is(.chest, .rivalry, .forgery) { flex-basis: 100%; }
   .folk { grid-template: none / minmax(0, 1fr); gap: 10px; }
   .folk .candidate { grid-template-columns: 104px 1fr; align-items: center; gap: 0 16px; justify-items: start; padding: 12px; text-align: start; }
   .candidate .cameo { grid-row: span 2; width: 100%; }

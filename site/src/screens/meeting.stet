@@ -7,6 +7,7 @@ import ../rules/judgment { closest, passes_for }
 import ../rules/reign { Reign }
 import ../tales/folk { person }
 import ../tales/tale { tale_for }
+import ./forger { Forgery, Gossip }
 import ./parts { MoveButton, signed }
 import ./town { Scene, headwear_for }
 
@@ -28,6 +29,8 @@ pub view Meeting(reign: Reign, encounter: Encounter) {
         if encounter.renown() != 0 { "{signed(encounter.renown())} renown. " }
         "{reign.town.title} {@standing}."
       </p>
+      if reign.gossip is some(town) { <Gossip about={town}/> }
+      <Forgery reign={reign}/>
     </section>
     <MoveButton class="primary" move={:ride_on}>"Let the year pass"</MoveButton>
   </main>

@@ -4,7 +4,7 @@ import ../game
 import ../rules/calendar { assize_year, years_per_issue }
 import ../rules/encounter { Errand }
 import ../rules/realm { Town }
-import ../rules/reign { Move }
+import ../rules/reign { Move, Reign }
 
 // A number as it's printed, with a true minus sign in place of a hyphen.
 pub fn figure(number: Int) -> Text { "{number}".replace("-", "−") }
@@ -28,6 +28,14 @@ pub view Title(children: view()) {
 
 pub view MoveButton(move: Move, children: view(), ...button) {
   <button on.click={game.play(move)} ...>children()</button>
+}
+
+// What she could spend a year's meeting on in a town, with its own errand first.
+pub fn purposes(reign: Reign, town: Town) -> List<Errand> {
+  var found = List<Errand>()
+  if reign.errands.get(town) is some(errand) { found.push(errand) }
+  if reign.known_forgers.has(town) { found.push(:arrest) }
+  found
 }
 
 pub fn need(errand: Errand?) -> Str {

@@ -9,8 +9,9 @@ import ../rules/outlook { share_like_queen }
 import ../rules/realm { Town, capital }
 import ../rules/reign { Reign }
 import ./chest { Chest }
+import ./forger { ForgerMark }
 import ./money { Issues, Till }
-import ./parts { ErrandIcon, MoveButton, Title, need, next_event }
+import ./parts { ErrandIcon, MoveButton, Title, need, next_event, purposes }
 
 pub view Road(reign: Reign) {
   var pointed_at: Town? = none
@@ -84,13 +85,14 @@ fn deadline(year: Int) -> Text {
 }
 
 view Destination(reign: Reign, town: Town) {
-  live errand = reign.errands.get(town)
+  live errand = purposes(reign, town).first()
 
   <ErrandIcon errand={@errand}/>
   <strong>
     if town == reign.town { "Stay in {town.title}" } else { {town.title} }
   </strong>
   <span class="about" id="about-{town.name}">
+    if reign.known_forgers.has(town) { <ForgerMark/> }
     <span class="need">{need(@errand)}</span>
     <span class="share"><b>"{share_like_queen(reign, town)} in 100"</b> " like you"</span>
   </span>
@@ -101,6 +103,8 @@ view Marker(reign: Reign, town: Town, is_pointed_at: Bool) {
   live share = share_like_queen(reign, town)
   live errand = reign.errands.get(town)
   live standing = if reign.friends.has(town) { ", a friend" } else { "" }
+  live has_forger = reign.known_forgers.has(town)
+  live warning = if @has_forger { ", with a forger" } else { "" }
 
   <button
     class="plain marker"
@@ -109,7 +113,7 @@ view Marker(reign: Reign, town: Town, is_pointed_at: Bool) {
     class.just-struck={town == capital and reign.money.newest().year == reign.year()}
     style.left="{100.0 * @place.0 / landscape.width}%"
     style.top="{100.0 * @place.1 / landscape.height}%"
-    aria-label="{town.title}{@standing}. {need(@errand)}. {@share} in 100 of its pennies look like you."
+    aria-label="{town.title}{@standing}{@warning}. {need(purposes(reign, town).first())}. {@share} in 100 of its pennies look like you."
     disabled={not reign.allows(:travel(town))}
     on.click={game.play(:travel(town))}
   >
@@ -119,6 +123,7 @@ view Marker(reign: Reign, town: Town, is_pointed_at: Bool) {
       <span class="here"><Cameo face={reign.queen()} label="You are here"/></span>
     }
     <span class="plaque">
+      if @has_forger { <ForgerMark/> }
       <strong>
         {town.title}
         if reign.friends.has(town) { <Icon name={icons.heart} class="friend"/> }

@@ -11,6 +11,7 @@ import ../rules/reign { Reign }
 import ../tales/folk { person }
 import ../tales/tale { tale_for }
 import ./chest { Chest }
+import ./forger { Forgery }
 import ./money { Issues, Till }
 import ./parts { ErrandIcon, MoveButton, Title, next_event }
 
@@ -29,6 +30,7 @@ pub view Arrival(reign: Reign) {
         <p><b>"{share_like_queen(reign, reign.town)} in 100"</b> " pennies here look like you."</p>
       </div>
       if @errand == :dispute { <Rivalry reign={reign}/> }
+      <Forgery reign={reign}/>
       <Chest reign={reign}/>
     </aside>
     if @errand is some(errand) {

@@ -52,3 +52,16 @@ pub fn in_town(town: Town) -> Tale {
     }
   }
 }
+
+// What a gossip says of the forger in this town, wherever she hears it.
+pub table gossip(town: Town) -> Str {
+  :crownbridge => "And here’s a thing. The mint in Crownbridge shuts at six, and the hammering goes on until two."
+  :saltmouth   => "And there’s a herring boat at Saltmouth that goes out empty and comes home jingling."
+  :barleywick  => "And they say there’s a haystack in Barleywick that buys charcoal."
+  :fleecing    => "And count the hammers at the mill in Fleecing. You’ll see six, and hear seven."
+  :nunsford    => "And there’s a new nun at Nunsford who shaves, and whose alms are still warm."
+  :eelmarsh    => "And there’s a man in Eelmarsh who asks you to wait while your change cools."
+  :tinhollow   => "And there’s a dead shaft at Tinhollow where the ore comes up with the queen’s head on it."
+  :ravenscar   => "And there’s a prisoner at Ravenscar who has his own key, and tips."
+  :high_cold   => "And there’s a man in High Cold who’s warm. You don’t get that honestly."
+}
