@@ -5,7 +5,7 @@ import test_tabs { BrowserTab, css }
 import ./art/curves
 import ./pages { figures, open_reign, standing, text_of }
 import ./rules/coinage { Coin }
-import ./rules/encounter { Encounter }
+import ./rules/encounter { Encounter, Errand }
 import ./rules/face { Face, Feature, likeness }
 import ./rules/forgery
 import ./rules/outlook
@@ -38,6 +38,10 @@ test "every screen shows the reign as the rules have it, and every control makes
 
     reign.play(move)
   }
+
+  // The second reign has to show both ways that an arrest can go.
+  arrests = reign.encounters.filter(it => it.errand == :arrest).map(it => it.outcome())
+  expect seed == 1 or (arrests.has(:won) and arrests.has(:lost))
 
   for place, coin in reign.own_coins() {
     expect_face(tab, ".cabinet li:nth-child({place + 1}) .cameo", reign.fortune.queen_in(coin.year))
@@ -115,7 +119,9 @@ fn visit(tab: BrowserTab, reign: Reign, edit rng: random.Rng) -> Move {
     return :scatter
   }
 
-  errand = reign.errands.get(reign.town) else {
+  is_arresting = reign.known_forgers.has(reign.town) and rng.chance(0.6)
+  if is_arresting and reign.errands.has(reign.town) { tab.click("Arrest the forger") }
+  errand = (if is_arresting { some(Errand.arrest) } else { reign.errands.get(reign.town) }) else {
     tab.click("Let the year pass")
     return :ride_on
   }
@@ -133,13 +139,19 @@ fn visit(tab: BrowserTab, reign: Reign, edit rng: random.Rng) -> Move {
 
   place = rng.below(3)
   tab.click(css(".candidate:nth-of-type({place + 1})"))
-  :approach(Habit.all[place])
+  if is_arresting { :arrest(Habit.all[place]) } else { :approach(Habit.all[place]) }
 }
 
 fn leave(tab: BrowserTab, reign: Reign) -> Move {
   expect_encounter(tab, reign.encounters[reign.encounters.size - 1])
   expect_forgery(tab, reign)
   expect tab.texts(css(".gossip b")).first() == reign.gossip?.title
+  expect tab.count(css(".restrike")) == Int(reign.restrike() is not none)
+  if reign.restrike() is some(restrike) {
+    expect_penny(tab, ".restrike .penny:first-child", restrike.from)
+    expect_penny(tab, ".restrike .penny:last-child", restrike.to)
+  }
+
   tab.click("Let the year pass")
   :ride_on
 }

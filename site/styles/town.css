@@ -3,7 +3,8 @@
 .scene { display: flex; flex-wrap: wrap; align-items: center; justify-content: center; gap: 6px 12px; text-align: center; }
 .setting { flex-basis: 100%; font-size: 1.25rem; }
 
-.town { display: grid; grid-template-columns: 320px minmax(0, 1fr); gap: 22px 26px; }
+.town { display: grid; grid-template-columns: var(--stake, 290px) minmax(0, 1fr); gap: 22px 26px; }
+.town:has(.rivalry) { --stake: 320px; }
 .town .scene { grid-column: 1 / -1; }
 .stake { display: grid; align-content: start; gap: 18px; }
 .faces { display: grid; grid-auto-flow: column; grid-auto-columns: minmax(0, 1fr); gap: 12px; }

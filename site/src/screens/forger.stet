@@ -2,11 +2,11 @@
 import icons { Icon }
 import ../art/penny { Penny }
 import ../rules/realm { Town }
-import ../rules/reign { Reign }
+import ../rules/reign { Reign, Restrike }
 import ../tales/forgers
 
 pub view ForgerMark() {
-  <span class="forger-mark"><Icon name={icons.anvil}/>"Forger"</span>
+  <span class="forger-mark"><Icon name={icons.anvil}/><span>"Forger"</span></span>
 }
 
 // The penny that's being copied in the town where she is, if she knows of its forger.
@@ -24,5 +24,26 @@ pub view Gossip(about: Town) {
   <div class="news gossip">
     <p class="speech">"“{forgers.gossip(about)}”"</p>
     <p>"You have learned of a forger in " <b>{about.title}</b> "."</p>
+  </div>
+}
+
+pub view Restriking(reign: Reign, restrike: Restrike) {
+  live pennies = reign.money.issues[restrike.from.number].spread.at(reign.town)
+
+  <div class="news restrike">
+    <div class="coins">
+      <Penny coin={restrike.from}/>
+      if restrike.from != restrike.to {
+        <Icon name={icons.arrow_right}/>
+        <Penny coin={restrike.to}/>
+      }
+    </div>
+    <p>
+      if restrike.from == restrike.to {
+        "He was copying the penny of {restrike.from.year}. No other here is more like you, so nothing will be struck again."
+      } else {
+        "At the year’s end, the town’s {@pennies.with_noun("penny", "pennies")} of {restrike.from.year} will be struck again as the penny of {restrike.to.year}."
+      }
+    </p>
   </div>
 }

@@ -1,4 +1,5 @@
-import test_tabs { BrowserTab, css }
+import test_tabs { BrowserTab, css, role }
+import ../rules/reign { Move }
 import ../pages { open_reign, standing, text_of }
 import ../rules/players { moves_to_fleecing, moves_to_tinhollow }
 
@@ -59,5 +60,120 @@ test "every town's gossip says where the forger is, and no forger's tale names N
     expect not [forgers.gossip(town), tale.setting, tale.won, tale.lost].any(
       it => it.contains("Nan")
     )
+  }
+}
+
+// She has heard the widow in 1508, and come back to Tinhollow each year until this one.
+fn open_in_tinhollow(year: Int) -> BrowserTab {
+  var moves = moves_to_tinhollow() + [Move.approach(:hoarder)]
+  for next in 1509..=year {
+    moves.push(:ride_on)
+    if next == 1511 { moves.push(:strike(Reign.replay(7, moves).queen())) }
+    moves.push(:travel(:tinhollow))
+  }
+
+  open_reign(7, moves)
+}
+
+test "the miner knows her, the forger is taken, and she's told what will be struck as what" {
+  tab = open_in_tinhollow(1509)
+  expect tab.count(role(:tab)) == 0 and not tab.is_visible("Approach the miner")
+  tab.click("Order the miner to arrest him")
+  if each(false, true) { tab.reload() }
+  expect [1, 2, 3].map(
+    place => tab.attribute(css(".purse li:nth-child({place}) .penny"), "aria-label") else ""
+  ) == ["The penny of 1501", "The penny of 1501", "The penny of 1506"]
+  expect text_of(tab, ".outcome h3") == "Recognized, and the forger is taken"
+  expect text_of(tab, ".speech").contains("Wind him up in the bucket")
+  expect text_of(tab, ".reward") == "+20 renown. Tinhollow is your friend."
+  expect text_of(tab, ".restrike p")
+    == "At the year’s end, the town’s 462 pennies of 1501 will be struck again as the penny of 1506."
+  expect standing(tab)[3] == "50" and not tab.screen().contains("Nan")
+  expect (tab.stored(:local, "penny") else "").contains(
+    `{"travel":"tinhollow"},{"arrest":"earner"}]`
+  )
+  tab.click("Let the year pass")
+  expect standing(tab)[0] == "1510" and tab.count(css(".forger-mark")) == 0
+}
+
+test "where there's no errand, she may leave the forger be" {
+  tab = open_in_tinhollow(1509)
+  tab.click("Let the year pass")
+  expect standing(tab)[0] == "1510" and standing(tab)[3] == "30" and marked(tab) == [:tinhollow]
+}
+
+test "in a claimed town she chooses between Nan and the forger, and an arrest leaves the claim" {
+  tab = open_in_tinhollow(1511)
+  expect tab.texts(role(:tab)) == ["Face the impostor", "Arrest the forger"]
+  expect text_of(tab, "[aria-selected=true]") == "Face the impostor"
+  expect tab.is_visible("Approach the carter") and not tab.is_visible("Let the year pass")
+  glimpsed = tab.texts(css(".seen b"))
+
+  tab.click("Arrest the forger")
+  expect text_of(tab, "[aria-selected=true]") == "Arrest the forger"
+  expect text_of(tab, ".setting").starts_with("The forger is down Number Three shaft")
+  expect text_of(tab, ".waiting")
+    == "This takes your year, and leaves Nan Simnel’s claim unanswered."
+  expect tab.texts(css(".seen b")) == glimpsed and not tab.is_visible("Approach the carter")
+  tab.click("Order the carter to arrest him")
+  expect text_of(tab, ".reward") == "+20 renown. Tinhollow is your friend."
+    and standing(tab)[3] == "50"
+  tab.click("Let the year pass")
+  expect tab.count(css("#tinhollow .dispute")) == 1 and tab.count(css("#tinhollow .friend")) == 1
+}
+
+test "scattering first doesn't change what she's about to try" {
+  tab = open_in_tinhollow(1511)
+  tab.click("Arrest the forger")
+  tab.click("Scatter them here")
+  expect text_of(tab, "[aria-selected=true]") == "Arrest the forger"
+  expect tab.is_visible("Order the carter to arrest him")
+}
+
+test "a goddess is ignored, and the errand is still there the next year" {
+  tab = open_reign(7, moves_to_fleecing() + [Move.approach(:earner), :ride_on, :travel(:saltmouth)])
+  tab.click("Arrest the forger")
+  expect text_of(tab, ".waiting") == "This takes your year, and leaves the town’s errand untried."
+  tab.click("Order the fishwife to arrest him")
+  expect text_of(tab, ".outcome h3") == "Taken for nobody, and the forger works on"
+  expect text_of(tab, ".speech").contains("he says you’re nothing like")
+  expect standing(tab)[3] == "113" and tab.count(css(".restrike")) == 0
+
+  for step in ["Let the year pass", "Stay in Saltmouth", "Approach the fishwife"] {
+    tab.click(step)
+  }
+
+  expect text_of(tab, ".reward") == "+10 renown. Saltmouth is your friend."
+  expect text_of(tab, ".gossip b") == "Tinhollow"
+
+  for step in ["Let the year pass", "Stay in Saltmouth", "Order the fishwife to arrest him"] {
+    tab.click(step)
+  }
+
+  expect text_of(tab, ".reward") == "Saltmouth is not your friend." and standing(tab)[3] == "123"
+}
+
+test "if he was copying the penny that's most like her, she's told that nothing will change" {
+  // Both of her pennies have the same face, so the older is most like her and most like Nan.
+  moves = moves_to_tinhollow().map(move => if move is :strike(_) { pages.true_penny } else { move })
+  tab = open_reign(7, moves + [Move.approach(:hoarder), :ride_on, :travel(:tinhollow)])
+  tab.click("Order the miner to arrest him")
+  expect text_of(tab, ".restrike p")
+    == "He was copying the penny of 1501. No other here is more like you, so nothing will be struck again."
+}
+
+test "a save that arrests a forger whom she hadn't heard of plays on without that, under the notice" {
+  tab = open_reign(7, moves_to_tinhollow() + [Move.arrest(:earner)])
+  expect tab.has_text(role(:alert), "may not be as you played it")
+    and tab.is_visible("Approach the widow")
+}
+
+test "on the narrowest phone, the choice and the arrest fit" {
+  set_time_limit(2m)
+  tab = open_in_tinhollow(1511)
+  tab.resize(320, 568)
+  for step in ["Arrest the forger", "Order the carter to arrest him", "Let the year pass"] {
+    expect not tab.overflows_horizontally(css("html, .panel, [role=tablist], .news"))
+    tab.click(step)
   }
 }

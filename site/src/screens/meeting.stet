@@ -7,7 +7,7 @@ import ../rules/judgment { closest, passes_for }
 import ../rules/reign { Reign }
 import ../tales/folk { person }
 import ../tales/tale { tale_for }
-import ./forger { Forgery, Gossip }
+import ./forger { Forgery, Gossip, Restriking }
 import ./parts { MoveButton, signed }
 import ./town { Scene, headwear_for }
 
@@ -30,6 +30,7 @@ pub view Meeting(reign: Reign, encounter: Encounter) {
         "{reign.town.title} {@standing}."
       </p>
       if reign.gossip is some(town) { <Gossip about={town}/> }
+      if reign.restrike() is some(restrike) { <Restriking reign={reign} restrike={restrike}/> }
       <Forgery reign={reign}/>
     </section>
     <MoveButton class="primary" move={:ride_on}>"Let the year pass"</MoveButton>

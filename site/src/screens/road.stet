@@ -54,6 +54,7 @@ view Realm(reign: Reign, pointed_at: Town?) {
     <figcaption>
       "Each town shows its commonest penny, ringed by its mix of issues, and how many of its pennies "
       "look like you. Hearts are friends, who will help you at the Great Assize."
+      if not reign.known_forgers.is_empty() { " An anvil is a forger that you’ve heard of." }
       if reign.is_impostor_abroad() {
         <span class="hers">
           " Leave the impostor unanswered until {next_event(reign.year())}, and you lose that town."
@@ -122,8 +123,8 @@ view Marker(reign: Reign, town: Town, is_pointed_at: Bool) {
     if town == reign.town {
       <span class="here"><Cameo face={reign.queen()} label="You are here"/></span>
     }
+    if @has_forger { <ForgerMark/> }
     <span class="plaque">
-      if @has_forger { <ForgerMark/> }
       <strong>
         {town.title}
         if reign.friends.has(town) { <Icon name={icons.heart} class="friend"/> }

@@ -1,4 +1,5 @@
 // A town, where the queen picks someone to approach, having seen just one penny from each purse.
+import widgets/tabs
 import ../art/penny { Cameo, Impostor, Penny }
 import ../art/portrait { Headwear }
 import ../art/subject { Subject }
@@ -13,16 +14,19 @@ import ../tales/tale { tale_for }
 import ./chest { Chest }
 import ./forger { Forgery }
 import ./money { Issues, Till }
-import ./parts { ErrandIcon, MoveButton, Title, next_event }
+import ./parts { ErrandIcon, MoveButton, Title, need, next_event, purposes }
 
 pub view Arrival(reign: Reign) {
+  var chosen: Errand? = none
   live errand = reign.errands.get(reign.town)
+  live choices = purposes(reign, reign.town)
+  live purpose = @choices.first_where(it => it == @chosen) else @choices.first()
 
   <main class="town">
-    <Scene reign={reign} errand={@errand}/>
+    <Scene reign={reign} errand={@purpose}/>
     <aside class="panel stake">
       <div class="faces">
-        <Cameo face={reign.queen()} label="Your face today" headwear={headwear_for(@errand)}/>
+        <Cameo face={reign.queen()} label="Your face today" headwear={headwear_for(@purpose)}/>
         if @errand == :dispute { <Impostor face={reign.impostor()}/> }
       </div>
       <div class="local-money">
@@ -33,19 +37,49 @@ pub view Arrival(reign: Reign) {
       <Forgery reign={reign}/>
       <Chest reign={reign}/>
     </aside>
-    if @errand is some(errand) {
-      <section class="folk" aria-label="Whom will you approach?">
-        <p class="goal">{goal(errand)}</p>
-        for habit in Habit.all {
-          <Candidate meeting={reign.meeting(reign.town, errand, habit)}/>
-        }
-      </section>
-    } else {
-      <section class="quiet">
+    match @purpose {
+      some(purpose) if @errand is none => <div class="business">
+        <Folk reign={reign} purpose={purpose}/>
+        <MoveButton class="pass" move={:ride_on}>"Let the year pass"</MoveButton>
+      </div>
+      some(purpose) if @choices.size > 1 => <div class="business">
+        <tabs.Tabs
+          id="purpose"
+          aria-label="This year’s meeting"
+          items={@choices}
+          selected={purpose}
+          on.select={@chosen = value}
+        >
+          view label(choice) { <ErrandIcon errand={choice}/> {need(choice)} }
+        </tabs.Tabs>
+        <tabs.Panel id="purpose"><Folk reign={reign} purpose={purpose}/></tabs.Panel>
+      </div>
+      some(purpose) => <Folk reign={reign} purpose={purpose}/>
+      none => <section class="quiet">
         <MoveButton class="primary" move={:ride_on}>"Let the year pass"</MoveButton>
       </section>
     }
   </main>
+}
+
+view Folk(reign: Reign, purpose: Errand) {
+  <section class="folk" class.arresting={purpose == :arrest} aria-label="Whom will you approach?">
+    <p class="goal">
+      {goal(purpose)}
+      if purpose == :arrest and reign.errands.get(reign.town) is some(errand) {
+        <small class="waiting">
+          if errand == :dispute {
+            "This takes your year, and leaves Nan Simnel’s claim unanswered."
+          } else {
+            "This takes your year, and leaves the town’s errand untried."
+          }
+        </small>
+      }
+    </p>
+    for habit in Habit.all {
+      <Candidate meeting={reign.meeting(reign.town, purpose, habit)}/>
+    }
+  </section>
 }
 
 // How like each claimant every issue is, with a label beside each row.
@@ -83,15 +117,20 @@ table goal(errand: Errand) -> Str {
 
 view Candidate(meeting: Encounter) {
   live trade = person(meeting.purse.town, meeting.habit).trade
+  live is_arrest = meeting.errand == :arrest
 
   <MoveButton
     class="plain candidate"
-    move={:approach(meeting.habit)}
-    aria-label="Approach the {@trade}"
+    move={if @is_arrest { :arrest(meeting.habit) } else { :approach(meeting.habit) }}
+    aria-label={
+      if @is_arrest { "Order the {@trade} to arrest him" } else { "Approach the {@trade}" }
+    }
     aria-describedby="purse-{meeting.habit.name}"
   >
     <Subject town={meeting.purse.town} habit={meeting.habit}/>
-    <strong class="trade">"The {@trade}"</strong>
+    <strong class="trade">
+      if @is_arrest { "Order the {@trade}" } else { "The {@trade}" }
+    </strong>
     <span class="clues" id="purse-{meeting.habit.name}">
       <span class="hint">{meeting.habit.label}</span>
       if meeting.purse.coins.first() is some(coin) {
