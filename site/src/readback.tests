@@ -43,6 +43,8 @@ test "every screen shows the reign as the rules have it, and every control makes
   arrests = reign.encounters.filter(it => it.errand == :arrest).map(it => it.outcome())
   expect seed == 1 or (arrests.has(:won) and arrests.has(:lost))
 
+  expect tab.count(css(".caught")) == arrests.count(it => it == :won)
+  expect tab.texts(css(".at-large")) == reign.forgers_at_large().map(it => "At large in {it.title}")
   for place, coin in reign.own_coins() {
     expect_face(tab, ".cabinet li:nth-child({place + 1}) .cameo", reign.fortune.queen_in(coin.year))
     expect_penny(tab, ".cabinet li:nth-child({place + 1})", coin)

@@ -38,6 +38,14 @@
 .arresting .candidate { border-color: var(--forger); box-shadow: 0 0 0 1px var(--forger); }
 .waiting { display: block; color: var(--faded); }
 
+/* The ending's list. */
+.reckoning { display: grid; gap: 6px; text-align: center; }
+.reckoning h3 { color: var(--faded); font-size: 0.78rem; font-weight: 400; letter-spacing: 0.08em; text-transform: uppercase; }
+.reckoning ul { display: flex; flex-wrap: wrap; justify-content: center; gap: 6px 20px; margin: 0; padding: 0; }
+.reckoning li { display: flex; align-items: center; gap: 6px; margin: 0; font-size: 0.92rem; }
+.reckoning .caught { color: var(--good); }
+.reckoning .at-large { color: var(--bad); }
+
 @media (max-width: 860px) {
   .business [role="tab"] { flex: 1; min-width: 0; height: auto; padding: 6px; font-size: 1rem; line-height: 1.15; text-align: start; white-space: normal; }
   .restrike { grid-auto-flow: row; justify-items: center; gap: 8px; text-align: center; }

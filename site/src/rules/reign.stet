@@ -542,6 +542,11 @@ pub fn Reign.tally(self) -> Tally {
   tally(@witnesses)
 }
 
+// The meetings at which a forger was caught.
+pub fn Reign.arrests(self) -> List<Encounter> {
+  @encounters.filter(met => met.errand == :arrest and met.outcome() == :won)
+}
+
 // The towns whose forgers were never caught, which only the verdict reveals.
 pub fn Reign.forgers_at_large(self) -> List<Town> {
   require @stage == :ended

@@ -4,6 +4,7 @@ import ../game
 import ../rules/face { likeness }
 import ../rules/reign { Reign }
 import ../tales/epitaph { epitaph }
+import ./forger { Reckoning }
 import ./parts { Title, figure, signed }
 
 pub view Ending(reign: Reign) {
@@ -33,6 +34,7 @@ pub view Ending(reign: Reign) {
         </li>
       }
     </ol>
+    <Reckoning reign={reign}/>
     <dl class="figures">
       <div><dt>"Portraits"</dt><dd>{signed(@renown.portraits)}</dd></div>
       <div><dt>"Travels"</dt><dd>{signed(@renown.errands)}</dd></div>

@@ -47,3 +47,21 @@ pub view Restriking(reign: Reign, restrike: Restrike) {
     </p>
   </div>
 }
+
+// After the verdict, every forger of the reign.
+pub view Reckoning(reign: Reign) {
+  <section class="reckoning">
+    <h3>"Nan’s forgers"</h3>
+    <ul>
+      for arrest in reign.arrests() key arrest.purse.year {
+        <li class="caught">
+          <Icon name={icons.gavel}/>
+          "Caught in {arrest.purse.town.title}, {arrest.purse.year}"
+        </li>
+      }
+      for town in reign.forgers_at_large() {
+        <li class="at-large"><Icon name={icons.anvil}/>"At large in {town.title}"</li>
+      }
+    </ul>
+  </section>
+}

@@ -1,7 +1,7 @@
 import test_tabs { BrowserTab, css, role }
 import ../rules/reign { Move }
 import ../pages { open_reign, standing, text_of }
-import ../rules/players { moves_to_fleecing, moves_to_tinhollow }
+import ../rules/players { moves_at_home, moves_by_plan, moves_to_fleecing, moves_to_tinhollow }
 
 with test_tabs
 
@@ -176,4 +176,59 @@ test "on the narrowest phone, the choice and the arrest fit" {
     expect not tab.overflows_horizontally(css("html, .panel, [role=tablist], .news"))
     tab.click(step)
   }
+}
+
+test "a queen who overhears nothing is shown no forger until the verdict, and then all six" {
+  set_time_limit(2m)
+  tab = open_reign(7)
+  for move in moves_at_home(reign => reign.queen()) {
+    expect not tab.screen().lower_ascii().contains("forg")
+      and tab.count(css(".forger-mark, .arrest")) == 0
+    expect standing(tab)[0] >= "1511" or not tab.screen().contains("Nan")
+    tab.click(match move {
+      :travel(_) => "Stay in Crownbridge"
+      :approach(_) => "Approach the laundress"
+      else => css("main .primary")
+    })
+  }
+
+  expect text_of(tab, ".verdict") == "Nan Simnel takes the crown, 8 to 1"
+    and standing(tab)[3] == "50"
+  expect tab.texts(css(".reckoning li"))
+    == ["Crownbridge", "Saltmouth", "Barleywick", "Fleecing", "Tinhollow", "High Cold"].map(
+      town => "At large in {town}"
+    )
+}
+
+test "a town that was claimed twice has one forger at the end" {
+  tab = open_reign(10, moves_by_plan(10, reign => reign.queen(), _ => :crownbridge, _ => false))
+  expect tab.texts(css(".reckoning li"))
+    == ["Fleecing", "Nunsford", "Tinhollow", "Ravenscar"].map(town => "At large in {town}")
+}
+
+test "the ending says where a forger was caught, and counts the arrest among her travels" {
+  // She catches Tinhollow's forger in 1509, and never leaves the town.
+  var moves = moves_to_tinhollow()
+    + [Move.approach(:hoarder), :ride_on, :travel(:tinhollow), :arrest(:earner)]
+  var reign = Reign.replay(7, moves)
+  while reign.stage != :ended {
+    moves.push(
+      if reign.stage == :on_the_road { :travel(:tinhollow) } else { players.next_move(reign, 0) }
+    )
+    reign.play(moves[moves.size - 1])
+  }
+
+  tab = open_reign(7, moves)
+  expect tab.texts(css(".caught")) == ["Caught in Tinhollow, 1509"]
+    and tab.count(css(".at-large")) == 5
+  errands = reign.encounters.filter(it => it.errand != :arrest).sum(it => it.renown())
+  expect tab.texts(css(".figures dd"))[1] == "+{errands + 20}"
+}
+
+test "the rules explain forgers, without naming Nan" {
+  tab = open_reign(7)
+  tab.click("Rules")
+  rules = text_of(tab, ".help")
+  expect rules.contains("Arrest a forger by being recognized in his town, for 20 renown.")
+  expect rules.contains("makes 150 copies") and not rules.contains("Nan")
 }

@@ -3,6 +3,7 @@ import widgets/dialog { Dialog }
 import ../rules/assize { crown_renown }
 import ../rules/calendar { assize_year }
 import ../rules/encounter { renown_for }
+import ../rules/forgery { forged_each_year }
 import ../rules/judgment { recognition }
 import ./parts { ErrandIcon }
 
@@ -39,10 +40,24 @@ pub view Help(on.close) {
           "renown, or lose {-renown_for(:dispute, :lost)}."
         </span>
       </li>
+      <li>
+        <ErrandIcon errand={:arrest}/>
+        <span>
+          <b>"Arrest a forger"</b>
+          " by being recognized in his town, for {renown_for(:arrest, :won)} renown. The town’s own "
+          "errand has to wait for another year."
+        </span>
+      </li>
     </ul>
     <p>
       "Success makes a town your friend. Failure loses it, and so does leaving the impostor there "
       "unanswered."
+    </p>
+    <p>
+      "Forgers settle in secret, in the towns that the impostor will claim next. Every year each one "
+      "makes {forged_each_year} copies of whichever penny in his town is most like her, and they pass "
+      "as yours. Each truth that you overhear names the nearest one that you didn’t know of. Arrest "
+      "him, and all the town’s pennies of that issue are struck again as the one there that’s most like you."
     </p>
     <p>
       "In {assize_year}, the Great Assize hears a witness from every town. Friends send the one who "
