@@ -1,5 +1,7 @@
 import ./outlook { share_like_queen }
-import ./players { moves_by_plan, moves_to_fleecing, moves_to_tinhollow }
+import ./players {
+  fair_move, hunting_move, moves_by_plan, moves_of, moves_to_fleecing, moves_to_tinhollow,
+}
 import ./purse { Habit }
 import ./reign { Move, Reign }
 
@@ -160,4 +162,31 @@ test "striking an issue again as itself changes nothing" {
   var money = Coinage()
   money.restrike(:high_cold, 0, 0)
   expect money == Coinage()
+}
+
+fn crowns_in_200(choose: fn(Reign) -> Move) -> Size {
+  List
+    .filled_by(200, seed => Reign.replay(u32(seed), moves_of(u32(seed), choose, _ => false)))
+    .count(reign => reign.tally().keeps_crown())
+}
+
+// The aim is about nine in ten for a hunter, and six or seven for a queen who ignores forgers. A
+// player who can see into every purse does somewhat better than one who sees only the page.
+test "hunting forgers makes an honest queen's crown much safer" {
+  set_time_limit(2m)
+  expect 160 <= crowns_in_200(reign => fair_move(reign, true)) <= 180
+  expect 120 <= crowns_in_200(reign => fair_move(reign, false)) <= 140
+  expect 170 <= crowns_in_200(hunting_move) <= 190
+  expect 140 <= crowns_in_200(reign => players.next_move(reign, 0)) <= 160
+}
+
+test "a town that was cleared can get another forger, whom she has to hear of afresh" {
+  // With seed 6 she catches Barleywick's forger in 1512, and Nan claims the town again in 1521.
+  reign = Reign.replay(6, moves_of(6, hunting_move, _ => false))
+  expect reign.arrests().any(it => it.purse.town == :barleywick and it.purse.year == 1512)
+  expect reign.forgers_at_large().has(:barleywick)
+
+  arrival = Reign.replay(6, moves_of(6, hunting_move, it => it.own_coins().size == 4))
+  expect arrival.fortune.errands(5)[Int(Town.barleywick)] == :dispute
+  expect not arrival.known_forgers.has(:barleywick)
 }

@@ -1,6 +1,8 @@
 // Simple players, for tests that need a reign played to some point.
 import ./court { flattered }
+import ./encounter { Encounter, Errand }
 import ./face { Face, Percent }
+import ./outlook
 import ./purse { Habit }
 import ./realm { Town }
 import ./reign { Move, Reign, Stage }
@@ -15,6 +17,16 @@ pub fn next_move(reign: Reign, flattery: Percent) -> Move {
     :in_town | :met => :ride_on
     :at_assize | :ended => if reign.allows(:call_witness) { :call_witness } else { :hear_verdict }
   }
+}
+
+// The same queen, but honest, who also makes any arrest that she'd be obeyed in where she happens
+// to be.
+pub fn hunting_move(reign: Reign) -> Move {
+  obedient = Habit.all.first_where(habit => {
+    reign.allows(:arrest(habit)) and reign.meeting(reign.town, :arrest, habit).outcome() == :won
+  })
+
+  if obedient is some(habit) { :arrest(habit) } else { next_move(reign, 0) }
 }
 
 fn best_town(reign: Reign) -> Town {
@@ -105,4 +117,51 @@ pub fn moves_to_fleecing() -> List<Move> {
     year => if year <= 1505 { :crownbridge } else { :fleecing },
     reign => reign.year() == 1511 and reign.stage == :in_town,
   )
+}
+
+// The next move of an honest queen who sees only what the page shows: how many of a town's pennies
+// are like her, and one penny of each purse. If she hunts, she tries every arrest that she can.
+pub fn fair_move(reign: Reign, hunts: Bool) -> Move {
+  match reign.stage {
+    :on_the_road => :travel(
+      Town.all
+          .filter(town => reign.allows(:travel(town)))
+          .max_by(town => promise(reign, town, hunts))
+        else reign.town
+    )
+    :in_town if purpose(reign, reign.town, hunts) is some(errand) => {
+      if errand != :overhear and reign.allows(:scatter) { return :scatter }
+      habit =
+        Habit.all.max_by(habit => appeal(reign.meeting(reign.town, errand, habit))) else :earner
+      if errand == :arrest { :arrest(habit) } else { :approach(habit) }
+    }
+    else => next_move(reign, 0)
+  }
+}
+
+fn purpose(reign: Reign, town: Town, hunts: Bool) -> Errand? {
+  if hunts and reign.known_forgers.has(town) { return :arrest }
+  reign.errands.get(town)
+}
+
+fn promise(reign: Reign, town: Town, hunts: Bool) -> Int {
+  share = outlook.share_like_queen(reign, town)
+  worth = match purpose(reign, town, hunts) {
+    some(:overhear) => 100 - share
+    some(:command) => share
+    some(:dispute | :arrest) => 100 + share
+    none => return 0
+  }
+
+  worth + if reign.friends.has(town) { 0 } else { 50 }
+}
+
+fn appeal(meeting: Encounter) -> Int {
+  glimpsed = meeting.purse.coins[0].portrait
+  yours = face.likeness(glimpsed, meeting.queen)
+  match meeting.errand {
+    :overhear => -yours
+    :command | :arrest => yours
+    :dispute => yours - face.likeness(glimpsed, meeting.impostor)
+  }
 }
