@@ -126,6 +126,9 @@ pub fn Coinage.scatter(edit self, number: Size, town: Town, pennies: Pennies) {
   claim @total() == old @total() + pennies
   claim @year == old @year and @coins() == old @coins()
   claim @follows_a_scattering(old self, number, town, pennies)
+  claim every place: Town {
+    @pennies_in(place) == (old self).pennies_in(place) + (if place == town { pennies } else { 0 })
+  }
 
   edit spread = @issues[number].spread
   spread.set(town, spread.at(town) + pennies)
@@ -136,6 +139,7 @@ pub fn Coinage.restrike(edit self, town: Town, from: Size, to: Size) {
   proved require @holds(from, town) and @holds(to, town)
   claim @total() == old @total() and @year == old @year and @coins() == old @coins()
   claim @follows_a_restrike(old self, town, from, to)
+  claim every place: Town { @pennies_in(place) == (old self).pennies_in(place) }
 
   pennies = @issues[from].spread.at(town)
   @issues[from].spread.set(town, 0)

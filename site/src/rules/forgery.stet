@@ -33,8 +33,29 @@ pub fn after_forging(money: Coinage, forgers: Set<Town>, impostor: Face) -> Coin
     }
   }
 
+  claim every town: Town {
+    result.pennies_in(town) == money.pennies_in(town) + (if forgers.has(town) { 150 } else { 0 })
+  }
+
   var next = money
-  for town in Town.all {
+  for done, town in Town.all {
+    invariant next.year == money.year and next.coins() == money.coins()
+    invariant next.total() <= money.total() + done * forged_each_year
+    invariant every place: Town {
+      has_worked = Int(place) < done and forgers.has(place)
+      next.pennies_in(place) == money.pennies_in(place) + (if has_worked { 150 } else { 0 })
+    }
+
+    invariant every number, issue in money.issues {
+      every place: Town {
+        is_copied = Int(place) < done
+          and forgers.has(place)
+          and number == most_like(money, place, impostor).number
+        next.issues[number].spread.at(place)
+          == issue.spread.at(place) + (if is_copied { 150 } else { 0 })
+      }
+    }
+
     if forgers.has(town) {
       next.scatter(most_like(money, town, impostor).number, town, forged_each_year)
     }

@@ -396,8 +396,11 @@ fn Reign.strike(edit self, portrait: Face) {
 
   if @money.newest().number < issue_count {
     next_errands = @fortune.errands(@money.newest().number + 1)
-    for town in Town.all {
-      if next_errands[Int(town)] == :dispute { @forgers.add(town) }
+    @forgers =
+      Set.of(Town.all.filter(town => @forgers.has(town) or next_errands[Int(town)] == :dispute))
+    prove every town: Town {
+      Town.all[Int(town)] == town
+        and @forgers.has(town) == ((old @forgers).has(town) or next_errands[Int(town)] == :dispute)
     }
   }
 
@@ -480,6 +483,8 @@ pub fn Reign.restrike(self) -> Restrike? {
 // The money at the year's end, after the forging and any restriking.
 fn Reign.money_before_trade(self) -> Coinage {
   claim never panics
+  claim result.year == @money.year and result.coins() == @money.coins()
+  claim result.total() <= @money.total() + town_count * forged_each_year
   spec forged = after_forging(@money, @forgers, @impostor())
   claim match @restrike() {
     none => result == forged
@@ -505,6 +510,8 @@ fn Reign.money_before_trade(self) -> Coinage {
 
 fn Reign.end_year(edit self) {
   proved require @stage is :in_town | :met
+  claim @money.coins() == old @money.coins()
+  claim @money.follows_a_year((old self).money_before_trade())
 
   @money = @money_before_trade()
   if @town == capital { @chest = @money.issues.size - 1 }
