@@ -191,6 +191,11 @@ pub fn Reign.meeting(self, town: Town, errand: Errand, habit: Habit) -> Encounte
   Encounter { errand, habit, purse, queen: @queen(), impostor: @impostor() }
 }
 
+// Whether this person, in the town where she is, has a penny that passes for her today.
+spec fn Reign.is_known_to(self, habit: Habit) -> Bool {
+  any coin in @purse(@town, habit).coins { likeness(coin.portrait, @queen()) >= 80 }
+}
+
 pub fn Reign.allows(self, move: Move) -> Bool {
   match move {
     :strike(_) => @stage == :minting
@@ -325,13 +330,16 @@ pub fn Reign.play(edit self, move: Move) {
   }
 
   // With each penny from 1506 to 1521, a forger settles wherever the impostor's next claims will
-  // be. None comes at any other time, and only an arrest that's obeyed removes one.
+  // be. None comes at any other time. An arrest removes one, and brings a restriking, exactly when
+  // she's recognized.
+  spec catches_one = is_played and move is :arrest(habit) and before.is_known_to(habit)
+  claim if is_played { (@restrike() is not none) == catches_one }
   claim every town: Town {
     settles = is_played
       and move is :strike(_)
       and 1506 <= @money.year <= 1521
       and @fortune.errands(before.money.issues.size + 1)[Int(town)] == :dispute
-    is_caught = is_played and town == @town and @just_won(:arrest)
+    is_caught = catches_one and town == @town
     @forgers.has(town) == ((before.forgers.has(town) or settles) and not is_caught)
   }
 
@@ -341,18 +349,22 @@ pub fn Reign.play(edit self, move: Move) {
       before.known_forgers.has(town)
         and before.town == town
         and move is :arrest(habit)
-        and any coin in before.purse(town, habit).coins {
-          likeness(coin.portrait, before.queen()) >= 80
-        }
+        and before.is_known_to(habit)
     }
   }
 
   // Each truth that she overhears names the nearest forger that she didn't know of, if there is
   // one. She learns of them in no other way, and knows of each until he's caught.
-  claim if is_played and @just_won(:overhear) {
-    @gossip == nearest_unknown(before.forgers, before.known_forgers, @town)
-  } else if is_played {
-    @gossip is none
+  spec hears_a_truth = move is :approach(habit)
+    and before.errands.get(before.town) == :overhear
+    and not before.is_known_to(habit)
+  claim if is_played {
+    @gossip
+      == (if hears_a_truth {
+        nearest_unknown(before.forgers, before.known_forgers, @town)
+      } else {
+        none
+      })
   }
 
   claim every town: Town {
