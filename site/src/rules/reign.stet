@@ -597,11 +597,17 @@ pub type Renown { pub readonly portraits: Int, pub readonly errands: Int, pub re
 pub fn Renown.total(self) -> Int { @portraits + @errands + @crown }
 
 pub fn Reign.renown(self) -> Renown {
-  proof sum_bounds(@own_coins(), coin => @delight_in(coin), -120, 120)
-  proof sum_bounds(@encounters, encounter => encounter.renown(), -10, 20)
+  coins = @own_coins()
+  proof sum_bounds(coins, coin => @delight_in(coin), -120, 120)
+  portraits = coins.sum(coin => @delight_in(coin))
+  errands = @encounters.sum(encounter => encounter.renown())
+
+  // Without these bounds, the prover doesn't always find that the total fits.
+  prove -720 <= portraits <= 720
+  prove -10 * @encounters.size <= errands <= 20 * @encounters.size
   Renown {
-    portraits: @own_coins().sum(coin => @delight_in(coin)),
-    errands: @encounters.sum(encounter => encounter.renown()),
+    portraits,
+    errands,
     crown: if @stage == :ended and @tally().keeps_crown() { crown_renown } else { 0 },
   }
 }
