@@ -41,7 +41,8 @@ It's written in Stet, whose pages are experimental. It has been tried only in Ch
   Nan isn't named before 1511.
 - **In a known forger's town you may order his arrest,** as the year's one meeting, with the same three
   people and purses. The errand waits, and Nan's claim stays unanswered. If there's no errand, you may
-  let the year pass instead.
+  let the year pass instead. If there is one, two tabs choose between them, and the town opens on the
+  errand, after a reload too.
 - **If you're recognized,** you gain 20 renown and the town's friendship, and he's gone. At that year's
   end, all the town's pennies of the issue that he'd have copied are struck again as the issue there
   that's most like you, or the oldest on a tie. **If you aren't,** you lose the town's friendship but
@@ -81,21 +82,31 @@ These hold for every seed and every move, in the code under site/src/rules.
 - **No move or replay panics,** whatever the save holds. Nor does working out her renown, her epitaph
   or the figures that she plans by.
 - **People judge a face only against the pennies in their purse.** Someone recognizes a face exactly
-  when one of those pennies is at least 80% like it. An order is obeyed exactly when they do, and the
-  truth is overheard exactly when they don't. In a town, the queen is judged as she looks that year,
-  by the purse of the person that she chose, from that town and year.
+  when one of those pennies is at least 80% like it. An order or an arrest is obeyed exactly when they
+  do, and the truth is overheard exactly when they don't. In a town, the queen is judged as she looks
+  that year, by the purse of the person that she chose, from that town and year.
 - **A purse holds only pennies of issues that are in its town,** and no town ever runs out. The
   random draw always succeeds, so every purse has its three pennies.
 - **No penny is anywhere before its issue,** or sooner than it could have come from the mint at one
   road a year. That covers towns, purses and the queen's chest.
-- **Pennies travel along roads.** Only the mint, trade and the chest change what a town holds. The
-  mint touches the capital alone, where it strikes a share of the older pennies again as the newest,
-  and adds new metal. In a year of trade a town gains and loses just what its own roads carry, and no
-  penny is made or lost. The queen, who carries the chest, moves only along roads.
+- **Pennies travel along roads.** Only the mint, trade, the chest, forging and restriking change what
+  a town holds. The mint touches the capital alone, where it strikes a share of the older pennies again
+  as the newest, and adds new metal. In a year of trade a town gains and loses just what its own roads
+  carry, and no penny is made or lost. The queen, who carries the chest, moves only along roads.
 - **The chest** is filled with the newest issue by every year in Crownbridge, and by nothing else. It
   keeps that issue until it's filled again or scattered. Scattering empties it, and adds one chestful
   of that issue to the town where she is, and nothing anywhere else. Each penny in that town's purses
   either stays, or is changed for one of the chest's issue.
+- **A forger is stopped only after she has overheard where he is, and then been recognized in his
+  town.** She can order his arrest whenever she's in his town, knows of him and hasn't had the year's
+  meeting. It removes him exactly when she's recognized, and leaves every errand as it was.
+- **Forgers settle** with the pennies of 1506 to 1521, in just the towns that the next issue gives to
+  the impostor, one to a town, and unknown to the queen. Each truth that she overhears names the nearest
+  that she didn't know of, by the fewest roads and then the Assize's order, and nothing else names one.
+- **Forging and restriking make only pennies of an issue that's already in the town, and restriking
+  neither makes nor loses one.** Before each year's trade, a forger's town gains 150 of the issue there
+  that's most like the impostor. In a town whose forger was caught that year, all of that issue becomes
+  the one there that's most like the queen. A tie goes to the oldest, and no other count changes.
 - **A penny bears exactly the portrait that she approved,** and is never redrawn.
 - **A witness backs the closer likeness:** the claimant who is more like some penny in the purse than
   the other is like any. Being the true queen is no help, and nobody who holds her exact portrait
@@ -108,9 +119,9 @@ These hold for every seed and every move, in the code under site/src/rules.
   1531. A year has one journey and at most one meeting. Until the verdict there's always a move to
   make, and any road from her town is open to her. A move out of turn changes nothing.
 - **Errands and friends.** Each issue gives every town one errand, which she can try once. The impostor
-  claims some town at every issue from 1511, and none before. Success makes a friend. Failure loses
-  one, and so does an impostor who is still unanswered at the next issue or the Assize. Nothing else
-  changes a friendship.
+  claims some town at every issue from 1511, and none before. Success at an errand or an arrest makes a
+  friend. Failure loses one, and so does an impostor who is still unanswered at the next issue or the
+  Assize. Nothing else changes a friendship.
 - **Faces.** Likeness is 100% less one for each notch of difference. Each feature ages steadily, from
   where it was in 1501 to where it will be in 1531, whatever the player does, and none grows younger.
   The queen starts young and ends old, and the impostor stays young.
@@ -141,14 +152,18 @@ These hold for every seed and every move, in the code under site/src/rules.
 - That a purse is drawn by its town's mix, that spenders hold newer pennies than hoarders do, and who
   picks up scattered ones.
 - How many towns have each kind of errand, the fashions, renown and epitaphs.
+- That no screen gives away a forger whom she hasn't heard of, or names Nan before 1511, and the
+  ending's list of forgers.
 - A town's share of pennies like her, when it's between 0 and 100, and the years in which the mint says
   that a penny will pass.
 - That a seed deals the same reign as before, and that moves are saved in the same words. Saved reigns
   depend on both, and nothing else notices that the edition should go up.
 - Reading the edition and the record out of a save's text, and noticing a forbidden move.
-- That honesty usually keeps the crown and steady vanity loses it, for a simple computer player.
-- Whole reigns of random choices, beside a plain model that has its own money, chest, friends, renown
-  and votes (rules/model.tests).
+- That honesty usually keeps the crown and steady vanity loses it, for simple computer players. Over
+  1,000 seeds, an honest one who sees only what the page shows kept it 83% of the time if she hunted
+  forgers, and 61% if she ignored them. One who sees into every purse kept it 91% and 75%.
+- Whole reigns of random choices, beside a plain model that has its own money, chest, forgers,
+  friends, renown and votes (rules/model.tests).
 - Everything that the page shows. readback.tests plays two reigns through the page's controls, beside
   the rules, and compares the faces, pennies and figures on each screen. Other page tests try reloads,
   two tabs, damaged saves, full storage, double clicks and a phone's screen. How the drawings look was
@@ -179,7 +194,7 @@ These hold for every seed and every move, in the code under site/src/rules.
 | art/ | The faces, the pennies and the map |
 | tales/ | What people say |
 
-The styles are in site/styles. The page uses Stet's look, icons and dialogs. It leaves out
+The styles are in site/styles. The page uses Stet's look, icons, dialogs and tabs. It leaves out
 extra/zoomable, since all nine towns fit on a phone and the choices are repeated as a list;
 extra/data_table, since its rows of pennies are pictures with nothing to sort; and tooltips and
 toasts, since every figure and result stays on the screen.
