@@ -11,6 +11,14 @@ where the pennies still look like you.
 
 It's written in Stet, whose pages are experimental. It has been tried only in Chromium.
 
+## A question for the owner
+
+**Should taxes outrun the roads?** The ticket has a town pay in the newest penny. But no penny may be
+anywhere, even in her chest, sooner than it could have come from the mint at one road a year. The two
+clash in an issue's first year in every town but Crownbridge, in its second year two or more roads out,
+and in its third in Ravenscar and High Cold. There the roads' rule is kept: the town pays its 600 in
+the issue before, and the meeting says why.
+
 ## How to play
 
 1. **At the mint,** every five years, adjust five features of your portrait. A chart shows the years
@@ -19,13 +27,25 @@ It's written in Stet, whose pages are experimental. It has been tried only in Ch
    must be recognized, or has a truth to overhear, for which you mustn't be.
 3. **In a town,** approach one of three people. You know each one's habits with money, and glimpse one
    of their three pennies. Success makes the town your friend, and failure loses it.
-4. **A year in Crownbridge** fills your chest with the newest penny, to scatter where you like.
+4. **A year in Crownbridge** fills your chest with the newest penny, to scatter where you like. A town
+   that obeys your order fills an empty chest with its taxes.
 5. **From 1511** a young impostor, Nan Simnel, claims towns. In 1531 each town sends a witness to the
    Great Assize, and they decide which of you is queen.
 6. **Her forgers** flood towns with whichever of your pennies is most like her. Overhear a truth to
    find one, and be recognized in his town to arrest him.
 7. **Your record** is the most renown of any reign that kept the crown. A record that was saved
    before that was the rule still stands.
+
+### Taxes
+
+- **A town pays when its errand is "Give an order", you're obeyed, and your chest is empty,** even if
+  you scattered it there earlier that year. No other meeting pays, not even an arrest. A chest that
+  isn't empty keeps what it holds, and then the meeting says nothing of taxes.
+- **It pays 600 of the newest penny that could have reached it** at one road a year, whether or not its
+  people hold any. The meeting shows that penny, and how like you it is. You can scatter it from the
+  next year on.
+- **They come out of the reeve's strongbox,** so the town's own pennies and purses stay as they are.
+  They earn no renown or friendship beyond the order's.
 
 ### Forgers
 
@@ -57,7 +77,7 @@ the same reign, and a press in one that has fallen behind only brings it up to d
 killed can lose its last minute of saves.
 
 A save is a seed, the moves, the record, and the edition of the rules that it was played by. Today's
-rules are edition 2, which brought the forgers. A save that names none is of edition 1.
+rules are edition 3, which brought the taxes. A save that names none is of edition 1.
 
 - **A save that can't be read, or is of another edition, isn't played back,** and adds nothing to the
   record. The first screen says which it is, and whether the record carries over, which it does if the
