@@ -72,7 +72,7 @@ test "a save that can't be read leads to the first screen" {
   tab.store(
     :local,
     "penny",
-    each("nonsense", `{"edition":2,"seed":7,"moves":[{"strike":{"hair":99}}]}`),
+    each("nonsense", `{"edition":3,"seed":7,"moves":[{"strike":{"hair":99}}]}`),
   )
   tab.reload()
   tab.click("Take the crown")
@@ -128,7 +128,7 @@ test "each move is saved, in the words that earlier saves use" {
   }
 
   expect tab.stored(:local, "penny")
-    == `{"edition":2,"seed":7,"moves":[{"strike":{"hair":4,"eyes":2,"nose":4,"mouth":4,"chin":4}},`
+    == `{"edition":3,"seed":7,"moves":[{"strike":{"hair":4,"eyes":2,"nose":4,"mouth":4,"chin":4}},`
       + `{"travel":"crownbridge"},{"approach":"hoarder"},"ride_on",{"travel":"saltmouth"},"scatter"]}`
 }
 

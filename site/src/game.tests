@@ -96,7 +96,7 @@ test "a slider at a mint that was left open doesn't touch a later die" {
 }
 
 test "a save that can't be read is reported, and isn't destroyed by the next reign" {
-  damaged = `{"edition":2,"seed":7,"moves":[{"strike":{"hair":99}}],"earlier_best":500}`
+  damaged = `{"edition":3,"seed":7,"moves":[{"strike":{"hair":99}}],"earlier_best":500}`
   tab = open_tab("/")
   expect tab.count(role(:alert)) == 0
   tab.store(:local, "penny", damaged)
@@ -107,7 +107,7 @@ test "a save that can't be read is reported, and isn't destroyed by the next rei
 }
 
 test "a damaged move costs the reign, but not the record" {
-  tab = open_save(`{"edition":2,"seed":7,"moves":[{"strike":{"hair":99}}],"earlier_best":500}`)
+  tab = open_save(`{"edition":3,"seed":7,"moves":[{"strike":{"hair":99}}],"earlier_best":500}`)
   expect text_of(tab, "[role=alert]")
     == "Your saved reign couldn’t be read. Taking the crown begins a new one, and your record of 500 is kept."
   tab.click("Take the crown")
@@ -128,8 +128,8 @@ fn save_of_1510(first_fields: Str) -> Text {
   "\{{first_fields}\"seed\":7,\"moves\":{json.encode(moves)},\"earlier_best\":500}"
 }
 
-test "a save of edition 2 plays on" {
-  tab = open_save(save_of_1510(`"edition":2,`))
+test "a save of edition 3 plays on" {
+  tab = open_save(save_of_1510(`"edition":3,`))
   expect text_of(tab, "h2") == "Where will you spend 1510?" and tab.count(role(:alert)) == 0
   tab.click("Ride to Saltmouth")
   tab.reload()
@@ -137,14 +137,14 @@ test "a save of edition 2 plays on" {
 }
 
 test "a save of another edition isn't played back, and its record carries over" {
-  tab = open_save(save_of_1510(each("", `"edition":1,`, `"edition":3,`)))
+  tab = open_save(save_of_1510(each("", `"edition":1,`, `"edition":2,`, `"edition":4,`)))
   expect tab.is_visible("Take the crown")
   expect text_of(tab, "[role=alert]")
     == "Your saved reign was played by other rules, and can’t go on. Taking the crown begins a new one, and your record of 500 is kept."
   tab.click("Take the crown")
   tab.reload()
   expect standing(tab)[0] == "1501" and stored(tab)?.earlier_best == 500
-  expect stored(tab)?.edition == 2
+  expect stored(tab)?.edition == 3
 }
 
 // A finished reign that would set a record of 430 if it were played back.
@@ -154,20 +154,22 @@ test "whatever stops a reign from being played back, she's told why, and what be
   set_time_limit(2m)
   moves = finished_moves()
   (fields, reason) = each(
-    ("\"edition\":2,\"seed\":-1,\"moves\":{moves}", "couldn’t be read"),
-    ("\"edition\":2,\"moves\":{moves}", "couldn’t be read"),
+    ("\"edition\":3,\"seed\":-1,\"moves\":{moves}", "couldn’t be read"),
+    ("\"edition\":3,\"moves\":{moves}", "couldn’t be read"),
     (
-      "\"edition\":2,\"seed\":7,\"moves\":{moves.replace("hear_verdict", "abdicate")}",
+      "\"edition\":3,\"seed\":7,\"moves\":{moves.replace("hear_verdict", "abdicate")}",
       "couldn’t be read",
     ),
-    ("\"edition\":2,\"seed\":7,\"moves\":{moves},\"portrait\":[]", "couldn’t be read"),
-    ("\"edition\":2,\"seed\":7,\"seed\":8,\"moves\":{moves}", "couldn’t be read"),
-    (`"edition":2,"seed":7,"moves":{"a":1e999,"a":[[null]]}`, "couldn’t be read"),
+    ("\"edition\":3,\"seed\":7,\"moves\":{moves},\"portrait\":[]", "couldn’t be read"),
+    ("\"edition\":3,\"seed\":7,\"seed\":8,\"moves\":{moves}", "couldn’t be read"),
+    (`"edition":3,"seed":7,"moves":{"a":1e999,"a":[[null]]}`, "couldn’t be read"),
     ("\"edition\":[],\"seed\":7,\"moves\":{moves}", "couldn’t be read"),
     ("\"edition\":0,\"seed\":7,\"moves\":{moves}", "other rules"),
-    ("\"seed\":7,\"moves\":{moves},\"edition\":3", "other rules"),
+    ("\"seed\":7,\"moves\":{moves},\"edition\":4", "other rules"),
+    ("\"edition\":2,\"seed\":7,\"moves\":{moves}", "other rules"),
     ("\"seed\":7,\"moves\":{moves}", "other rules"),
-    (`"edition":3,"seed":"seven","moves":["abdicate"]`, "other rules"),
+    (`"seed":7,"moves":[{"strike":{"hair":99}}]`, "other rules"),
+    (`"edition":4,"seed":"seven","moves":["abdicate"]`, "other rules"),
   )
 
   (record_field, record, ending) = each(
@@ -195,7 +197,7 @@ test "whichever screen a tab was left on, a press leaves a save that it can't pl
   seen = moves_until(7, 0, reign => reign.stage == stage)
   tab = if stage is none { open_tab("/") } else { open_reign(7, seen) }
   newer = each(
-    `{"edition":2,"seed":7,"moves":[{"strike":{"hair":99}}],"earlier_best":500}`,
+    `{"edition":3,"seed":7,"moves":[{"strike":{"hair":99}}],"earlier_best":500}`,
     "\{\"edition\":1,\"seed\":7,\"moves\":{json.encode(seen)},\"earlier_best\":500}",
   )
 

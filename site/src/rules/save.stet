@@ -8,7 +8,7 @@ import ./face { Face }
 import ./reign { Move, Reign }
 
 // The edition of the rules in this build. README.md says when it has to go up.
-pub const current_edition = 2
+pub const current_edition = 3
 
 pub type Reason = damaged | other_edition
 
