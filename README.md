@@ -180,8 +180,8 @@ These hold for every seed and every move, in the code under site/src/rules.
   depend on both, and nothing else notices that the edition should go up.
 - Reading the edition and the record out of a save's text, and noticing a forbidden move.
 - That honesty usually keeps the crown and steady vanity loses it, for simple computer players. Over
-  1,000 seeds, an honest one who sees only what the page shows kept it 83% of the time if she hunted
-  forgers, and 61% if she ignored them. One who sees into every purse kept it 91% and 75%.
+  1,000 seeds, an honest one who sees only what the page shows kept it 87% of the time if she hunted
+  forgers, and 69% if she ignored them. One who sees into every purse kept it 91% and 75%.
 - Whole reigns of random choices, beside a plain model that has its own money, chest, forgers,
   friends, renown and votes (rules/model.tests).
 - Everything that the page shows. readback.tests plays two reigns through the page's controls, beside

@@ -73,6 +73,19 @@ pub spec fn Coinage.holds(self, number: Size, town: Town) -> Bool {
 
 pub fn Coinage.newest(self) -> Coin { @issues[@issues.size - 1].coin }
 
+// The newest penny that could have come from the mint to a town by now.
+pub fn Coinage.newest_in_reach(self, town: Town) -> Coin {
+  claim never panics
+  claim result.number < @issues.size and result == @issues[result.number].coin
+  claim result.can_reach(town, @year)
+  claim every issue in @issues {
+    issue.coin.number <= result.number or not issue.coin.can_reach(town, @year)
+  }
+
+  @issues.last_where(issue => issue.coin.year <= @year - town.roads_from_mint)?.coin
+    else panic("the town's own pennies have reached it")
+}
+
 pub fn Coinage.pennies_in(self, town: Town) -> Int {
   claim never panics
   claim result <= most_pennies

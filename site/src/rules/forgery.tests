@@ -1,13 +1,10 @@
 import ./outlook { share_like_queen }
 import ./players {
-  fair_move, hunting_move, moves_by_plan, moves_of, moves_to_fleecing, moves_to_tinhollow,
+  counts_in, fair_move, hunting_move, make, moves_by_plan, moves_of, moves_to_fleecing,
+  moves_to_tinhollow, stay,
 }
 import ./purse { Habit }
 import ./reign { Move, Reign }
-
-fn counts_in(reign: Reign, town: Town) -> List<Int> {
-  reign.money.issues.map(issue => Int(issue.spread.at(town)))
-}
 
 // An honest queen who has stayed in Crownbridge until she's about to ride out in this year, or to
 // the end if that's 1531.
@@ -50,24 +47,6 @@ test "of the issues that are equally like a face, the oldest that's in the town 
   expect [Town.crownbridge, :saltmouth, :high_cold].map(
     town => most_like(money, town, Face.even(4)).number
   ) == [3, 1, 0]
-}
-
-fn make(edit reign: Reign, moves: [Move]) {
-  for move in moves {
-    expect reign.allows(move)
-    reign.play(move)
-  }
-}
-
-// Ends the year, and stays in a town until she has come to it in this one. She tries each errand
-// that she finds on the way, and any penny that she strikes is honest, unless `portrait` is given.
-fn stay(edit reign: Reign, town: Town, until: Int, portrait: Face? = none) {
-  while reign.year() < until {
-    reign.play(:approach(:earner))
-    make(edit reign, [:ride_on])
-    reign.play(:strike(portrait else reign.queen()))
-    make(edit reign, [:travel(town)])
-  }
 }
 
 // In 1508 she has just heard of Tinhollow's forger, in Tinhollow.
@@ -175,7 +154,7 @@ fn crowns_in_200(choose: fn(Reign) -> Move) -> Size {
 test "hunting forgers makes an honest queen's crown much safer" {
   set_time_limit(2m)
   expect 160 <= crowns_in_200(reign => fair_move(reign, true)) <= 180
-  expect 120 <= crowns_in_200(reign => fair_move(reign, false)) <= 140
+  expect 130 <= crowns_in_200(reign => fair_move(reign, false)) <= 150
   expect 170 <= crowns_in_200(hunting_move) <= 190
   expect 140 <= crowns_in_200(reign => players.next_move(reign, 0)) <= 160
 }

@@ -21,6 +21,7 @@ type Model {
   pennies: List<List<Int>> = [List.filled(9, 300)],
   town: Int = 0,
   chest: Int? = none,
+  taxes: Int? = none,
   errands: List<Errand?> = [],
   is_friend: [Bool; 9] = [false; 9],
   has_forger: [Bool; 9] = [false; 9],
@@ -69,7 +70,7 @@ fn Model.vote(self, purse: [Size], queen: Face, impostor: Face) -> Int {
   (@distance(purse, impostor) - @distance(purse, queen)).clamp(-1, 1)
 }
 
-fn Model.meet(edit self, errand: Errand, purse: [Size], queen: Face, impostor: Face) {
+fn Model.meet(edit self, year: Int, errand: Errand, purse: [Size], queen: Face, impostor: Face) {
   @errands[@town] = none
   if errand == :dispute {
     vote = @vote(purse, queen, impostor)
@@ -81,7 +82,16 @@ fn Model.meet(edit self, errand: Errand, purse: [Size], queen: Face, impostor: F
     @is_friend[@town] = is_known == (errand == :command)
     if @is_friend[@town] { @renown += 10 }
     if errand == :overhear and not is_known { @hear_gossip() }
+    if errand == :command and is_known and @chest is none { @collect_taxes(year) }
   }
+}
+
+// She's paid in the newest penny, or in the one before if it's still on its way.
+fn Model.collect_taxes(edit self, year: Int) {
+  years_since_issue = (year - 1501) % 5
+  years_on_the_way = [0, 1, 1, 1, 2, 2, 2, 3, 3][@town]
+  @taxes = @portraits.size - if years_since_issue < years_on_the_way { 2 } else { 1 }
+  @chest = @taxes
 }
 
 fn Model.arrest(edit self, purse: [Size], queen: Face) {
@@ -121,7 +131,7 @@ fn Model.likest(self, town: Int, face: Face) -> Size {
 
 fn Model.end_year(edit self, year: Int, queen: Face, impostor: Face) {
   if @town == 0 { @chest = @portraits.size - 1 }
-  @gossip = none
+  (@gossip, @taxes) = (none, none)
   for town in 0..9 {
     copied = @likest(town, impostor)
     if @has_forger[town] { @pennies[copied][town] += 150 }
@@ -167,6 +177,7 @@ fn Model.expect_to_match(self, reign: Reign) {
   expect Town.all.map(town => reign.friends.has(town)) == @is_friend
   expect Town.all.map(town => reign.known_forgers.has(town)) == @knows_forger
   expect reign.gossip.map(town => Int(town)) == @gossip
+  expect reign.taxes.map(coin => Int(coin.number)) == @taxes
   expect reign.renown().total() == @renown
 }
 
@@ -228,7 +239,7 @@ test "a queen who chooses at random has the reign that the model gives her" (
       real.play(:arrest(habit))
     } else if model.errands[model.town] is some(errand) {
       expect real.reign.meeting(town, errand, habit).purse.coins.map(coin => coin.number) == purse
-      model.meet(errand, purse, queen, impostor)
+      model.meet(year, errand, purse, queen, impostor)
       real.play(:approach(habit))
     }
 

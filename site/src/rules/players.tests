@@ -82,6 +82,28 @@ pub fn moves_by_plan(
   )
 }
 
+pub fn make(edit reign: Reign, moves: [Move]) {
+  for move in moves {
+    expect reign.allows(move)
+    reign.play(move)
+  }
+}
+
+// Ends the year, and stays in a town until she has come to it in this one. She tries each errand
+// that she finds on the way, and any penny that she strikes is honest, unless `portrait` is given.
+pub fn stay(edit reign: Reign, town: Town, until: Int, portrait: Face? = none) {
+  while reign.year() < until {
+    reign.play(:approach(:earner))
+    make(edit reign, [:ride_on])
+    reign.play(:strike(portrait else reign.queen()))
+    make(edit reign, [:travel(town)])
+  }
+}
+
+pub fn counts_in(reign: Reign, town: Town) -> List<Int> {
+  reign.money.issues.map(issue => Int(issue.spread.at(town)))
+}
+
 // A whole reign of seed 7, in which she never leaves Crownbridge.
 pub fn moves_at_home(portrait_in: fn(Reign) -> Face) -> List<Move> {
   moves_by_plan(7, portrait_in, _ => :crownbridge, _ => false)

@@ -41,6 +41,8 @@ pub type Reign {
   pub readonly town: Town = capital,
   // The number of the issue that fills the queen's chest, unless it's empty.
   pub readonly chest: Size? = none,
+  // The penny that she was paid in at this year's meeting.
+  pub readonly taxes: Coin? = none,
   // This lasts until the end of the year, since people keep what was already in their purses.
   scattering: Scattering? = none,
   // What each town still needs of her before the next issue.
@@ -112,9 +114,18 @@ pub type Reign {
     number < @money.issues.size
       and @money.issues[number].coin.can_reach(@town, @money.year - journeys_left(@stage))
   }
+  // Taxes follow an order that was obeyed, and stay in the chest for the rest of that year.
+  claim if @taxes is some(coin) {
+    @stage == :met
+      and @chest == coin.number
+      and @money.issues[coin.number].coin == coin
+      and @encounters.last() is some(met)
+      and met.errand == :command
+      and met.outcome() == :won
+  }
   claim if @scattering is some(it) {
     @stage is :in_town | :met
-      and @chest is none
+      and (@chest is none or @taxes is not none)
       and @money.year == it.before.year
       and @money.coins() == it.before.coins()
       and @money.follows_a_scattering(it.before, it.number, @town, chest_size)
@@ -281,13 +292,35 @@ pub fn Reign.play(edit self, move: Move) {
     }
   }
 
-  // A year in the capital fills the chest with the newest penny, whatever it held. Scattering
-  // empties it, and nothing else touches it.
+  // A town pays exactly when it obeys her order and her chest is empty. It pays in the newest penny
+  // that could have reached it.
+  spec is_paid = is_played
+    and move is :approach(habit)
+    and before.errands.get(before.town) == :command
+    and before.is_known_to(habit)
+    and before.chest is none
+  claim if is_played {
+    @taxes == (if is_paid { some(before.money.newest_in_reach(@town)) } else { none })
+  }
+
+  // No meeting costs her the pennies that she carried, or changes one in any town or purse.
+  claim if move is :approach(_) | :arrest(_) {
+    (before.chest is none or @chest == before.chest) and identical(@money, before.money)
+  }
+
+  claim if move is :approach(_) | :arrest(_) {
+    every town: Town {
+      every habit: Habit { @purse(town, habit) == before.purse(town, habit) }
+    }
+  }
+
+  // A year in the capital fills the chest with the newest penny, whatever it held. Taxes fill it
+  // too, scattering empties it, and nothing else touches it.
   claim if is_played {
     match move {
       :ride_on if @town == capital => @chest == before.money.issues.size - 1
       :scatter => @chest is none
-      else => @chest == before.chest
+      else => @chest == (if @taxes is some(coin) { some(coin.number) } else { before.chest })
     }
   }
 
@@ -437,6 +470,11 @@ fn Reign.approach(edit self, habit: Habit) {
     @gossip = nearest_unknown(@forgers, @known_forgers, @town)
     if @gossip is some(town) { @known_forgers.add(town) }
   }
+
+  if @just_won(:command) and @chest is none {
+    coin = @money.newest_in_reach(@town)
+    (@chest, @taxes) = (coin.number, coin)
+  }
 }
 
 fn Reign.arrest(edit self, habit: Habit) {
@@ -529,6 +567,7 @@ fn Reign.end_year(edit self) {
   if @town == capital { @chest = @money.issues.size - 1 }
   @scattering = none
   @gossip = none
+  @taxes = none
   @money.pass_year()
   @stage = :on_the_road
   if (@money.year - coronation) % years_per_issue != 0 { return }

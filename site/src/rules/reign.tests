@@ -110,11 +110,18 @@ test "an old chest keeps its issue on the road, and is emptied only where she is
   expect reign.money.issues == expected
 }
 
-test "years spent anywhere but the capital leave the chest empty" {
+test "years spent anywhere but the capital leave the chest empty, until an order is obeyed" {
   var reign = Reign(1)
-  reign.tour([:saltmouth, :fleecing, :tinhollow, :high_cold, :ravenscar, :eelmarsh, :barleywick])
-  reign.tour([:nunsford, :ravenscar, :ravenscar])
-  expect reign.chest is none
+  for town in [
+    Town.saltmouth, :fleecing, :tinhollow, :high_cold, :ravenscar, :eelmarsh, :barleywick,
+    :nunsford, :ravenscar, :ravenscar,
+  ] {
+    reign.tour([town])
+    was_obeyed = reign.encounters.any(it => it.errand == :command and it.outcome() == :won)
+    expect (reign.chest is none) == not was_obeyed
+  }
+
+  expect reign.chest == 2
 }
 
 test "a year in the capital changes an older penny in the chest for the newest" {
