@@ -18,7 +18,7 @@ with test_tabs
 test "every screen shows the reign as the rules have it, and every control makes its own move" {
   set_time_limit(4m)
   seed: u32 = each(1, 2)
-  var reign = Reign(seed), rng = random.new(seed)
+  var reign = Reign(seed), rng = random.new(seed), was_paid = false
   tab = open_reign(seed)
   while reign.stage != :ended {
     expect standing(tab) == [
@@ -37,10 +37,12 @@ test "every screen shows the reign as the rules have it, and every control makes
     }
 
     reign.play(move)
+    if reign.taxes is not none { was_paid = true }
   }
 
-  // The second reign has to show both ways that an arrest can go.
+  // The first reign has to show taxes, and the second both ways that an arrest can go.
   arrests = reign.encounters.filter(it => it.errand == :arrest).map(it => it.outcome())
+  expect seed == 2 or was_paid
   expect seed == 1 or (arrests.has(:won) and arrests.has(:lost))
 
   expect tab.count(css(".caught")) == arrests.count(it => it == :won)
@@ -152,6 +154,13 @@ fn leave(tab: BrowserTab, reign: Reign) -> Move {
   if reign.restrike() is some(restrike) {
     expect_penny(tab, ".restrike .penny:first-child", restrike.from)
     expect_penny(tab, ".restrike .penny:last-child", restrike.to)
+  }
+
+  expect tab.count(css(".taxes")) == Int(reign.taxes is not none)
+  if reign.taxes is some(coin) {
+    expect_penny(tab, ".taxes", coin)
+    expect text_of(tab, ".payment p")
+      .contains("600 pennies of {coin.year}, {likeness(coin.portrait, reign.queen())}% like you.")
   }
 
   tab.click("Let the year pass")

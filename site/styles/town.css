@@ -85,6 +85,8 @@
 .won h3 { color: var(--good); }
 .lost h3 { color: var(--bad); }
 .reward { color: var(--faded); }
+.news.taxes { gap: 8px; border-color: var(--gold); }
+.payment { display: grid; grid-template-columns: 44px auto; align-items: center; justify-content: center; gap: 14px; text-align: start; }
 
 @keyframes flip { from { opacity: 0; transform: rotateY(90deg); } }
 @keyframes lift { from { translate: 0; } }

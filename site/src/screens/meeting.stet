@@ -9,6 +9,7 @@ import ../tales/folk { person }
 import ../tales/tale { tale_for }
 import ./forger { Forgery, Gossip, Restriking }
 import ./parts { MoveButton, signed }
+import ./taxes { Taxes }
 import ./town { Scene, headwear_for }
 
 pub view Meeting(reign: Reign, encounter: Encounter) {
@@ -29,6 +30,7 @@ pub view Meeting(reign: Reign, encounter: Encounter) {
         if encounter.renown() != 0 { "{signed(encounter.renown())} renown. " }
         "{reign.town.title} {@standing}."
       </p>
+      if reign.taxes is some(coin) { <Taxes reign={reign} coin={coin}/> }
       if reign.gossip is some(town) { <Gossip about={town}/> }
       if reign.restrike() is some(restrike) { <Restriking reign={reign} restrike={restrike}/> }
       <Forgery reign={reign}/>

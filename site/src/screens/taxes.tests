@@ -1,0 +1,130 @@
+import test_tabs { BrowserTab, css }
+import ../pages { open_reign, standing, text_of, true_penny }
+import ../rules/players { fair_move, moves_by_plan, moves_of, moves_to_tinhollow }
+import ../rules/realm { Town }
+
+with test_tabs
+
+fn press(tab: BrowserTab, steps: [Str]) {
+  for step in steps { tab.click(step) }
+}
+
+fn mentions_taxes(tab: BrowserTab) -> Bool { tab.screen().lower_ascii().contains("tax") }
+
+fn has_empty_chest(tab: BrowserTab) -> Bool {
+  text_of(tab, ".chest p").starts_with("Your chest is empty.")
+}
+
+// She has spent 1501 and 1506 in Saltmouth and the rest in Fleecing, where she has just come again.
+fn open_in_fleecing(year: Int) -> BrowserTab {
+  open_reign(
+    7,
+    moves_by_plan(
+      7,
+      reign => reign.queen(),
+      it => if it is 1501 | 1506 { :saltmouth } else { :fleecing },
+      reign => reign.year() == year and reign.stage == :in_town,
+    ),
+  )
+}
+
+test "Fleecing obeys her and pays, and the pennies are in her chest the next year" {
+  tab = open_reign(7, [true_penny, :travel(:saltmouth), :approach(:earner)])
+  expect not mentions_taxes(tab)
+  tab.click("Let the year pass")
+  expect has_empty_chest(tab)
+  press(tab, ["Ride to Fleecing", "Approach the weaver"])
+  if each(false, true) { tab.reload() }
+  expect text_of(tab, ".reward") == "+10 renown. Fleecing is your friend."
+  expect tab.texts(css(".taxes p")) == [
+    "“Shear away, Majesty. It grows back, and we only bleat a little.”",
+    "The reeve pays the town’s taxes: 600 pennies of 1501, 100% like you. You can scatter them from next year on.",
+  ]
+  expect tab.attribute(css(".taxes .penny"), "aria-label") == "The penny of 1501"
+  expect mentions_taxes(tab) and standing(tab)[3] == "20"
+  expect tab.texts(css("main button")) == ["Let the year pass"]
+  tab.click("Let the year pass")
+  expect text_of(tab, ".chest p").starts_with("Your chest holds 600 pennies of 1501")
+}
+
+test "she scatters Fleecing's taxes in Tinhollow, which pays her again" {
+  tab = open_in_fleecing(1502)
+  press(tab, ["Approach the weaver", "Let the year pass", "Ride to Tinhollow"])
+  expect text_of(tab, ".local-money b") == "3 in 100"
+  tab.click("Scatter them here")
+  expect text_of(tab, ".local-money b") == "67 in 100"
+  tab.click("Approach the miner")
+  expect text_of(tab, ".payment").contains("600 pennies of 1501") and standing(tab)[3] == "30"
+  tab.click("Let the year pass")
+  expect text_of(tab, "#high_cold small") == "14 in 100 like you"
+}
+
+test "nothing is said of taxes when she's ignored" {
+  tab = open_reign(7, [true_penny, :travel(:fleecing), :approach(:earner)])
+  expect text_of(tab, ".outcome h3") == "Taken for nobody, and ignored" and not mentions_taxes(tab)
+  tab.click("Let the year pass")
+  expect has_empty_chest(tab)
+}
+
+test "nothing is said of taxes when her chest isn't empty" {
+  tab = open_in_fleecing(1507)
+  tab.click("Approach the weaver")
+  expect text_of(tab, ".outcome h3") == "Recognized, and obeyed" and not mentions_taxes(tab)
+  expect standing(tab)[3] == "30"
+  tab.click("Let the year pass")
+  expect text_of(tab, ".chest p").starts_with("Your chest holds 600 pennies of 1501")
+}
+
+test "if she scatters first, she's paid in the newest penny" {
+  tab = open_in_fleecing(1507)
+  press(tab, ["Scatter them here", "Approach the weaver"])
+  expect text_of(tab, ".payment p")
+    == "The reeve pays the town’s taxes: 600 pennies of 1506, 97% like you. You can scatter them from next year on."
+}
+
+test "she's told why she isn't paid in a penny that's still on its way" {
+  tab = open_in_fleecing(1505)
+  press(tab, ["Let the year pass", "Strike this penny", "Stay in Fleecing", "Scatter them here"])
+  tab.click("Approach the weaver")
+  expect text_of(tab, ".payment p")
+    == "The reeve pays the town’s taxes: 600 pennies of 1501, 93% like you. The penny of 1506 hasn’t come this far yet. You can scatter them from next year on."
+  expect tab.attribute(css(".taxes .penny"), "aria-label") == "The penny of 1501"
+}
+
+test "nothing is said of taxes for a truth, an arrest or a witness who backs her" {
+  tab = open_reign(7, moves_to_tinhollow())
+  (pass, stay) = ("Let the year pass", "Stay in Tinhollow")
+  meetings: List<List<Str>> = [
+    ["Scatter them here", "Approach the widow"],
+    [stay, "Order the miner to arrest him"],
+    [stay, pass, "Strike this penny", stay, "Approach the miner"],
+  ]
+
+  for steps in meetings {
+    press(tab, steps)
+    expect tab.count(css(".outcome.won")) == 1 and not mentions_taxes(tab)
+    tab.click(pass)
+    expect has_empty_chest(tab)
+  }
+
+  expect standing(tab)[0] == "1512" and standing(tab)[3] == "70"
+}
+
+test "in the last year, she isn't promised another to scatter them in" {
+  moves = moves_of(2, it => fair_move(it, true), it => it.year() == 1530 and it.stage == :met)
+  expect text_of(open_reign(2, moves), ".payment p").ends_with("% like you.")
+}
+
+test "each town's reeve has a line of his own, which gives away neither Nan nor a forger" {
+  lines = Town.all.map(town => Text(reeve(town)))
+  expect Set.of(lines).size == 9
+  expect not lines.any(line => line.contains("Nan") or line.contains("forg"))
+}
+
+test "on the narrowest phone, the taxes fit" {
+  set_time_limit(2m)
+  tab = open_in_fleecing(1502)
+  tab.resize(320, 568)
+  tab.click("Approach the weaver")
+  expect tab.count(css(".taxes")) == 1 and not tab.overflows_horizontally(css("html, .taxes"))
+}
