@@ -11,7 +11,7 @@
 .premise { max-width: 640px; font-size: 1.2rem; }
 
 .page dialog { border: 1px solid var(--edge); background: #172c23; color: var(--cream); }
-.page .help { display: grid; gap: 12px; width: min(620px, 100% - 24px); max-width: none; }
+.page .help { display: grid; gap: 12px; width: min(800px, 100% - 24px); max-width: none; }
 .help > * { margin: 0; color: inherit; }
 .help h2 { outline: none; color: var(--gold); font-size: 1.6rem; }
 .help ul { display: grid; gap: 8px; padding: 0; }

@@ -21,7 +21,8 @@ pub view Chest(reign: Reign) {
     } else {
       <Icon name={icons.coins}/>
       <p class="hint">
-        "Your chest is empty. A year in Crownbridge fills it with the newest penny."
+        "Your chest is empty. A year in Crownbridge fills it with the newest penny. Or give an order, "
+        "and a town that obeys will fill it with taxes."
       </p>
     }
   </div>

@@ -5,6 +5,7 @@ import ../rules/calendar { assize_year }
 import ../rules/encounter { renown_for }
 import ../rules/forgery { forged_each_year }
 import ../rules/judgment { recognition }
+import ../rules/reign { chest_size }
 import ./parts { ErrandIcon }
 
 pub view Help(on.close) {
@@ -52,6 +53,11 @@ pub view Help(on.close) {
     <p>
       "Success makes a town your friend. Failure loses it, and so does leaving the impostor there "
       "unanswered."
+    </p>
+    <p>
+      "A year in Crownbridge fills your chest with {chest_size} of the newest penny, to scatter where "
+      "you like. If it’s empty when you give an order and are obeyed, the town fills it with taxes, in "
+      "the newest penny that could have come that far. An arrest brings no taxes."
     </p>
     <p>
       "Forgers settle in secret, in the towns that the impostor will claim next. Every year each one "

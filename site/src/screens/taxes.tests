@@ -121,6 +121,15 @@ test "each town's reeve has a line of his own, which gives away neither Nan nor 
   expect not lines.any(line => line.contains("Nan") or line.contains("forg"))
 }
 
+test "the empty chest's hint and the rules both mention taxes" {
+  tab = open_reign(7, [true_penny])
+  expect text_of(tab, ".chest p")
+    == "Your chest is empty. A year in Crownbridge fills it with the newest penny. Or give an order, and a town that obeys will fill it with taxes."
+  tab.click("Rules")
+  expect text_of(tab, ".help")
+    .contains("If it’s empty when you give an order and are obeyed, the town fills it with taxes")
+}
+
 test "on the narrowest phone, the taxes fit" {
   set_time_limit(2m)
   tab = open_in_fleecing(1502)
