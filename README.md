@@ -217,4 +217,5 @@ These hold for every seed and every move, in the code under site/src/rules.
 The styles are in site/styles. The page uses Stet's look, icons, dialogs and tabs. It leaves out
 extra/zoomable, since all nine towns fit on a phone and the choices are repeated as a list;
 extra/data_table, since its rows of pennies are pictures with nothing to sort; and tooltips and
-toasts, since every figure and result stays on the screen.
+toasts, since every figure and result stays on the screen. The forger's anvil is drawn by hand, since
+the icons' one looks like a prize cup, and their hammer like the gavel of an arrest.

@@ -13,8 +13,8 @@
   white-space: nowrap;
 }
 
-.forger-mark svg { width: 1em; height: 1em; }
-.marker .forger-mark { position: absolute; top: 48%; right: -30%; width: 48%; height: 48%; padding: 9%; border-radius: 50%; box-shadow: 0 0 0 2px #fffbe9; }
+.anvil { flex: none; width: 1.25em; height: 1.25em; }
+.marker .forger-mark { position: absolute; top: 48%; right: -30%; width: 48%; height: 48%; padding: 6%; border-radius: 50%; box-shadow: 0 0 0 2px #fffbe9; }
 .marker .forger-mark svg { width: 100%; height: 100%; }
 .marker .forger-mark span { display: none; }
 .destination { position: relative; }

@@ -1,12 +1,13 @@
 // What the queen is shown of the forgers that she has heard of.
 import icons { Icon }
+import ../art/anvil { Anvil }
 import ../art/penny { Penny }
 import ../rules/realm { Town }
 import ../rules/reign { Reign, Restrike }
 import ../tales/forgers
 
 pub view ForgerMark() {
-  <span class="forger-mark"><Icon name={icons.anvil}/><span>"Forger"</span></span>
+  <span class="forger-mark"><Anvil/><span>"Forger"</span></span>
 }
 
 // The penny that's being copied in the town where she is, if she knows of its forger.
@@ -60,7 +61,7 @@ pub view Reckoning(reign: Reign) {
         </li>
       }
       for town in reign.forgers_at_large() {
-        <li class="at-large"><Icon name={icons.anvil}/>"At large in {town.title}"</li>
+        <li class="at-large"><Anvil/>"At large in {town.title}"</li>
       }
     </ul>
   </section>

@@ -7,7 +7,7 @@ with test_tabs
 
 // The towns that the map marks as having a forger.
 fn marked(tab: BrowserTab) -> List<Town> {
-  Town.all.filter(town => tab.count(css("#{town.name} .forger-mark")) == 1)
+  Town.all.filter(town => tab.count(css("#{town.name} .forger-mark .anvil")) == 1)
 }
 
 test "the widow tells her of the forger, who is marked from then on" {
