@@ -113,10 +113,13 @@ These hold for every seed and every move, in the code under site/src/rules.
   a town holds. The mint touches the capital alone, where it strikes a share of the older pennies again
   as the newest, and adds new metal. In a year of trade a town gains and loses just what its own roads
   carry, and no penny is made or lost. The queen, who carries the chest, moves only along roads.
-- **The chest** is filled with the newest issue by every year in Crownbridge, and by nothing else. It
-  keeps that issue until it's filled again or scattered. Scattering empties it, and adds one chestful
-  of that issue to the town where she is, and nothing anywhere else. Each penny in that town's purses
-  either stays, or is changed for one of the chest's issue.
+- **The chest** is filled with the newest issue by every year in Crownbridge, and otherwise only by
+  taxes. It keeps its issue until it's filled again or scattered. Scattering empties it, and adds one
+  chestful of that issue to the town where she is, and nothing anywhere else. Each penny in that town's
+  purses either stays, or is changed for one of the chest's issue.
+- **Taxes are paid exactly when a town's own errand is an order, she's obeyed, and her chest is empty.**
+  They fill it with the newest issue that could have reached that town at one road a year, and can't be
+  scattered that year. No meeting changes a chest that isn't empty, or any penny in any town or purse.
 - **A forger is stopped only after she has overheard where he is, and then been recognized in his
   town.** She can order his arrest whenever she's in his town, knows of him and hasn't had the year's
   meeting. It removes him exactly when she's recognized, and leaves every errand as it was.
@@ -172,6 +175,7 @@ These hold for every seed and every move, in the code under site/src/rules.
 - That a purse is drawn by its town's mix, that spenders hold newer pennies than hoarders do, and who
   picks up scattered ones.
 - How many towns have each kind of errand, the fashions, renown and epitaphs.
+- What a meeting says of taxes, and that it says nothing of them when none are paid.
 - That no screen gives away a forger whom she hasn't heard of, or names Nan before 1511, and the
   ending's list of forgers.
 - A town's share of pennies like her, when it's between 0 and 100, and the years in which the mint says
@@ -182,8 +186,8 @@ These hold for every seed and every move, in the code under site/src/rules.
 - That honesty usually keeps the crown and steady vanity loses it, for simple computer players. Over
   1,000 seeds, an honest one who sees only what the page shows kept it 87% of the time if she hunted
   forgers, and 69% if she ignored them. One who sees into every purse kept it 91% and 75%.
-- Whole reigns of random choices, beside a plain model that has its own money, chest, forgers,
-  friends, renown and votes (rules/model.tests).
+- Whole reigns of random choices, beside a plain model that has its own money, chest, taxes,
+  forgers, friends, renown and votes (rules/model.tests).
 - Everything that the page shows. readback.tests plays two reigns through the page's controls, beside
   the rules, and compares the faces, pennies and figures on each screen. Other page tests try reloads,
   two tabs, damaged saves, full storage, double clicks and a phone's screen. How the drawings look was
