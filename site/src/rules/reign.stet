@@ -466,6 +466,7 @@ fn Reign.approach(edit self, habit: Habit) {
 
   errand = @errands.swap_remove(@town) else panic("the town has no errand")
   @meet(errand, habit)
+  prove @just_won(:command) == (errand == :command and (old self).is_known_to(habit))
   if @just_won(:overhear) {
     @gossip = nearest_unknown(@forgers, @known_forgers, @town)
     if @gossip is some(town) { @known_forgers.add(town) }
