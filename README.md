@@ -73,8 +73,9 @@ the issue before, and the meeting says why.
 ## Saves
 
 The reign is saved in the browser after every move, and so is a half-made portrait. Every tab plays
-the same reign, and a press in one that has fallen behind only brings it up to date. A browser that's
-killed can lose its last minute of saves.
+the same reign, and a move in one that has fallen behind only brings it up to date. Abdicating gives up
+that reign, however far another tab has taken it. A browser that's killed can lose its last minute of
+saves.
 
 A save is a seed, the moves, the record, and the edition of the rules that it was played by. Today's
 rules are edition 3, which brought the taxes. A save that names none is of edition 1.
@@ -97,7 +98,8 @@ count. Raise `current_edition` in rules/save.stet, and keep the names and meanin
 
 ### Proved
 
-These hold for every seed and every move, in the code under site/src/rules.
+These hold for every seed and every move, in the code under site/src/rules. An *issue* is all the
+pennies of one portrait, and the *seed* is the number that decides a reign's luck.
 
 - **No move or replay panics,** whatever the save holds. Nor does working out her renown, her epitaph
   or the figures that she plans by.
@@ -105,39 +107,40 @@ These hold for every seed and every move, in the code under site/src/rules.
   when one of those pennies is at least 80% like it. An order or an arrest is obeyed exactly when they
   do, and the truth is overheard exactly when they don't. In a town, the queen is judged as she looks
   that year, by the purse of the person that she chose, from that town and year.
-- **A purse holds only pennies of issues that are in its town,** and no town ever runs out. The
-  random draw always succeeds, so every purse has its three pennies.
-- **No penny is anywhere before its issue,** or sooner than it could have come from the mint at one
+- **A purse holds only pennies of issues that are in its town,** and always has three. No town ever
+  runs out.
+- **No penny is anywhere before it's issued,** or sooner than it could have come from the mint at one
   road a year. That covers towns, purses and the queen's chest.
 - **Pennies travel along roads.** Only the mint, trade, the chest, forging and restriking change what
   a town holds. The mint touches the capital alone, where it strikes a share of the older pennies again
   as the newest, and adds new metal. In a year of trade a town gains and loses just what its own roads
   carry, and no penny is made or lost. The queen, who carries the chest, moves only along roads.
 - **The chest** is filled with the newest issue by every year in Crownbridge, and otherwise only by
-  taxes. It keeps its issue until it's filled again or scattered. Scattering empties it, and adds one
-  chestful of that issue to the town where she is, and nothing anywhere else. Each penny in that town's
-  purses either stays, or is changed for one of the chest's issue.
+  taxes. It keeps its pennies until it's filled again or scattered. Scattering moves them all into the
+  town where she is, and adds nothing anywhere else. Each penny in that town's purses either stays, or
+  is swapped for a scattered one.
 - **Taxes are paid exactly when a town's own errand is an order, she's obeyed, and her chest is empty.**
   They fill it with the newest issue that could have reached that town at one road a year, and can't be
   scattered that year. No meeting changes a chest that isn't empty, or any penny in any town or purse.
 - **A forger is stopped only after she has overheard where he is, and then been recognized in his
   town.** She can order his arrest whenever she's in his town, knows of him and hasn't had the year's
   meeting. It removes him exactly when she's recognized, and leaves every errand as it was.
-- **Forgers settle** with the pennies of 1506 to 1521, in just the towns that the next issue gives to
-  the impostor, one to a town, and unknown to the queen. Each truth that she overhears names the nearest
-  that she didn't know of, by the fewest roads and then the Assize's order, and nothing else names one.
+- **Forgers settle** when the pennies of 1506 to 1521 are struck, in just the towns that the impostor
+  will claim five years later, and never two to a town. The queen learns of them only by overhearing a
+  truth. Each truth names the nearest that she didn't know of, or on a tie the one whose town the Assize
+  hears first.
 - **Forging and restriking make only pennies of an issue that's already in the town, and restriking
   neither makes nor loses one.** Before each year's trade, a forger's town gains 150 of the issue there
   that's most like the impostor. In a town whose forger was caught that year, all of that issue becomes
   the one there that's most like the queen. A tie goes to the oldest, and no other count changes.
 - **A penny bears exactly the portrait that she approved,** and is never redrawn.
-- **A witness backs the closer likeness:** the claimant who is more like some penny in the purse than
-  the other is like any. Being the true queen is no help, and nobody who holds her exact portrait
-  backs the impostor.
-- **The Assize** hears each town once, by one of its three people, on the faces of 1531. None of a
-  friendly town's people would have given the queen a better vote, and none of any other town's a
-  worse one. Each witness counts for the one that they back, and one who backs neither counts for
-  nobody. She loses the crown exactly when the impostor has more.
+- **A witness backs the closer likeness:** each claimant is matched to her best penny in the purse, and
+  the better match wins. Being the true queen is no help, and nobody who holds her exact portrait backs
+  the impostor.
+- **The Assize** hears each town once, by one of its three people, on the faces of 1531. A friendly town
+  sends whoever gives the queen the best vote, and any other town whoever gives her the worst. Each
+  witness counts for the one that they back, and one who backs neither counts for nobody. She loses the
+  crown exactly when the impostor has more witnesses.
 - **The calendar.** She strikes one penny in 1501 and in every fifth year to 1526, and the Assize is in
   1531. A year has one journey and at most one meeting. Until the verdict there's always a move to
   make, and any road from her town is open to her. A move out of turn changes nothing.
@@ -150,18 +153,22 @@ These hold for every seed and every move, in the code under site/src/rules.
   The queen starts young and ends old, and the impostor stays young.
 - **The figures that she plans by.** The mint's forecast is the portrait's true likeness in each year
   that's left. A town's share of pennies like her is 0 exactly when none of them passes for her, and
-  100 only when all do. The penny that stands for a town is its commonest.
-- **The save.** A move or a portrait is saved exactly when the seed and moves are still the ones that
-  the player saw. A new reign replaces only the one that she chose to leave, or the unplayable save
-  that she was told of, and is marked with today's edition. A save that's read as being of another
-  edition gives no reign to play back.
-- **The record.** A new reign never lowers it. It rises exactly when the reign that she leaves has
-  ended with the crown kept, on a tie too, and with more renown, and it rises to that renown.
+  100 only when all do. The penny that the map shows for a town is its commonest.
+- **The save.** A move or a portrait is added to it exactly when it still holds the seed and moves that
+  the player saw. A new reign is marked with today's edition. It replaces only a reign with the seed of
+  the one that she chose to leave, or a save that she was told can't be played. Once a save is found to
+  be of another edition, it isn't played back.
+- **The record.** A new reign never lowers a record that could be read. The record rises when she begins
+  her next reign, exactly when the last one kept the crown, on a tie too, with more renown than the
+  record. It rises to that renown. Adding up renown is only tested.
 
 ### Where the proofs stop
 
 - They stop at the page. That a button makes the right move, that a screen draws what the rules say,
-  that the save is told what the player saw, and that it plays back as the same reign are only tested.
+  and that a tab reports truly what the player saw are only tested.
+- They stop at the browser's storage. That a save is written there, that its edition and record are read
+  back rightly, and that it plays back as the same reign are only tested. A save that's cut short loses
+  its record.
 - They take the map and the amounts from the code: which roads there are, their traffic, the share
   that's melted, the new metal and the size of the chest. The tests have their own copy of each.
 - They say which pennies a purse may hold, and not how likely each is. A scattering that reached no
@@ -182,7 +189,7 @@ These hold for every seed and every move, in the code under site/src/rules.
   that a penny will pass.
 - That a seed deals the same reign as before, and that moves are saved in the same words. Saved reigns
   depend on both, and nothing else notices that the edition should go up.
-- Reading the edition and the record out of a save's text, and noticing a forbidden move.
+- Noticing a forbidden move in a save.
 - That honesty usually keeps the crown and steady vanity loses it, for simple computer players. Over
   1,000 seeds, an honest one who sees only what the page shows kept it 87% of the time if she hunted
   forgers, and 69% if she ignored them. One who sees into every purse kept it 91% and 75%.
