@@ -37,3 +37,59 @@
    on to 1503 in a second tab, and then agree in the first: the reign is gone. So it is if the first tab
    missed the later saves, and still shows 1502, though that had to be staged. README.md said that any
    press in such a tab only brings it up to date, and now gives this exception.
+
+## 2027-01-09: edition 3 again, where the first review didn't look (eb5cd66)
+
+**One bug found.** The page was tried as the released site, in Chromium.
+
+### Bug: after one failed save, a move in another tab stops this tab from saving or catching up
+
+It's rare, since storage has to be full for a moment, but it loses a whole reign and its record.
+
+1. Open the save `{"edition":3,"seed":7,"moves":[]}`, and fill the site's localStorage under another key.
+2. Set every slider to its oldest, and strike the penny. The page rightly says "Your changes couldn't be
+   saved on this device." Remove the other key, so that there's room again, and press "Dismiss".
+3. Open a second tab, which is at the mint in 1501. Choose "A goddess", strike it, and close that tab.
+4. In the first tab, play on to the verdict. Stay in Crownbridge, approach the laundress for each errand,
+   make no arrest, and set every slider to its oldest. She keeps the crown 9 to 0, with −287 renown.
+5. Press "Reign again", and reload.
+
+**The right answer:** the first press in step 4 brings the tab up to date with the goddess's reign, and
+each later move is saved. README.md says that the reign is saved after every move, that every tab plays
+the same reign, and that a move in one that has fallen behind only brings it up to date.
+
+**What it did:** the first tab played its own reign to the end and began another, with no further notice.
+None of those 81 moves was saved, though there was room. The reload showed the goddess's reign on the map
+in 1501, and there was no record. If the notice isn't dismissed it stays up, and the loss is the same. If
+the second tab makes no move, everything is saved and the record is −287.
+
+### What else was tried, and held
+
+- **Five whole reigns by keyboard alone,** on seeds that the game dealt, with arrests and scatterings.
+  Each press made just one move, and the focus was never lost. A held Enter made one move, and didn't
+  abdicate. Clicking on through the Assize never skipped the ending, at seven sizes.
+- **The mint:** a drag saved every notch, also on a processor slowed six times, and two tabs shared a die.
+- **A real upgrade,** from a build of edition 2 with a reign in 1513. The record of 500 carried over.
+- **Saves:** the largest seed, records at the ends of 64 bits, 200,000 forbidden moves, moves nested
+  100,000 deep, an empty text, and site data cleared in mid-reign.
+- **Purses,** which the first review took from the page. Over 20,000 seeds in one town, each habit drew
+  each issue as often as it should. README.md's 87%, 69%, 91% and 75% came out again over 1,000 seeds, and
+  `stet test --js` passes.
+- **The rules and the abdication dialogs** on screens down to 320 by 256, reduced motion, and the names
+  that a screen reader is given for the controls. No real screen reader or phone was used.
+
+### For the owner to decide
+
+1. **On a phone, scrolling the mint can change the portrait.** With seed 7 at 375 by 667, swipe up from
+   near the right end of the Hair slider, to reach "Strike this penny". The page scrolls, but the hair
+   also goes from 4 to 18: 86% like her and −14 renown, in place of 100% and 0. The penny and those figures
+   have scrolled out of sight by then, and a strike can't be undone. It was seen with emulated touch.
+2. **In high-contrast mode, the mint's sliders can't be seen.** With forced colors emulated, their tracks
+   and thumbs vanish, and so do the forecast's bars. Only the marks of the truth are left. The four
+   manners and the words are still there, and the map is readable.
+3. **A tab that was left open across an upgrade offers to replace the newer reign.** With edition 2 still
+   open, begin a reign of edition 3 in another tab. The old tab says that it "can't go on", though a
+   reload would open it, and "Take the crown" there replaces it. Its copy under `penny.unread` is lost too,
+   once the crown is taken again in the newer tab. The record survives.
+4. **The notice of a failed save comes only once.** Dismissed in 1506 with storage still full, it hadn't
+   come back by 1515, and none of those years was saved.
