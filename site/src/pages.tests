@@ -1,6 +1,6 @@
 // Helpers for page tests.
 import json
-import test_tabs { BrowserTab, css, open_blank_tab }
+import test_tabs { BrowserTab, css, open_blank_tab, role }
 import ./rules/face { Face, Percent }
 import ./rules/players { moves_until }
 import ./rules/reign { Move, Reign }
@@ -58,4 +58,9 @@ pub fn move_on(tab: BrowserTab) {
 
 pub fn play_to_the_end(tab: BrowserTab) {
   while not tab.is_visible("Reign again") { move_on(tab) }
+}
+
+// Whether there's an alert that speaks of saving.
+pub fn says_unsaved(tab: BrowserTab) -> Bool {
+  tab.texts(role(:alert)).any(text => text.contains("saved"))
 }
