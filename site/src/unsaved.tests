@@ -1,6 +1,9 @@
 // What happens to a reign that couldn't be saved.
-import test_tabs { BrowserTab }
-import ./pages { move_on, open_reign, says_unsaved, standing, text_of }
+import json
+import test_tabs { BrowserTab, css, open_tab }
+import ./pages { move_on, open_reign, save_of, says_unsaved, standing, stored, text_of }
+import ./rules/reign { Move }
+import ./rules/save { Saved }
 
 with test_tabs
 
@@ -35,4 +38,62 @@ test "every screen says that the reign isn't saved, until it is" {
   tab.reload()
   expect text_of(tab, "h2") == "The mint asks how you should look"
   expect standing(tab)[0] == "1506" and standing(tab)[3] == "10"
+}
+
+type Act = move | slide(is_older: Bool) | dismiss | reload
+data Step { act: Act, is_full: Bool }
+
+// The save after the move that `move_at_home` makes.
+fn moved_at_home(saved: Saved) -> Saved {
+  reign = saved.reign() else panic("no reign has begun")
+  move: Move = match reign.stage {
+    :minting => :strike(saved.portrait else reign.queen())
+    :on_the_road => :travel(:crownbridge)
+    else => if reign.allows(:ride_on) { :ride_on } else { :approach(:earner) }
+  }
+
+  Saved { ..saved, moves: saved.moves + [move], portrait: none }
+}
+
+// Makes a move, or sets the hair if that's asked at the mint. Returns what she has then made of
+// `seen`.
+fn press(tab: BrowserTab, seen: Saved, act: Act) -> Saved {
+  reign = seen.reign() else panic("no reign has begun")
+  if act is :slide(is_older) and reign.stage == :minting {
+    face = seen.portrait else reign.queen()
+    hair = (face.hair + (if is_older { 1 } else { 20 })) % 21
+    tab.type("Hair", "{hair}")
+    return Saved { ..seen, portrait: face.retouched(:hair, hair) }
+  }
+
+  move_at_home(tab)
+  moved_at_home(seen)
+}
+
+fn game_in(tab: BrowserTab) -> List<Text> { tab.texts(css(".top-bar, main")) }
+
+test "whenever storage fills, a tab says that it's unsaved exactly when it is" (steps: [Step; 12]) {
+  set_time_limit(2m)
+  tab = open_reign(7)
+  elsewhere = open_tab("/", browser: "another")
+  var kept = save_of(7, []), shown = save_of(7, [])
+  for step in steps {
+    tab.set_storage_full(step.is_full)
+    match step.act {
+      :move | :slide(_) => {
+        shown = press(tab, shown, step.act)
+        if not step.is_full { kept = shown }
+      }
+      :dismiss => if tab.is_visible("Dismiss") { tab.click("Dismiss") }
+      :reload => {
+        tab.reload()
+        shown = kept
+      }
+    }
+
+    expect stored(tab) == kept
+    elsewhere.store(:local, "penny", json.encode(shown))
+    expect game_in(tab) == game_in(elsewhere)
+    expect says_unsaved(tab) == (shown != kept)
+  }
 }
