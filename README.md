@@ -77,6 +77,10 @@ the same reign, and a move in one that has fallen behind only brings it up to da
 that reign, however far another tab has taken it. A browser that's killed can lose its last minute of
 saves.
 
+If storage is full or blocked, the reign goes on, and every screen says under the top bar that it isn't
+saved. The notice can't be dismissed, and goes with the next move that there's room for, which saves all
+the others too.
+
 A save is a seed, the moves, the record, and the edition of the rules that it was played by. Today's
 rules are edition 3, which brought the taxes. A save that names none is of edition 1.
 

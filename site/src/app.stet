@@ -20,6 +20,12 @@ view Page() {
     <SharedShapes/>
     if game.current is some(reign) {
       <TopBar reign={reign}/>
+      if game.is_unsaved {
+        <p class="unsaved" role="alert">
+          <b>"This reign isn’t saved."</b>
+          " Your browser’s storage is full or blocked. Once there’s room, your next move will save it."
+        </p>
+      }
       if game.has_forbidden_move {
         <p class="hers" role="alert">
           "Your save has a move that the rules forbid. It was left out, so this reign may not be as "

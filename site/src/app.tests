@@ -137,7 +137,8 @@ test "if storage is full, the game goes on and says that it isn't saved" {
   tab.set_storage_full(true)
   tab.click("Strike this penny")
   expect tab.is_visible("Ride to Saltmouth")
-  expect tab.screen().contains("couldn't be saved")
+  expect text_of(tab, "[role=alert]")
+    == "This reign isn’t saved. Your browser’s storage is full or blocked. Once there’s room, your next move will save it."
 }
 
 test "the record is the best finished reign, and outlasts a worse one and an abdication" {

@@ -14,11 +14,13 @@ live slot = storage.slot(
   Saved { edition: current_edition },
   from_text: read_save,
   to_text: Saved.to_text,
+  shows_notice: false,
 )
 
 // Any text is a Saved, if only one that says why it can't be played.
 fn read_save(text: Str) -> Saved? { Saved.from_text(text) }
 
+pub live is_unsaved = @slot.has_failed
 pub live unplayable = @slot.value.unplayable
 pub live has_forbidden_move = @slot.value.has_forbidden_move()
 pub live seed = @slot.value.seed

@@ -1,8 +1,9 @@
 // What happens to a reign that couldn't be saved.
 import json
-import test_tabs { BrowserTab, css, open_tab }
+import test_tabs { BrowserTab, css, open_tab, role }
 import ./pages { move_on, open_reign, save_of, says_unsaved, standing, stored, text_of }
-import ./rules/reign { Move }
+import ./rules/players { moves_until }
+import ./rules/reign { Move, Stage }
 import ./rules/save { Saved }
 
 with test_tabs
@@ -38,6 +39,21 @@ test "every screen says that the reign isn't saved, until it is" {
   tab.reload()
   expect text_of(tab, "h2") == "The mint asks how you should look"
   expect standing(tab)[0] == "1506" and standing(tab)[3] == "10"
+}
+
+test "on any screen, the notice is in sight and covers nothing" {
+  set_time_limit(2m)
+  stage = each(Stage.minting, :on_the_road, :in_town, :met, :at_assize, :ended)
+  moves = moves_until(7, 0, reign => reign.year() > 1501 and reign.stage == stage)
+  tab = open_reign(7, moves[..moves.size - 1])
+  tab.set_storage_full(true)
+  move_on(tab)
+  for (width, height) in [(320, 568), (1280, 720)] {
+    tab.resize(width, height)
+    notice = tab.bounding_box(role(:alert))
+    expect notice.y >= 0.0 and notice.y + notice.height <= F64(height)
+    expect not tab.bounding_boxes(css(".top-bar, main")).any(box => box.overlaps(notice))
+  }
 }
 
 type Act = move | slide(is_older: Bool) | dismiss | reload

@@ -10,6 +10,7 @@
 .page > main { max-width: 1280px; margin: 0 auto; padding: 20px 28px 28px; animation: appear 0.35s; }
 .page :is(figure, dl, dd, p, h2, h3) { margin: 0; }
 .page > [role="alert"] { padding: 10px 14px 0; text-align: center; }
+.page > .unsaved { padding-block: 6px; border-bottom: 1px solid var(--bad); background: #5a1a22; line-height: 1.3; }
 
 .top-bar {
   display: flex;
