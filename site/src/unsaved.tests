@@ -2,6 +2,7 @@
 import json
 import test_tabs { BrowserTab, css, open_tab, role }
 import ./pages { move_on, open_reign, save_of, says_unsaved, standing, stored, text_of }
+import ./rules/face { Feature }
 import ./rules/players { moves_until }
 import ./rules/reign { Move, Stage }
 import ./rules/save { Saved }
@@ -54,6 +55,37 @@ test "on any screen, the notice is in sight and covers nothing" {
     expect notice.y >= 0.0 and notice.y + notice.height <= F64(height)
     expect not tab.bounding_boxes(css(".top-bar, main")).any(box => box.overlaps(notice))
   }
+}
+
+// She strikes her oldest face while storage is full, and then makes room.
+fn open_with_unsaved_crone() -> BrowserTab {
+  tab = open_reign(7)
+  tab.set_storage_full(true)
+  for feature in Feature.all { tab.type(feature.label, "20") }
+  tab.click("Strike this penny")
+  expect standing(tab)[3] == "−98" and says_unsaved(tab)
+  tab.set_storage_full(false)
+  tab
+}
+
+fn expect_saved_in_1505(tab: BrowserTab, renown: Str) {
+  while not is_on_map(tab, 1505) { move_at_home(tab) }
+  expect standing(tab)[3] == renown and not says_unsaved(tab)
+  tab.reload()
+  expect is_on_map(tab, 1505) and standing(tab)[3] == renown and not says_unsaved(tab)
+}
+
+test "a tab with unsaved moves catches up with another that has saved since" {
+  first = open_with_unsaved_crone()
+  second = open_tab("/")
+  for step in ["A goddess", "Strike this penny"] { second.click(step) }
+  second.close()
+  expect standing(first)[3] == "22" and not says_unsaved(first)
+  expect_saved_in_1505(first, "32")
+}
+
+test "if no other tab has saved, the unsaved moves are saved with the next" {
+  expect_saved_in_1505(open_with_unsaved_crone(), "−98")
 }
 
 type Act = move | slide(is_older: Bool) | dismiss | reload
