@@ -1,8 +1,9 @@
 // What happens to a reign that couldn't be saved.
 import json
+import random
 import test_tabs { BrowserTab, css, open_tab, role }
 import ./pages { move_on, open_reign, save_of, says_unsaved, standing, stored, text_of }
-import ./rules/face { Feature }
+import ./rules/face { Face, Feature }
 import ./rules/players { moves_until }
 import ./rules/reign { Move, Stage }
 import ./rules/save { Saved }
@@ -88,8 +89,29 @@ test "if no other tab has saved, the unsaved moves are saved with the next" {
   expect_saved_in_1505(open_with_unsaved_crone(), "−98")
 }
 
-type Act = move | slide(is_older: Bool) | dismiss | reload
-data Step { act: Act, is_full: Bool }
+test "clearing the site's data makes room, and doesn't cost her the unsaved reign" {
+  tab = open_with_unsaved_crone()
+  tab.store(:local, "penny", none, is_heard: each(true, false))
+  expect says_unsaved(tab) and stored(tab) is none
+  expect_saved_in_1505(tab, "−98")
+}
+
+test "on any screen, a press in an unsaved tab that has missed a save only shows that save" {
+  set_time_limit(2m)
+  stage = each(Stage.minting, :on_the_road, :in_town, :met, :at_assize, :ended)
+  moves = moves_until(7, 0, reign => reign.year() > 1501 and reign.stage == stage)
+  tab = open_reign(7, moves[..moves.size - 1])
+  tab.set_storage_full(true)
+  move_on(tab)
+  tab.set_storage_full(each(true, false))
+  newer = each(json.encode(save_of(7, [:strike(Face.even(0))])), `{"edition":4,"seed":7}`)
+  tab.store(:local, "penny", newer, is_heard: false)
+  move_on(tab)
+  expect tab.stored(:local, "penny") == newer
+  expect tab.screen() == open_tab("/").screen()
+}
+
+type Act = move | slide(notches: Int) | dismiss | reload | miss_a_save
 
 // The save after the move that `move_at_home` makes.
 fn moved_at_home(saved: Saved) -> Saved {
@@ -107,9 +129,9 @@ fn moved_at_home(saved: Saved) -> Saved {
 // `seen`.
 fn press(tab: BrowserTab, seen: Saved, act: Act) -> Saved {
   reign = seen.reign() else panic("no reign has begun")
-  if act is :slide(is_older) and reign.stage == :minting {
+  if act is :slide(notches) and reign.stage == :minting {
     face = seen.portrait else reign.queen()
-    hair = (face.hair + (if is_older { 1 } else { 20 })) % 21
+    hair = (face.hair + notches).floor_mod(21)
     tab.type("Hair", "{hair}")
     return Saved { ..seen, portrait: face.retouched(:hair, hair) }
   }
@@ -120,28 +142,51 @@ fn press(tab: BrowserTab, seen: Saved, act: Act) -> Saved {
 
 fn game_in(tab: BrowserTab) -> List<Text> { tab.texts(css(".top-bar, main")) }
 
-test "whenever storage fills, a tab says that it's unsaved exactly when it is" (steps: [Step; 12]) {
+// What a tab should show, and what storage held when the tab last looked.
+data Model { shown: Saved, looked_at: Saved }
+
+fn Model.new(kept: Saved) -> Model { Model { shown: kept, looked_at: kept } }
+
+test "whenever storage fills, each of two tabs is saved, catches up or says that it's unsaved" {
   set_time_limit(2m)
-  tab = open_reign(7)
+  var rng = random.new(each(0..12))
+  acts = [Act.move, :move, :move, :move, :slide(1), :slide(-1), :dismiss, :reload, :miss_a_save]
+  tabs = [open_reign(7), open_tab("/")]
   elsewhere = open_tab("/", browser: "another")
-  var kept = save_of(7, []), shown = save_of(7, [])
-  for step in steps {
-    tab.set_storage_full(step.is_full)
-    match step.act {
+  var kept = save_of(7, []), models = List.filled(2, Model(kept))
+  for _ in 0..30 {
+    (who, act, is_full) = (rng.below(2), acts[rng.below(acts.size)], rng.below(2) == 0)
+    tab = tabs[who]
+    tab.set_storage_full(is_full)
+    match act {
       :move | :slide(_) => {
-        shown = press(tab, shown, step.act)
-        if not step.is_full { kept = shown }
+        made = press(tab, models[who].shown, act)
+        if models[who].looked_at != kept {
+          models[who] = Model(kept)
+        } else if is_full or made == kept {
+          models[who].shown = made
+        } else {
+          kept = made
+          models.fill(Model(kept))
+        }
       }
       :dismiss => if tab.is_visible("Dismiss") { tab.click("Dismiss") }
       :reload => {
         tab.reload()
-        shown = kept
+        models[who] = Model(kept)
+      }
+      :miss_a_save => {
+        kept = moved_at_home(kept)
+        tab.set_storage_full(false)
+        tab.store(:local, "penny", json.encode(kept), is_heard: false)
       }
     }
 
     expect stored(tab) == kept
-    elsewhere.store(:local, "penny", json.encode(shown))
-    expect game_in(tab) == game_in(elsewhere)
-    expect says_unsaved(tab) == (shown != kept)
+    for place, model in models {
+      elsewhere.store(:local, "penny", json.encode(model.shown))
+      expect game_in(tabs[place]) == game_in(elsewhere)
+      expect says_unsaved(tabs[place]) == (model.shown != model.looked_at)
+    }
   }
 }
