@@ -79,7 +79,8 @@ saves.
 
 If storage is full or blocked, the reign goes on, and every screen says under the top bar that it isn't
 saved. The notice can't be dismissed, and goes with the next move that there's room for, which saves all
-the others too.
+the others too. But if another tab has saved since, the saved reign wins and the unsaved moves go. The
+tab catches up as soon as it hears of that, or else its next move, even abdicating, does nothing else.
 
 A save is a seed, the moves, the record, and the edition of the rules that it was played by. Today's
 rules are edition 3, which brought the taxes. A save that names none is of edition 1.

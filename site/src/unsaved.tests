@@ -179,6 +179,7 @@ test "whenever storage fills, each of two tabs is saved, catches up or says that
         kept = moved_at_home(kept)
         tab.set_storage_full(false)
         tab.store(:local, "penny", json.encode(kept), is_heard: false)
+        models[1 - who] = Model(kept)
       }
     }
 
