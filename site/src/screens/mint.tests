@@ -1,7 +1,8 @@
 // With seed 7, the queen's hair, eyes, nose, mouth and chin go from 4, 2, 4, 4 and 4 in 1501 to 19,
 // 13, 13, 16 and 14 in 1531. Mouths are in fashion at the first issue.
-import test_tabs { css }
-import ../pages { open_reign, standing, text_of }
+import json
+import test_tabs { BrowserTab, css, open_blank_tab }
+import ../pages { open_reign, save_of, standing, stored, text_of }
 
 with test_tabs
 
@@ -77,4 +78,56 @@ test "each sitting starts from the truth, whatever was struck at the last" {
   tab.click("A goddess")
   while standing(tab)[0] != "1506" { pages.move_on(tab) }
   expect tab.texts(css(".figures dd")) == ["100%", "+0"]
+}
+
+fn open_on_phone() -> BrowserTab {
+  tab = open_blank_tab()
+  tab.add_touch_screen()
+  tab.resize(375, 667)
+  tab.store(:local, "penny", json.encode(save_of(7, [])))
+  tab.visit("/")
+  tab
+}
+
+fn scrolled(tab: BrowserTab) -> F64 { -tab.bounding_box(css(".top-bar")).y }
+
+test "a swipe up from the Hair slider scrolls the page, and leaves the portrait alone" {
+  tab = open_on_phone()
+  x = tab.bounding_box("Hair").width * 0.9
+  tab.finger_down("Hair", x, 13.0)
+  tab.finger_move("Hair", x, 13.0 - 300.0)
+  tab.finger_up()
+  expect scrolled(tab) > 200.0
+  if each(false, true) { tab.reload() }
+  expect tab.value("Hair") == "4" and tab.texts(css(".figures dd")) == ["100%", "+0"]
+}
+
+test "a tap on a slider sets it" {
+  tab = open_on_phone()
+  tab.finger_down("Hair", tab.bounding_box("Hair").width * 0.9, 13.0)
+  tab.finger_up()
+  if each(false, true) { tab.reload() }
+  expect tab.value("Hair") == "18" and tab.texts(css(".figures dd")) == ["86%", "−14"]
+}
+
+test "a sideways drag redraws and saves the penny as it goes, by finger or by mouse" {
+  tab = open_on_phone()
+  width = tab.bounding_box("Hair").width
+  knob = 9.0 + (width - 18.0) * 0.2
+  if each(true, false) {
+    tab.finger_down("Hair", knob, 13.0)
+    tab.finger_move("Hair", width / 2.0, 20.0)
+    expect stored(tab)?.portrait?.hair == 10 and text_of(tab, ".likeness") == "94%"
+    tab.finger_move("Hair", width, -80.0)
+    tab.finger_up()
+  } else {
+    tab.point_at("Hair", knob, 13.0)
+    tab.pointer_down()
+    tab.point_at("Hair", width / 2.0, 20.0)
+    expect stored(tab)?.portrait?.hair == 10 and text_of(tab, ".likeness") == "94%"
+    tab.point_at("Hair", width, -80.0)
+    tab.pointer_up()
+  }
+
+  expect tab.value("Hair") == "20" and stored(tab)?.portrait?.hair == 20 and scrolled(tab) == 0.0
 }
