@@ -1,6 +1,7 @@
 // With seed 7, the queen's hair, eyes, nose, mouth and chin go from 4, 2, 4, 4 and 4 in 1501 to 19,
 // 13, 13, 16 and 14 in 1531. Mouths are in fashion at the first issue.
 import json
+import random
 import test_tabs { BrowserTab, css, open_blank_tab }
 import ../pages { open_reign, save_of, standing, stored, text_of }
 
@@ -130,4 +131,68 @@ test "a sideways drag redraws and saves the penny as it goes, by finger or by mo
   }
 
   expect tab.value("Hair") == "20" and stored(tab)?.portrait?.hair == 20 and scrolled(tab) == 0.0
+}
+
+fn portrait_in(tab: BrowserTab) -> (List<Text>, List<Text>, Text?) {
+  (
+    Feature.all.map(feature => tab.value(feature.label)),
+    tab.texts(css(".change, .figures dd")),
+    tab.stored(:local, "penny"),
+  )
+}
+
+// Swipes from a point of a control by way of each offset, and expects that nothing changes on the
+// way.
+fn expect_only_a_scroll(tab: BrowserTab, control: Str, along: F64, path: [(F64, F64)]) {
+  before = portrait_in(tab)
+  (start, box) = (scrolled(tab), tab.bounding_box(control))
+  tab.finger_down(control, box.width * along, 13.0)
+  for (across, down) in path {
+    expect portrait_in(tab) == before
+    moved = tab.bounding_box(control).y - box.y
+    tab.finger_move(control, box.width * along + across, 13.0 + down - moved)
+  }
+
+  expect portrait_in(tab) == before
+  tab.finger_up()
+  expect portrait_in(tab) == before and scrolled(tab) != start
+}
+
+test "wherever a swipe starts and however it leans, scrolling never changes the portrait" {
+  set_time_limit(2m)
+  control = each("Hair", "Eyes", "Nose", "Mouth", "Chin", "A goddess")
+  var rng = random.new(control.size + Int(control[0]))
+  tab = open_on_phone()
+  if each(false, true) { tab.click("Kindly") }
+  for place in 0..6 {
+    tab.scroll_by(css(".tools"), 0.0, 150.0 - scrolled(tab))
+    along = F64(rng.between(5, 95)) / 100.0
+    down = if rng.below(2) == 0 { 96.0 } else { -96.0 }
+
+    // The first is an exact diagonal, which Chromium takes for a scroll and a drag at once.
+    lean = if place == 0 { 96.0 } else { F64(rng.between(0, 90)) }
+    across = if along < 0.5 { lean } else { -lean }
+    waver = if place % 2 == 0 { 0.0 } else { F64(rng.between(-5, 5)) }
+    expect_only_a_scroll(tab, control, along, [
+      (waver, 0.0),
+      (across + waver, down),
+      (across * 1.5, down),
+    ])
+  }
+
+  // The sliders still answer afterward.
+  tab.press_in("Hair", "end")
+  tab.type("Chin", "7")
+  expect stored(tab)?.portrait?.hair == 20 and stored(tab)?.portrait?.chin == 7
+}
+
+test "a finger that lands on a slider while another is scrolling changes nothing" {
+  tab = open_on_phone()
+  before = portrait_in(tab)
+  tab.finger_down(css(".die"), 50.0, 150.0)
+  tab.finger_move(css(".die"), 50.0, 50.0)
+  tab.finger_down("Eyes", 250.0, 13.0, finger: 2)
+  tab.finger_up(finger: 2)
+  tab.finger_up()
+  expect portrait_in(tab) == before and scrolled(tab) > 0.0
 }
