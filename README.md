@@ -22,7 +22,9 @@ the issue before, and the meeting says why.
 ## How to play
 
 1. **At the mint,** every five years, adjust five features of your portrait. A chart shows the years
-   in which that penny will pass for you. You can also make it older than you are, at a price.
+   in which that penny will pass for you. You can also make it older than you are, at a price. On a
+   touch screen, a tap or a sideways drag moves a slider, and a swipe that scrolls never does. A drag
+   that the browser interrupts is undone.
 2. **On the map,** ride one road a year, or stay put. Each town wants an order given, for which you
    must be recognized, or has a truth to overhear, for which you mustn't be.
 3. **In a town,** approach one of three people. You know each one's habits with money, and glimpse one

@@ -141,49 +141,66 @@ fn portrait_in(tab: BrowserTab) -> (List<Text>, List<Text>, Text?) {
   )
 }
 
-// Swipes from a point of a control by way of each offset, and expects that nothing changes on the
-// way.
-fn expect_only_a_scroll(tab: BrowserTab, control: Str, along: F64, path: [(F64, F64)]) {
-  before = portrait_in(tab)
-  (start, box) = (scrolled(tab), tab.bounding_box(control))
+data Swiped { scrolls: Bool, changes_portrait: Bool }
+
+// Swipes from a point of a control by way of each offset. A change counts even if it doesn't last.
+fn swipe(tab: BrowserTab, control: Str, along: F64, path: [(F64, F64)]) -> Swiped {
+  (before, start, box) = (portrait_in(tab), scrolled(tab), tab.bounding_box(control))
   tab.finger_down(control, box.width * along, 13.0)
+  var was_changed = portrait_in(tab) != before
   for (across, down) in path {
-    expect portrait_in(tab) == before
-    moved = tab.bounding_box(control).y - box.y
-    tab.finger_move(control, box.width * along + across, 13.0 + down - moved)
+    tab.finger_move(control, box.width * along + across, 13.0 + down + scrolled(tab) - start)
+    if portrait_in(tab) != before { was_changed = true }
   }
 
-  expect portrait_in(tab) == before
   tab.finger_up()
-  expect portrait_in(tab) == before and scrolled(tab) != start
+  Swiped {
+    scrolls: scrolled(tab) != start,
+    changes_portrait: was_changed or portrait_in(tab) != before,
+  }
 }
 
 test "wherever a swipe starts and however it leans, scrolling never changes the portrait" {
   set_time_limit(2m)
-  control = each("Hair", "Eyes", "Nose", "Mouth", "Chin", "A goddess")
+  control = each("Hair", "Eyes", "Nose", "Mouth", "Chin", css(".segmented"))
   var rng = random.new(control.size + Int(control[0]))
   tab = open_on_phone()
   if each(false, true) { tab.click("Kindly") }
   for place in 0..6 {
-    tab.scroll_by(css(".tools"), 0.0, 150.0 - scrolled(tab))
+    // This leaves room for the finger and the page to go either way.
+    tab.scroll_by(
+      css(".tools"),
+      0.0,
+      min(320.0 - scrolled(tab), tab.bounding_box(control).y - 200.0),
+    )
     along = F64(rng.between(5, 95)) / 100.0
     down = if rng.below(2) == 0 { 96.0 } else { -96.0 }
-
-    // The first is an exact diagonal, which Chromium takes for a scroll and a drag at once.
-    lean = if place == 0 { 96.0 } else { F64(rng.between(0, 90)) }
+    lean = F64(if place < 2 { 95 + place } else { rng.between(0, 90) })
     across = if along < 0.5 { lean } else { -lean }
-    waver = if place % 2 == 0 { 0.0 } else { F64(rng.between(-5, 5)) }
-    expect_only_a_scroll(tab, control, along, [
-      (waver, 0.0),
-      (across + waver, down),
-      (across * 1.5, down),
-    ])
+    waver = if place < 3 { 0.0 } else { F64(rng.between(-5, 5)) }
+    swiped =
+      swipe(tab, control, along, [(waver, 0.0), (across + waver, down), (across * 1.5, down)])
+    expect not (swiped.scrolls and swiped.changes_portrait)
+
+    // The browser goes by the first of the finger's eight moves. If that's sideways, it's a drag.
+    if lean + 8.0 * waver.abs() < 96.0 { expect swiped.scrolls }
   }
 
   // The sliders still answer afterward.
   tab.press_in("Hair", "end")
   tab.type("Chin", "7")
   expect stored(tab)?.portrait?.hair == 20 and stored(tab)?.portrait?.chin == 7
+}
+
+test "a drag that the browser takes over is undone, and the next tap counts" {
+  tab = open_on_phone()
+  tab.finger_down("Hair", 100.0, 13.0)
+  tab.finger_move("Hair", 200.0, 13.0)
+  expect tab.value("Hair") == "13"
+  tab.cancel_touch()
+  expect tab.value("Hair") == "4" and stored(tab)?.portrait?.hair == 4
+  tab.tap("Hair")
+  expect tab.value("Hair") == "10"
 }
 
 test "a finger that lands on a slider while another is scrolling changes nothing" {
