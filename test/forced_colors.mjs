@@ -65,11 +65,53 @@ async function checkMint(tab, theme) {
   }
 }
 
+// Anything that has no words or drawing in it is there only to be seen, so hiding it has to show.
+async function checkShapes(tab, theme) {
+  const shapes = await tab.run(() => [...document.querySelectorAll(".page *")]
+    .filter((it) => it instanceof HTMLElement && it.checkVisibility() && !it.firstElementChild && !it.textContent.trim())
+    .map((it) => {
+      it.dataset.shape = "";
+      return { name: it.outerHTML, box: it.getBoundingClientRect().toJSON() };
+    })
+    .filter(({ box }) => box.width > 0 && box.height > 0));
+  if (shapes.length === 0) return 0;
+
+  const setVisibility = (value) =>
+    tab.run((to) => document.querySelectorAll("[data-shape]").forEach((it) => (it.style.visibility = to)), value);
+  const shown = await photograph(tab);
+  await setVisibility("hidden");
+  const hidden = await photograph(tab);
+  await setVisibility("");
+  for (const { name, box } of shapes) {
+    let shows = false;
+    for (let x = box.x; x < box.right; x++) {
+      for (let y = box.y; y < box.bottom; y++) shows ||= standsOut(shown(x, y), hidden(x, y));
+    }
+
+    assert(shows, `${theme}: nothing shows of ${name}`);
+  }
+
+  return shapes.length;
+}
+
+async function checkWholeReign(tab, theme) {
+  await tab.open(newReign);
+  let checked = 0;
+  while (true) {
+    checked += await checkShapes(tab, theme);
+    if ((await boxesOf(tab, ".ending")).length > 0) break;
+    await click(tab, "main .primary, .destination:nth-of-type(2), .candidate:first-of-type");
+  }
+
+  assert(checked >= 6 * 5, "the sliders at least should have been found");
+}
+
 await withTab(async (tab) => {
   await tab.send("Emulation.setDeviceMetricsOverride", { width: 1280, height: 1000, deviceScaleFactor: 1, mobile: false });
   for (const theme of ["light", "dark"]) {
     const media = { "forced-colors": "active", "prefers-color-scheme": theme, "prefers-reduced-motion": "reduce" };
     await tab.send("Emulation.setEmulatedMedia", { features: Object.entries(media).map(([name, value]) => ({ name, value })) });
+    await checkWholeReign(tab, theme);
     await checkMint(tab, theme);
   }
 });
