@@ -65,6 +65,17 @@
 .threshold { position: absolute; inset-inline: 0; border-top: 1px dashed var(--cream); }
 .threshold small { position: absolute; left: 100%; translate: 5px -55%; color: var(--faded); }
 
+/* Forced colors wipe out any background that isn't a system color, and fill in transparent borders. */
+@media (forced-colors: active) {
+  .track input::-webkit-slider-runnable-track { background: CanvasText; }
+  .track input::-moz-range-track { background: CanvasText; }
+  .track input::-webkit-slider-thumb { border: 2px solid CanvasText; background: Highlight; }
+  .track input::-moz-range-thumb { box-sizing: border-box; border: 2px solid CanvasText; background: Highlight; }
+  .track::after { forced-color-adjust: none; border-bottom-color: CanvasText; }
+  .bar { border: 1px solid CanvasText; background: Canvas; }
+  .bar.passes { background: Highlight; }
+}
+
 @media (max-width: 860px) {
   .mint {
     grid-template-columns: 1fr 1.3fr;
