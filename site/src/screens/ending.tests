@@ -76,6 +76,25 @@ test "a queen who is a crone on every penny is the Venerable" {
   expect text_of(tab, "h2") == "Aldith the Venerable"
 }
 
+test "a queen who loses with four true pennies and two that are too old is the Untimely" {
+  tab = open_reign(7, moves_at_home(it => if it.year() < 1521 {
+    it.queen()
+  } else {
+    Face.even(20)
+  }))
+
+  expect text_of(tab, ".verdict") == "Nan Simnel takes the crown, 8 to 1"
+  expect text_of(tab, ".total dd") == "−43"
+  expect text_of(tab, "h2") == "Aldith the Untimely"
+}
+
+test "a queen who loses as a crone once and a goddess after that is still the Ever-Young" {
+  tab = open_reign(7, moves_at_home(it => Face.even(if it.year() == 1501 { 20 } else { 0 })))
+  expect text_of(tab, ".verdict") == "Nan Simnel takes the crown, 9 to 0"
+  expect text_of(tab, ".total dd") == "183"
+  expect text_of(tab, "h2") == "Aldith the Ever-Young"
+}
+
 test "a queen who is only a little older on her pennies is still the Plain" {
   (notches, likeness, renown, title) = each((3, 85, 42, "Venerable"), (2, 90, 78, "Plain"))
   tab = open_reign(
