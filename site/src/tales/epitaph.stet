@@ -2,14 +2,30 @@
 must not panic
 
 import ../rules/court { flattery }
-import ../rules/face { Face, likeness }
+import ../rules/face { Face, Feature, likeness }
 import ../rules/reign { Move, Reign }
 
 pub data Epitaph { title: Text, words: Text }
 
+spec fn age(face: Face) -> Int { face.hair + face.eyes + face.nose + face.mouth + face.chin }
+
+// How many more notches of age her portraits have, in all, than the faces that sat for them.
+spec fn added_age(reign: Reign) -> Int {
+  reign.own_coins().sum(coin => age(coin.portrait) - age(reign.fortune.queen_in(coin.year)))
+}
+
+spec fn never_flattered(reign: Reign) -> Bool {
+  every coin in reign.own_coins() {
+    every feature: Feature {
+      coin.portrait.wear(feature) >= reign.fortune.queen_in(coin.year).wear(feature)
+    }
+  }
+}
+
 // The average likeness of her pennies to her face when each was struck.
 pub fn candor(reign: Reign) -> Int {
   require reign.money.issues.size > 1
+  claim if never_flattered(reign) and added_age(reign) <= 0 { result >= 100 }
 
   coins = reign.own_coins()
   coins.sum(coin => likeness(coin.portrait, reign.fortune.queen_in(coin.year))) / coins.size
@@ -17,11 +33,28 @@ pub fn candor(reign: Reign) -> Int {
 
 // Whether her pennies have more notches of age, in all, than the faces that sat for them.
 fn looks_older_on_pennies(reign: Reign) -> Bool {
+  claim result == (added_age(reign) > 0)
+
+  proof sum_scaled(
+    reign.own_coins(),
+    -1,
+    coin => age(coin.portrait) - age(reign.fortune.queen_in(coin.year)),
+    coin => flattery(reign.fortune.queen_in(coin.year), coin.portrait),
+  )
   reign.own_coins().sum(coin => flattery(reign.fortune.queen_in(coin.year), coin.portrait)) < 0
 }
 
 pub fn epitaph(reign: Reign) -> Epitaph {
   require reign.stage == :ended
+  claim (result.title is "the Forgotten" | "the Untimely" | "the Ever-Young")
+    == (reign.tally().impostor > reign.tally().queen)
+
+  // Nobody is mocked for a vanity that she never had.
+  claim if never_flattered(reign) { result.title != "the Ever-Young" }
+
+  // Whichever way the verdict goes, a name that speaks of age is true of her portraits in all.
+  claim if result.title is "the Untimely" | "the Venerable" { added_age(reign) > 0 }
+  claim if result.title is "the Ever-Young" | "the Well-Preserved" { added_age(reign) <= 0 }
 
   (title, words) = remembered_as(
     reign.tally().keeps_crown(),

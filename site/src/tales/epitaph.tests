@@ -1,6 +1,6 @@
 import random
 import ../rules/face { Feature }
-import ../rules/players { moves_on_tour }
+import ../rules/players { moves_at_home, moves_on_tour }
 
 fn age_of(face: Face) -> Int { face.hair + face.eyes + face.nose + face.mouth + face.chin }
 
@@ -18,7 +18,13 @@ test "whichever way her portraits stray, the epitaph is true to them" (whims: u3
 
   is_honest = notches_wrong <= 6 * 10
   expected = if not reign.tally().keeps_crown() {
-    if is_honest { "the Forgotten" } else { "the Ever-Young" }
+    if is_honest {
+      "the Forgotten"
+    } else if added_age > 0 {
+      "the Untimely"
+    } else {
+      "the Ever-Young"
+    }
   } else if reign.renown().total() >= 480 {
     "the Great"
   } else if is_honest {
@@ -30,4 +36,16 @@ test "whichever way her portraits stray, the epitaph is true to them" (whims: u3
   }
 
   expect epitaph(reign).title == expected
+}
+
+test "one more notch of age in all makes a deposed queen the Untimely" {
+  // Three goddesses take 79 notches off her, and two crones put 81 on.
+  (taken_off, title) = each((3, "the Ever-Young"), (2, "the Ever-Young"), (1, "the Untimely"))
+  reign = Reign.replay(7, moves_at_home(sitting => match sitting.year() {
+    1501..=1511 => Face.even(0)
+    1516 => Face { ..sitting.queen(), hair: sitting.queen().hair - taken_off }
+    else => Face.even(20)
+  }))
+
+  expect not reign.tally().keeps_crown() and epitaph(reign).title == title
 }
