@@ -219,7 +219,8 @@ pennies of one portrait, and the *seed* is the number that decides a reign's luc
 - The realm starts with the late queen's pennies, so an aging Aldith may be known by her mother's face.
 - A queen who keeps the crown, and is neither "the Great" nor "the Plain", is "the Venerable" if her
   six portraits have more notches of age in all than the faces that sat for them. Otherwise she's "the
-  Well-Preserved".
+  Well-Preserved". One who loses it, and isn't "the Forgotten", is "the Untimely" or "the Ever-Young" by
+  the same sum.
 - The mint melts down old pennies only in the capital, and adds new metal there each year.
 
 ## The code

@@ -78,6 +78,11 @@ fn remembered_as(
         "the Forgotten",
         "You told the truth, but it didn’t travel. You keep Nan’s geese now, and they know you at once.",
       )
+    } else if looks_older {
+      (
+        "the Untimely",
+        "Your pennies ran on ahead, and the realm couldn’t wait for you to catch up. You keep Nan’s geese, and look more like the queen every year.",
+      )
     } else {
       (
         "the Ever-Young",
@@ -110,7 +115,8 @@ fn remembered_as(
 }
 
 expect remembered_as(false, 900, 90, each(false, true)).0 == "the Forgotten"
-expect remembered_as(false, 900, 89, each(false, true)).0 == "the Ever-Young"
+expect remembered_as(false, 900, 89, false).0 == "the Ever-Young"
+expect remembered_as(false, 900, 89, true).0 == "the Untimely"
 expect remembered_as(true, 480, 100, false).0 == "the Great"
 expect remembered_as(true, 480, 89, true).0 == "the Great"
 expect remembered_as(true, 479, 90, each(false, true)).0 == "the Plain"
