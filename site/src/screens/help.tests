@@ -39,3 +39,15 @@ test "on a small laptop and a phone, the rules can be closed without scrolling, 
   (width, height) = each((1280, 720), (375, 667))
   expect_rules_to_fit(open_reign(7), width, height)
 }
+
+test "at any size, each dialog has its way out in sight" {
+  set_time_limit(2m)
+  width = each(280, 375, 667, 861, 1280, 1920)
+  tab = open_reign(7)
+  for height in [200, 375, 568, 720, 1080] {
+    expect_rules_to_fit(tab, width, height)
+    tab.click("Abdicate")
+    expect_in_sight(tab, "Reign on", width, height)
+    tab.click("Reign on")
+  }
+}
