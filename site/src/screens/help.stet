@@ -70,6 +70,8 @@ pub view Help(on.close) {
       "suits you best. If the impostor has more witnesses she takes the crown, and otherwise you "
       "keep it and gain {crown_renown} renown."
     </p>
-    <button type="button" class="primary" on.click={on.close()}>"Very well"</button>
+    <div class="way-out">
+      <button type="button" class="primary" on.click={on.close()}>"Very well"</button>
+    </div>
   </Dialog>
 }
