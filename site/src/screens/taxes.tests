@@ -91,6 +91,24 @@ test "she's told why she isn't paid in a penny that's still on its way" {
   expect tab.attribute(css(".taxes .penny"), "aria-label") == "The penny of 1501"
 }
 
+test "in High Cold, it's plain that the pennies to scatter are those that she was paid" {
+  moves = moves_by_plan(
+    7,
+    reign => reign.queen(),
+    year => match year {
+      1501..=1504 => :saltmouth
+      1505 | 1506 => :fleecing
+      1507 => :tinhollow
+      else => :high_cold
+    },
+    reign => reign.year() == 1508 and reign.stage == :in_town,
+  )
+
+  tab = open_reign(7, moves + [:scatter, :approach(:earner)])
+  expect text_of(tab, ".payment p")
+    == "The reeve pays the town’s taxes: 600 pennies of 1501, 89% like you. You can scatter them from next year on. The penny of 1506 hasn’t come this far yet."
+}
+
 test "nothing is said of taxes for a truth, an arrest or a witness who backs her" {
   tab = open_reign(7, moves_to_tinhollow())
   (pass, stay) = ("Let the year pass", "Stay in Tinhollow")
