@@ -1,7 +1,8 @@
 import test_tabs { BrowserTab, css }
 import ../pages { open_reign, standing, text_of, true_penny }
-import ../rules/players { fair_move, moves_by_plan, moves_of, moves_to_tinhollow }
+import ../rules/players { fair_move, moves_by_plan, moves_of, moves_to_tinhollow, next_move }
 import ../rules/realm { Town }
+import ../rules/reign { Reign }
 
 with test_tabs
 
@@ -107,6 +108,33 @@ test "in High Cold, it's plain that the pennies to scatter are those that she wa
   tab = open_reign(7, moves + [:scatter, :approach(:earner)])
   expect text_of(tab, ".payment p")
     == "The reeve pays the town’s taxes: 600 pennies of 1501, 89% like you. You can scatter them from next year on. The penny of 1506 hasn’t come this far yet."
+}
+
+test "at every payment, the last penny named before “them” is the one that's then in her chest" {
+  set_time_limit(2m)
+  var in_older_pennies = 0
+  for seed in u32(0)..8 {
+    // She scatters whatever she has, so that there's room for taxes.
+    moves = moves_of(
+      seed,
+      it => if it.allows(:scatter) { :scatter } else { next_move(it, 0) },
+      it => it.year() == 1530,
+    )
+
+    var reign = Reign(seed)
+    for place, move in moves {
+      reign.play(move)
+      coin = reign.taxes else continue
+      if coin != reign.money.newest() { in_older_pennies += 1 }
+      tab = open_reign(seed, moves[..place + 1])
+      (before, promise) = text_of(tab, ".payment p").cut_text("scatter them")
+      expect promise is not none
+      expect before.split_text(" of ").list().last()?.starts_with("{coin.year}") == true
+      tab.close()
+    }
+  }
+
+  expect in_older_pennies > 0
 }
 
 test "nothing is said of taxes for a truth, an arrest or a witness who backs her" {
