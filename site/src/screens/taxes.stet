@@ -14,10 +14,10 @@ pub view Taxes(reign: Reign, coin: Coin) {
       <p>
         "The reeve pays the town’s taxes: {chest_size} pennies of {coin.year}, "
         "{likeness(coin.portrait, reign.queen())}% like you."
+        if reign.year() + 1 < assize_year { " You can scatter them from next year on." }
         if coin != reign.money.newest() {
           " The penny of {reign.money.newest().year} hasn’t come this far yet."
         }
-        if reign.year() + 1 < assize_year { " You can scatter them from next year on." }
       </p>
     </div>
   </div>

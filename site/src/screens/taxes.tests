@@ -88,7 +88,7 @@ test "she's told why she isn't paid in a penny that's still on its way" {
   press(tab, ["Let the year pass", "Strike this penny", "Stay in Fleecing", "Scatter them here"])
   tab.click("Approach the weaver")
   expect text_of(tab, ".payment p")
-    == "The reeve pays the town’s taxes: 600 pennies of 1501, 93% like you. The penny of 1506 hasn’t come this far yet. You can scatter them from next year on."
+    == "The reeve pays the town’s taxes: 600 pennies of 1501, 93% like you. You can scatter them from next year on. The penny of 1506 hasn’t come this far yet."
   expect tab.attribute(css(".taxes .penny"), "aria-label") == "The penny of 1501"
 }
 
