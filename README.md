@@ -6,18 +6,11 @@ where the pennies still look like you.
 
     stet run --watch    # serves it at http://127.0.0.1:8080, and needs Node 22.15 or later
     stet test           # some of the page tests need Chromium
+    stet test --scripts # also looks at the built site in high-contrast mode
     stet prove
     stet release        # writes the site to site/dist
 
 It's written in Stet, whose pages are experimental. It has been tried only in Chromium.
-
-## A question for the owner
-
-**Should taxes outrun the roads?** The ticket has a town pay in the newest penny. But no penny may be
-anywhere, even in her chest, sooner than it could have come from the mint at one road a year. The two
-clash in an issue's first year in every town but Crownbridge, in its second year two or more roads out,
-and in its third in Ravenscar and High Cold. There the roads' rule is kept: the town pays its 600 in
-the issue before, and the meeting says why.
 
 ## How to play
 
@@ -44,8 +37,8 @@ the issue before, and the meeting says why.
   you scattered it there earlier that year. No other meeting pays, not even an arrest. A chest that
   isn't empty keeps what it holds, and then the meeting says nothing of taxes.
 - **It pays 600 of the newest penny that could have reached it** at one road a year, whether or not its
-  people hold any. The meeting shows that penny, and how like you it is. You can scatter it from the
-  next year on.
+  people hold any. The meeting shows that penny and how like you it is, and says so if a newer one hasn't
+  come that far. You can scatter what you were paid from the next year on.
 - **They come out of the reeve's strongbox,** so the town's own pennies and purses stay as they are.
   They earn no renown or friendship beyond the order's.
 
@@ -77,7 +70,9 @@ the issue before, and the meeting says why.
 The reign is saved in the browser after every move, and so is a half-made portrait. Every tab plays
 the same reign, and a move in one that has fallen behind only brings it up to date. Abdicating gives up
 that reign, however far another tab has taken it. A browser that's killed can lose its last minute of
-saves.
+saves. A tab that's left open across an upgrade takes a reign of the newer edition for one that can't go
+on, and "Take the crown" there replaces it, though the record survives. Reload that tab first, and the
+newer reign plays on.
 
 If storage is full or blocked, the reign goes on, and every screen says under the top bar that it isn't
 saved. The notice can't be dismissed, and goes with the next move that there's room for, which saves all
@@ -105,8 +100,8 @@ count. Raise `current_edition` in rules/save.stet, and keep the names and meanin
 
 ### Proved
 
-These hold for every seed and every move, in the code under site/src/rules. An *issue* is all the
-pennies of one portrait, and the *seed* is the number that decides a reign's luck.
+These hold for every seed and every move, in the code under site/src/rules and in tales/epitaph.stet.
+An *issue* is all the pennies of one portrait, and the *seed* is the number that decides a reign's luck.
 
 - **No move or replay panics,** whatever the save holds. Nor does working out her renown, her epitaph
   or the figures that she plans by.
@@ -168,6 +163,10 @@ pennies of one portrait, and the *seed* is the number that decides a reign's luc
 - **The record.** A new reign never lowers a record that could be read. The record rises when she begins
   her next reign, exactly when the last one kept the crown, on a tie too, with more renown than the
   record. It rises to that renown. Adding up renown is only tested.
+- **Epitaphs.** A queen who never made any feature younger than it was is never "the Ever-Young". She's
+  "the Forgotten", "the Untimely" or "the Ever-Young" exactly when she loses the crown. The portraits of
+  "the Untimely" and "the Venerable" are older in all than she was, and those of "the Ever-Young" and "the
+  Well-Preserved" aren't. Who is honest or great enough for another name is only tested.
 
 ### Where the proofs stop
 
@@ -188,7 +187,7 @@ pennies of one portrait, and the *seed* is the number that decides a reign's luc
 - That pennies do spread, how fast, and that old ones linger in the hills.
 - That a purse is drawn by its town's mix, that spenders hold newer pennies than hoarders do, and who
   picks up scattered ones.
-- How many towns have each kind of errand, the fashions, renown and epitaphs.
+- How many towns have each kind of errand, the fashions and renown.
 - What a meeting says of taxes, and that it says nothing of them when none are paid.
 - That no screen gives away a forger whom she hasn't heard of, or names Nan before 1511, and the
   ending's list of forgers.
@@ -206,6 +205,13 @@ pennies of one portrait, and the *seed* is the number that decides a reign's luc
   the rules, and compares the faces, pennies and figures on each screen. Other page tests try reloads,
   two tabs, damaged saves, full storage, double clicks and a phone's screen. How the drawings look was
   checked by eye.
+- That the reign on the screen is the saved one, or the next move brings it up to date, or the screen says
+  that it isn't saved. unsaved.tests plays two tabs beside a model, while storage fills and saves are missed.
+- That scrolling never changes a portrait, with an emulated finger. That a touch which stops a coasting page
+  changes nothing was tried only by hand, also emulated.
+- That the rules' closing button is in sight, in windows from 280 by 200 to 1920 by 1080.
+- That the sliders and the forecast show with forced colors, light and dark, where the years that pass are
+  solid and the rest hollow. test/forced_colors.mjs emulates those, and looks at the pixels.
 
 ### Where the brief was silent
 
@@ -220,21 +226,22 @@ pennies of one portrait, and the *seed* is the number that decides a reign's luc
 - A queen who keeps the crown, and is neither "the Great" nor "the Plain", is "the Venerable" if her
   six portraits have more notches of age in all than the faces that sat for them. Otherwise she's "the
   Well-Preserved". One who loses it, and isn't "the Forgotten", is "the Untimely" or "the Ever-Young" by
-  the same sum.
+  the same sum. So one whose younger features exactly cancel her older ones is "the Ever-Young".
 - The mint melts down old pennies only in the capital, and adds new metal there each year.
 
 ## The code
 
 | In site/src | What it has |
 |-|-|
-| rules/ | The game, with no vars or views, and all the claims. Start at reign.stet |
+| rules/ | The game, with no vars or views, and most of the claims. Start at reign.stet |
 | game.stet | The browser's copy of the save, from which the reign is played again |
 | screens/ | A view for each stage of a reign, with its page tests |
 | art/ | The faces, the pennies and the map |
-| tales/ | What people say |
+| tales/ | What people say, and her epitaph |
 
 The styles are in site/styles. The page uses Stet's look, icons, dialogs and tabs. It leaves out
 extra/zoomable, since all nine towns fit on a phone and the choices are repeated as a list;
 extra/data_table, since its rows of pennies are pictures with nothing to sort; and tooltips and
-toasts, since every figure and result stays on the screen. The forger's anvil is drawn by hand, since
+toasts, since every figure and result stays on the screen. The storage slot's own notice of a failed save
+is turned off, since it covers controls and doesn't come back. The forger's anvil is drawn by hand, since
 the icons' one looks like a prize cup, and their hammer like the gavel of an arrest.
