@@ -1,5 +1,5 @@
 import json
-import test_tabs { css, open_tab, wait }
+import test_tabs { css, open_blank_tab, open_tab, wait }
 import ./pages { open_played, open_reign, play_to_the_end, save_of, standing, text_of, true_penny }
 import ./rules/players { moves_until }
 import ./rules/reign { Stage }
@@ -18,6 +18,13 @@ test "on the first screen, the queen ages until her penny no longer passes" {
   expect tab.is_visible("100% alike") and tab.is_visible("“God save the queen!”")
   wait(10s)
   expect tab.is_visible("43% alike") and tab.is_visible("“And who might you be?”")
+}
+
+test "with reduced motion, the first screen shows her old at once" {
+  tab = open_blank_tab()
+  tab.set_reduced_motion(true)
+  tab.visit("/")
+  expect tab.is_visible("You, in 1531") and tab.is_visible("43% alike")
 }
 
 test "reading the rules leaves a half-made portrait as it was" {

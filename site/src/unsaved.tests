@@ -2,7 +2,7 @@
 import json
 import random
 import test_tabs { BrowserTab, css, open_tab, role }
-import ./pages { move_on, open_reign, save_of, says_unsaved, standing, stored, text_of }
+import ./pages { move_on, open_reign, save_of, says_unsaved, standing, stored, text_of, true_penny }
 import ./rules/face { Face, Feature }
 import ./rules/players { moves_until }
 import ./rules/reign { Move, Stage }
@@ -41,6 +41,20 @@ test "every screen says that the reign isn't saved, until it is" {
   tab.reload()
   expect text_of(tab, "h2") == "The mint asks how you should look"
   expect standing(tab)[0] == "1506" and standing(tab)[3] == "10"
+}
+
+test "a reign that's unsaved and has a forbidden move says both, until there's room" {
+  tab = open_reign(7, [true_penny, :travel(:high_cold)])
+  tab.set_storage_full(true)
+  tab.click("Ride to Saltmouth")
+  [unsaved, forbidden] = tab.texts(role(:alert)) else panic("there should be two notices")
+  expect unsaved.starts_with("This reign isn’t saved.")
+  expect forbidden.starts_with("Your save has a move that the rules forbid.")
+  tab.set_storage_full(false)
+  tab.click("Approach the fishwife")
+  expect tab.texts(role(:alert)) == [forbidden] and standing(tab)[3] == "10"
+  tab.reload()
+  expect tab.texts(role(:alert)) == [forbidden] and standing(tab)[3] == "10"
 }
 
 test "on any screen, the notice is in sight and covers nothing" {

@@ -3,7 +3,8 @@
 import test_tabs { css }
 import ../pages { open_played, open_reign, standing, stored, text_of }
 import ../rules/face { Face }
-import ../rules/players { moves_at_home, moves_on_tour, moves_until }
+import ../rules/players { moves_at_home, moves_by_plan, moves_on_tour, moves_until }
+import ../rules/realm { Town }
 
 with test_tabs
 
@@ -123,4 +124,24 @@ test "a negative total has a true minus sign, wherever it's shown" {
   tab = open_reign(7, moves_at_home(_ => Face.even(20)), record: -300)
   expect text_of(tab, ".total dd") == "−287" and standing(tab)[3] == "−287"
   expect text_of(tab, ".record") == "−300"
+}
+
+test "five goddesses and the face of 1531 make her the Great, down to 480 renown" {
+  (hair_in_1506, renown, title) =
+    each((0, 492, "Great"), (12, 480, "Great"), (13, 479, "Well-Preserved"))
+  round = [Town.crownbridge, :barleywick, :eelmarsh, :ravenscar, :nunsford, :fleecing]
+  moves = moves_by_plan(
+    7,
+    reign => match reign.year() {
+      1506 => Face.even(0).retouched(:hair, hair_in_1506)
+      1526 => Face { hair: 19, eyes: 13, nose: 13, mouth: 16, chin: 14 }
+      else => Face.even(0)
+    },
+    year => round[(year - 1501) % 6],
+    _ => false,
+  )
+
+  tab = open_reign(7, moves)
+  expect text_of(tab, ".verdict") == "You keep the crown, 6 to 3"
+  expect text_of(tab, ".total dd") == "{renown}" and text_of(tab, "h2") == "Aldith the {title}"
 }

@@ -1,4 +1,5 @@
 import test_tabs { BrowserTab, css, role }
+import ../rules/face { Face }
 import ../rules/reign { Move }
 import ../pages { open_reign, standing, text_of }
 import ../rules/players { moves_at_home, moves_by_plan, moves_to_fleecing, moves_to_tinhollow }
@@ -128,6 +129,23 @@ test "scattering first doesn't change what she's about to try" {
   tab.click("Scatter them here")
   expect text_of(tab, "[aria-selected=true]") == "Arrest the forger"
   expect tab.is_visible("Order the carter to arrest him")
+}
+
+test "a forger may copy her mother's penny, and after a reload his town opens on its errand" {
+  moves = moves_by_plan(
+    7,
+    _ => Face.even(20),
+    year => if year <= 1506 { :crownbridge } else if year == 1507 { :fleecing } else { :tinhollow },
+    reign => reign.year() == 1508 and reign.stage == :in_town,
+  )
+
+  tab = open_reign(7, moves)
+  expect text_of(tab, ".forgery p").ends_with("copying the penny of 1488.")
+  expect tab.attribute(css(".forgery .penny"), "aria-label") == "Your mother’s penny"
+  tab.click("Arrest the forger")
+  expect text_of(tab, "[aria-selected=true]") == "Arrest the forger"
+  tab.reload()
+  expect text_of(tab, "[aria-selected=true]") == "Overhear the truth"
 }
 
 test "a goddess is ignored, and the errand is still there the next year" {

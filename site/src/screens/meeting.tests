@@ -1,6 +1,8 @@
 import test_tabs { BrowserTab, css }
-import ../pages { best_figure, figures, open_played, standing, text_of }
+import ../pages { best_figure, figures, open_played, open_reign, standing, text_of }
 import ../rules/face { Percent }
+import ../rules/players { moves_by_plan }
+import ../rules/realm { Town }
 
 with test_tabs
 
@@ -32,4 +34,27 @@ test "a witness backs whoever has the highest figure on the screen" {
 
   expect text_of(tab, ".outcome h3") == "The witness backs {verdict}"
   expect renown(tab) == before + gain
+}
+
+test "a witness who backs neither costs her nothing, and Nan's claim is answered" {
+  round = [Town.fleecing, :crownbridge, :barleywick, :nunsford]
+  moves = moves_by_plan(
+    7,
+    reign => reign.queen(),
+    year => round[(year - 1501) % 4],
+    reign => reign.year() == 1523,
+  )
+
+  tab = open_reign(7, moves)
+  expect tab.count(css("#barleywick .dispute")) == 1 and renown(tab) == 130
+  tab.click("Ride to Barleywick")
+  tab.click("Approach the alewife")
+  expect [1, 2, 3].map(
+    place => tab.attribute(css(".purse li:nth-child({place}) .penny"), "aria-label") else ""
+  ) == ["The penny of 1516", "The penny of 1501", "Your mother’s penny"]
+  expect best_figure(tab, ".purse .yours") == 87 and best_figure(tab, ".purse .hers") == 87
+  expect text_of(tab, ".speech") == "“One’s as like as the other. I’ll swear to neither of you.”"
+  expect text_of(tab, ".reward") == "Barleywick is your friend." and renown(tab) == 130
+  tab.click("Let the year pass")
+  expect tab.count(css("#barleywick .dispute")) == 0 and tab.count(css("#barleywick .friend")) == 1
 }

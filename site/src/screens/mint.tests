@@ -24,6 +24,24 @@ test "flattery pays at once, and wears out sooner" {
   expect standing(tab) == ["1501", "30", "0 of 9", "22"]
 }
 
+test "a gallant portrait takes about half the wear off every feature" {
+  tab = open_reign(7)
+  tab.click("Gallantly")
+  expect Feature.all.map(feature => tab.value(feature.label)) == ["2", "1", "2", "2", "2"]
+  expect tab.texts(css(".figures dd")) == ["91%", "+11"]
+  expect text_of(tab, ".prospects figcaption") == "People will know you by it from 1501 to 1508."
+}
+
+test "the mint names a year that passes by itself, after a gap or alone" {
+  (hair, likeness, delight, years) =
+    each(("0", "91%", "−1", "from 1501 to 1510 and in 1512"), ("20", "79%", "−21", "in 1503"))
+  tab = open_reign(7)
+  tab.type("Hair", hair)
+  tab.type("Eyes", "7")
+  expect tab.texts(css(".figures dd")) == [likeness, delight]
+  expect text_of(tab, ".prospects figcaption") == "People will know you by it {years}."
+}
+
 test "a slider redraws the penny, and leaves the mirror alone" {
   tab = open_reign(7)
   tab.type("Nose", "20")

@@ -1,4 +1,4 @@
-import test_tabs { css }
+import test_tabs { BrowserTab, css, wait }
 import ../pages { open_reign, text_of, true_penny }
 import ../rules/realm
 
@@ -63,4 +63,20 @@ test "after the last penny, the impostor has to be answered by the assize" {
   tab = pages.open_played(7, 0, reign => reign.year() == year)
   expect text_of(tab, ".realm .hers")
     == "Leave the impostor unanswered until {event}, and you lose that town."
+}
+
+// The towns that are drawn larger than High Cold, where she can't ride.
+fn enlarged(tab: BrowserTab) -> List<Town> {
+  wait(1s)
+  usual = tab.bounding_box(css("#high_cold")).width
+  Town.all.filter(town => tab.bounding_box(css("#{town.name}")).width > usual + 1.0)
+}
+
+test "pointing at a town in the list enlarges it on the map, until the pointer leaves" {
+  tab = open_reign(7, [true_penny])
+  tab.resize(1280, 800)
+  tab.hover("Ride to Fleecing")
+  expect enlarged(tab) == [:fleecing]
+  tab.hover(css("h2"))
+  expect enlarged(tab).is_empty()
 }
