@@ -1,7 +1,7 @@
 import json
 import test_tabs { css, open_blank_tab, open_tab, wait }
 import ./pages { open_played, open_reign, play_to_the_end, save_of, standing, text_of, true_penny }
-import ./rules/players { moves_until }
+import ./rules/players { moves_of, seeker }
 import ./rules/reign { Stage }
 
 with test_tabs
@@ -152,11 +152,7 @@ test "the record is the best finished reign, and outlasts a worse one and an abd
   // This reign ends with 430 renown.
   (earlier, record) = each((429, 430), (431, 431))
   tab = open_tab("/")
-  tab.store(
-    :local,
-    "penny",
-    json.encode(save_of(7, moves_until(7, 0, _ => false), record: earlier)),
-  )
+  tab.store(:local, "penny", json.encode(save_of(7, moves_of(7, seeker), record: earlier)))
   expect text_of(tab, ".record") == "{earlier}" and standing(tab)[3] == "430"
   tab.click("Reign again")
   tab.click("Abdicate")

@@ -3,7 +3,7 @@ import json
 import test_tabs { BrowserTab, css, open_tab, role }
 import ./pages { move_on, open_played, open_reign, open_save, save_of, standing, stored, text_of }
 import ./rules/face { Feature }
-import ./rules/players { moves_at_home, moves_by_plan, moves_until }
+import ./rules/players { homebody, moves_of, seeker }
 import ./rules/reign { Stage }
 
 with test_tabs
@@ -15,7 +15,7 @@ fn miss_a_save(tab: BrowserTab, saved: Saved) {
 
 test "a first screen that was left open doesn't erase a reign and a record from another tab" {
   tab = open_tab("/")
-  newer = save_of(7, moves_until(7, 0, it => it.year() == 1520), record: 500)
+  newer = save_of(7, moves_of(7, seeker, until: it => it.year() == 1520), record: 500)
   miss_a_save(tab, newer)
   tab.click("Take the crown")
   expect stored(tab) == newer and standing(tab)[0] == "1520"
@@ -23,7 +23,7 @@ test "a first screen that was left open doesn't erase a reign and a record from 
 
 test "a mint that was left open in 1501 doesn't strike the penny of 1526" {
   tab = open_reign(7)
-  newer = save_of(7, moves_until(7, 0, it => it.year() == 1526))
+  newer = save_of(7, moves_of(7, seeker, until: it => it.year() == 1526))
   miss_a_save(tab, newer)
   tab.click("Strike this penny")
   expect stored(tab) == newer and standing(tab)[0] == "1526"
@@ -42,13 +42,16 @@ test "agreeing to abdicate doesn't end a reign that began after the question was
 test "whichever screen a tab was left on, pressing it only shows the newer save" {
   set_time_limit(2m)
   stage = each(Stage.minting, :on_the_road, :in_town, :met, :at_assize, :ended)
-  seen = moves_until(7, 0, reign => reign.stage == stage)
+  seen = moves_of(7, seeker, until: reign => reign.stage == stage)
   tab = open_reign(7, seen)
 
   // The newer save is at the same stage, where the same press would be a legal move.
-  later =
-    moves_until(7, 0, it => it.stage == stage and (it.year() == 1526 or it.witnesses.size > 3))
-  another = moves_until(8, 0, reign => reign.stage == stage)
+  later = moves_of(
+    7,
+    seeker,
+    until: it => it.stage == stage and (it.year() == 1526 or it.witnesses.size > 3),
+  )
+  another = moves_of(8, seeker, until: reign => reign.stage == stage)
   newer = if each(true, false) and later != seen {
     save_of(7, later)
   } else {
@@ -89,7 +92,7 @@ test "whatever has been done on a screen is still there after a reload, and in a
 
 test "a slider at a mint that was left open doesn't touch a later die" {
   tab = open_reign(7)
-  newer = save_of(7, moves_until(7, 0, it => it.year() == 1526))
+  newer = save_of(7, moves_of(7, seeker, until: it => it.year() == 1526))
   miss_a_save(tab, newer)
   tab.type("Nose", "20")
   expect stored(tab) == newer and standing(tab)[0] == "1526"
@@ -124,7 +127,7 @@ test "a save that isn't JSON has no record" {
 
 // An honest queen who has stayed at home until 1510, and has a record of 500.
 fn save_of_1510(first_fields: Str) -> Text {
-  moves = moves_by_plan(7, it => it.queen(), _ => :crownbridge, it => it.year() == 1510)
+  moves = moves_of(7, homebody, until: it => it.year() == 1510)
   "\{{first_fields}\"seed\":7,\"moves\":{json.encode(moves)},\"earlier_best\":500}"
 }
 
@@ -148,7 +151,7 @@ test "a save of another edition isn't played back, and its record carries over" 
 }
 
 // A finished reign that would set a record of 430 if it were played back.
-fn finished_moves() -> Text { json.encode(moves_until(7, 0, _ => false)) }
+fn finished_moves() -> Text { json.encode(moves_of(7, seeker)) }
 
 test "whatever stops a reign from being played back, she's told why, and what becomes of her record" {
   set_time_limit(2m)
@@ -194,7 +197,7 @@ test "whatever stops a reign from being played back, she's told why, and what be
 test "whichever screen a tab was left on, a press leaves a save that it can't play as it is" {
   set_time_limit(2m)
   stage = each(none, some(Stage.minting), :on_the_road, :in_town, :met, :at_assize, :ended)
-  seen = moves_until(7, 0, reign => reign.stage == stage)
+  seen = moves_of(7, seeker, until: reign => reign.stage == stage)
   tab = if stage is none { open_tab("/") } else { open_reign(7, seen) }
   newer = each(
     `{"edition":3,"seed":7,"moves":[{"strike":{"hair":99}}],"earlier_best":500}`,
@@ -209,7 +212,7 @@ test "whichever screen a tab was left on, a press leaves a save that it can't pl
 
 test "a save with a move that the rules forbid doesn't pass for the reign that she played" {
   set_time_limit(2m)
-  var moves = moves_at_home(reign => reign.queen())
+  var moves = moves_of(7, homebody)
   expect open_reign(7, moves).count(role(:alert)) == 0
   moves[each(0, 1, 40, moves.size - 1)] = :travel(:high_cold)
   expect open_reign(7, moves).has_text(role(:alert), "may not be as you played it")

@@ -2,7 +2,7 @@
 import json
 import test_tabs { BrowserTab, css, open_blank_tab, role }
 import ./rules/face { Face, Percent }
-import ./rules/players { moves_until }
+import ./rules/players { flatterer, moves_of }
 import ./rules/reign { Move, Reign }
 import ./rules/save { Saved, current_edition }
 
@@ -27,9 +27,9 @@ pub fn open_save(text: Str) -> BrowserTab {
 
 pub fn stored(tab: BrowserTab) -> Saved? { json.try_decode<Saved>(try tab.stored(:local, "penny")) }
 
-// Opens the page on a reign that a simple player has played up to some point.
+// Opens the page on a reign that a flatterer has played up to some point.
 pub fn open_played(seed: u32, flattery: Percent, until: fn(Reign) -> Bool) -> BrowserTab {
-  open_reign(seed, moves_until(seed, flattery, until))
+  open_reign(seed, moves_of(seed, reign => flatterer(reign, flattery), until: until))
 }
 
 // The text of the one element that matches.

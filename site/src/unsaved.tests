@@ -4,8 +4,8 @@ import random
 import test_tabs { BrowserTab, css, open_tab, role }
 import ./pages { move_on, open_reign, save_of, says_unsaved, standing, stored, text_of, true_penny }
 import ./rules/face { Face, Feature }
-import ./rules/players { moves_until }
-import ./rules/reign { Move, Stage }
+import ./rules/players { homebody, moves_of, seeker }
+import ./rules/reign { Stage }
 import ./rules/save { Saved }
 
 with test_tabs
@@ -60,7 +60,7 @@ test "a reign that's unsaved and has a forbidden move says both, until there's r
 test "on any screen, the notice is in sight and covers nothing" {
   set_time_limit(2m)
   stage = each(Stage.minting, :on_the_road, :in_town, :met, :at_assize, :ended)
-  moves = moves_until(7, 0, reign => reign.year() > 1501 and reign.stage == stage)
+  moves = moves_of(7, seeker, until: reign => reign.year() > 1501 and reign.stage == stage)
   tab = open_reign(7, moves[..moves.size - 1])
   tab.set_storage_full(true)
   move_on(tab)
@@ -113,7 +113,7 @@ test "clearing the site's data makes room, and doesn't cost her the unsaved reig
 test "on any screen, a press in an unsaved tab that has missed a save only shows that save" {
   set_time_limit(2m)
   stage = each(Stage.minting, :on_the_road, :in_town, :met, :at_assize, :ended)
-  moves = moves_until(7, 0, reign => reign.year() > 1501 and reign.stage == stage)
+  moves = moves_of(7, seeker, until: reign => reign.year() > 1501 and reign.stage == stage)
   tab = open_reign(7, moves[..moves.size - 1])
   tab.set_storage_full(true)
   move_on(tab)
@@ -130,12 +130,7 @@ type Act = move | slide(notches: Int) | dismiss | reload | miss_a_save
 // The save after the move that `move_at_home` makes.
 fn moved_at_home(saved: Saved) -> Saved {
   reign = saved.reign() else panic("no reign has begun")
-  move: Move = match reign.stage {
-    :minting => :strike(saved.portrait else reign.queen())
-    :on_the_road => :travel(:crownbridge)
-    else => if reign.allows(:ride_on) { :ride_on } else { :approach(:earner) }
-  }
-
+  move = homebody(reign, portrait: saved.portrait)
   Saved { ..saved, moves: saved.moves + [move], portrait: none }
 }
 

@@ -1,38 +1,33 @@
 import ./outlook { share_like_queen }
 import ./players {
-  counts_in, fair_move, hunting_move, make, moves_by_plan, moves_of, moves_to_fleecing,
-  moves_to_tinhollow, stay,
+  counts_in, fair_player, homebody, hunter, make, moves_to_fleecing, moves_to_tinhollow, reign_of,
+  seeker, stay,
 }
 import ./purse { Habit }
 import ./reign { Move, Reign }
 
-// An honest queen who has stayed in Crownbridge until she's about to ride out in this year, or to
-// the end if that's 1531.
-fn at_home(seed: u32, year: Int) -> Reign {
-  Reign.replay(
-    seed,
-    moves_by_plan(
-      seed,
-      it => it.queen(),
-      _ => :crownbridge,
-      it => { it.year() == year and it.stage == :on_the_road },
-    ),
-  )
-}
-
 test "a forger floods Tinhollow from 1506, and the forgers cost a stay-at-home her crown" {
-  expect [1506, 1510, 1515].map(year => share_like_queen(at_home(7, year), :tinhollow))
-    == [21, 71, 22]
-  reign = at_home(7, 1531)
+  var reign = Reign(7)
+  for (year, share) in [(1506, 21), (1510, 71), (1515, 22)] {
+    stay(edit reign, :crownbridge, year)
+    expect share_like_queen(reign, :tinhollow) == share
+  }
+
+  reign = reign_of(7, homebody)
   expect (reign.tally().impostor, reign.tally().queen, reign.renown().total()) == (8, 1, 50)
   expect reign.forgers_at_large()
     == [:crownbridge, :saltmouth, :barleywick, :fleecing, :tinhollow, :high_cold]
 }
 
 test "a town that's claimed twice running has only one forger" {
-  expect at_home(10, each(1511, 1516)).errands.get(:tinhollow) == :dispute
-  expect counts_in(at_home(10, 1515), :tinhollow)[1] == 842
-  expect at_home(10, 1531).forgers_at_large() == [:fleecing, :nunsford, :tinhollow, :ravenscar]
+  var reign = Reign(10)
+  stay(edit reign, :crownbridge, 1511)
+  expect reign.errands.get(:tinhollow) == :dispute
+  stay(edit reign, :crownbridge, 1515)
+  expect counts_in(reign, :tinhollow)[1] == 842
+  stay(edit reign, :crownbridge, 1516)
+  expect reign.errands.get(:tinhollow) == :dispute
+  expect reign_of(10, homebody).forgers_at_large() == [:fleecing, :nunsford, :tinhollow, :ravenscar]
 }
 
 test "of the issues that are equally like a face, the oldest that's in the town is chosen" {
@@ -145,7 +140,7 @@ test "striking an issue again as itself changes nothing" {
 
 fn crowns_in_200(choose: fn(Reign) -> Move) -> Size {
   List
-    .filled_by(200, seed => Reign.replay(u32(seed), moves_of(u32(seed), choose, _ => false)))
+    .filled_by(200, seed => reign_of(u32(seed), choose))
     .count(reign => reign.tally().keeps_crown())
 }
 
@@ -153,19 +148,19 @@ fn crowns_in_200(choose: fn(Reign) -> Move) -> Size {
 // player who can see into every purse does somewhat better than one who sees only the page.
 test "hunting forgers makes an honest queen's crown much safer" {
   set_time_limit(2m)
-  expect 160 <= crowns_in_200(reign => fair_move(reign, true)) <= 180
-  expect 130 <= crowns_in_200(reign => fair_move(reign, false)) <= 150
-  expect 170 <= crowns_in_200(hunting_move) <= 190
-  expect 140 <= crowns_in_200(reign => players.next_move(reign, 0)) <= 160
+  expect 160 <= crowns_in_200(reign => fair_player(reign, true)) <= 180
+  expect 130 <= crowns_in_200(reign => fair_player(reign, false)) <= 150
+  expect 170 <= crowns_in_200(hunter) <= 190
+  expect 140 <= crowns_in_200(seeker) <= 160
 }
 
 test "a town that was cleared can get another forger, whom she has to hear of afresh" {
   // With seed 6 she catches Barleywick's forger in 1512, and Nan claims the town again in 1521.
-  reign = Reign.replay(6, moves_of(6, hunting_move, _ => false))
+  reign = reign_of(6, hunter)
   expect reign.arrests().any(it => it.purse.town == :barleywick and it.purse.year == 1512)
   expect reign.forgers_at_large().has(:barleywick)
 
-  arrival = Reign.replay(6, moves_of(6, hunting_move, it => it.own_coins().size == 4))
+  arrival = reign_of(6, hunter, until: it => it.own_coins().size == 4)
   expect arrival.fortune.errands(5)[Int(Town.barleywick)] == :dispute
   expect not arrival.known_forgers.has(:barleywick)
 }

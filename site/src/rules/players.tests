@@ -1,32 +1,104 @@
-// Simple players, for tests that need a reign played to some point.
+// Computer players, for tests that need a reign played to some point. A player is a function that
+// gives the queen's next move, and each is honest unless it's given a portrait.
 import ./court { flattered }
 import ./encounter { Encounter, Errand }
 import ./face { Face, Percent }
 import ./outlook
 import ./purse { Habit }
 import ./realm { Town }
-import ./reign { Move, Reign, Stage }
+import ./reign { Move, Reign }
 
-// The next move of a queen who always flatters herself by the same percentage, and who always finds
-// an errand that she can win if there's one nearby.
-pub fn next_move(reign: Reign, flattery: Percent) -> Move {
+// Makes moves, each of which the rules have to allow.
+pub fn make(edit reign: Reign, moves: [Move]) {
+  for move in moves {
+    expect reign.allows(move)
+    reign.play(move)
+  }
+}
+
+// Lets a player go on until `until` is true or the verdict is heard, and returns her moves.
+pub fn play_on(
+  edit reign: Reign,
+  player: fn(Reign) -> Move,
+  until: fn(Reign) -> Bool = has_ended,
+) -> List<Move> {
+  var moves = List<Move>()
+  while not has_ended(reign) and not until(reign) {
+    move = player(reign)
+    make(edit reign, [move])
+    moves.push(move)
+  }
+
+  moves
+}
+
+pub fn has_ended(reign: Reign) -> Bool { reign.stage == :ended }
+
+// Whether she has made this year's journey, and has still to meet anyone.
+pub fn has_arrived(reign: Reign, year: Int) -> Bool {
+  reign.year() == year and reign.stage == :in_town
+}
+
+// The moves that a player makes in a new reign, beginning with any that are given as `opening`.
+pub fn moves_of(
+  seed: u32,
+  player: fn(Reign) -> Move,
+  until: fn(Reign) -> Bool = has_ended,
+  opening: [Move] = [],
+) -> List<Move> {
+  var reign = Reign(seed)
+  make(edit reign, opening)
+  opening + play_on(edit reign, player, until: until)
+}
+
+// The reign that those moves lead to.
+pub fn reign_of(
+  seed: u32,
+  player: fn(Reign) -> Move,
+  until: fn(Reign) -> Bool = has_ended,
+) -> Reign {
+  var reign = Reign(seed)
+  _ = play_on(edit reign, player, until: until)
+  reign
+}
+
+// Plays on as a visitor to one town, until she has arrived there in this year.
+pub fn stay(edit reign: Reign, town: Town, year: Int, portrait: Face? = none) {
+  _ = play_on(
+    edit reign,
+    it => visitor(it, town, portrait: portrait),
+    until: it => has_arrived(it, year),
+  )
+}
+
+pub fn counts_in(reign: Reign, town: Town) -> List<Int> {
+  reign.money.issues.map(issue => Int(issue.spread.at(town)))
+}
+
+// She spends the year in the town that she's given, and tries its errand with whoever takes
+// whatever comes. She never scatters or arrests.
+pub fn visitor(reign: Reign, town: Town, portrait: Face? = none) -> Move {
   match reign.stage {
-    :minting => :strike(flattered(reign.queen(), flattery))
-    :on_the_road => :travel(best_town(reign))
-    :in_town if reign.errands.has(reign.town) => :approach(winner(reign, reign.town) else :earner)
+    :minting => :strike(portrait else reign.queen())
+    :on_the_road => :travel(town)
+    :in_town if reign.errands.has(reign.town) => :approach(:earner)
     :in_town | :met => :ride_on
     :at_assize | :ended => if reign.allows(:call_witness) { :call_witness } else { :hear_verdict }
   }
 }
 
-// The same queen, but honest, who also makes any arrest that she'd be obeyed in where she happens
-// to be.
-pub fn hunting_move(reign: Reign) -> Move {
-  obedient = Habit.all.first_where(habit => {
-    reign.allows(:arrest(habit)) and reign.meeting(reign.town, :arrest, habit).outcome() == :won
-  })
+// A visitor who never leaves Crownbridge.
+pub fn homebody(reign: Reign, portrait: Face? = none) -> Move {
+  visitor(reign, :crownbridge, portrait: portrait)
+}
 
-  if obedient is some(habit) { :arrest(habit) } else { next_move(reign, 0) }
+// She sees into every purse, and always finds an errand that she can win if there's one nearby.
+pub fn seeker(reign: Reign, portrait: Face? = none) -> Move {
+  match reign.stage {
+    :on_the_road => :travel(best_town(reign))
+    :in_town if winner(reign, reign.town) is some(habit) => :approach(habit)
+    else => visitor(reign, reign.town, portrait: portrait)
+  }
 }
 
 fn best_town(reign: Reign) -> Town {
@@ -41,109 +113,23 @@ fn winner(reign: Reign, town: Town) -> Habit? {
   Habit.all.first_where(habit => reign.meeting(town, errand, habit).outcome() == :won)
 }
 
-// The moves of a queen who does whatever `choose` says, until the verdict or until `is_done`.
-pub fn moves_of(seed: u32, choose: fn(Reign) -> Move, is_done: fn(Reign) -> Bool) -> List<Move> {
-  var reign = Reign(seed), moves = List<Move>()
-  while reign.stage != :ended and not is_done(reign) {
-    move = choose(reign)
-    expect reign.allows(move)
-    reign.play(move)
-    moves.push(move)
-  }
-
-  moves
+// A seeker who always flatters herself by the same percentage.
+pub fn flatterer(reign: Reign, flattery: Percent) -> Move {
+  seeker(reign, portrait: flattered(reign.queen(), flattery))
 }
 
-pub fn moves_until(seed: u32, flattery: Percent, is_done: fn(Reign) -> Bool) -> List<Move> {
-  moves_of(seed, reign => next_move(reign, flattery), is_done)
+// A seeker who also makes any arrest that she'd be obeyed in, where she happens to be.
+pub fn hunter(reign: Reign) -> Move {
+  obedient = Habit.all.first_where(habit => {
+    reign.allows(:arrest(habit)) and reign.meeting(reign.town, :arrest, habit).outcome() == :won
+  })
+
+  if obedient is some(habit) { :arrest(habit) } else { seeker(reign) }
 }
 
-pub fn whole_reign(seed: u32, flattery: Percent) -> Reign {
-  Reign.replay(seed, moves_until(seed, flattery, _ => false))
-}
-
-// The moves of a queen who spends each year where `town_in` says, approaches whoever takes whatever
-// comes, and never scatters.
-pub fn moves_by_plan(
-  seed: u32,
-  portrait_in: fn(Reign) -> Face,
-  town_in: fn(Int) -> Town,
-  is_done: fn(Reign) -> Bool,
-) -> List<Move> {
-  moves_of(
-    seed,
-    reign => match reign.stage {
-      :minting => :strike(portrait_in(reign))
-      :on_the_road => :travel(town_in(reign.year()))
-      :in_town if reign.errands.has(reign.town) => :approach(:earner)
-      else => next_move(reign, 0)
-    },
-    is_done,
-  )
-}
-
-pub fn make(edit reign: Reign, moves: [Move]) {
-  for move in moves {
-    expect reign.allows(move)
-    reign.play(move)
-  }
-}
-
-// Ends the year, and stays in a town until she has come to it in this one. She tries each errand
-// that she finds on the way, and any penny that she strikes is honest, unless `portrait` is given.
-pub fn stay(edit reign: Reign, town: Town, until: Int, portrait: Face? = none) {
-  while reign.year() < until {
-    reign.play(:approach(:earner))
-    make(edit reign, [:ride_on])
-    reign.play(:strike(portrait else reign.queen()))
-    make(edit reign, [:travel(town)])
-  }
-}
-
-pub fn counts_in(reign: Reign, town: Town) -> List<Int> {
-  reign.money.issues.map(issue => Int(issue.spread.at(town)))
-}
-
-// A whole reign of seed 7, in which she never leaves Crownbridge.
-pub fn moves_at_home(portrait_in: fn(Reign) -> Face) -> List<Move> {
-  moves_by_plan(7, portrait_in, _ => :crownbridge, _ => false)
-}
-
-// A whole reign of seed 7, in which she goes from one errand to the next.
-pub fn moves_on_tour(portrait_in: fn(Reign) -> Face) -> List<Move> {
-  moves_of(
-    7,
-    reign => {
-      if reign.stage == :minting { :strike(portrait_in(reign)) } else { next_move(reign, 0) }
-    },
-    _ => false,
-  )
-}
-
-// Seed 7 to the point in 1508 where an honest queen has come to Tinhollow, whose widow will tell
-// her of its forger.
-pub fn moves_to_tinhollow() -> List<Move> {
-  moves_by_plan(
-    7,
-    reign => reign.queen(),
-    year => if year <= 1506 { :crownbridge } else if year == 1507 { :fleecing } else { :tinhollow },
-    reign => reign.year() == 1508 and reign.stage == :in_town,
-  )
-}
-
-// Seed 7 to the point in 1511 where a goddess has come to overhear a truth in Fleecing.
-pub fn moves_to_fleecing() -> List<Move> {
-  moves_by_plan(
-    7,
-    _ => Face.even(0),
-    year => if year <= 1505 { :crownbridge } else { :fleecing },
-    reign => reign.year() == 1511 and reign.stage == :in_town,
-  )
-}
-
-// The next move of an honest queen who sees only what the page shows: how many of a town's pennies
-// are like her, and one penny of each purse. If she hunts, she tries every arrest that she can.
-pub fn fair_move(reign: Reign, hunts: Bool) -> Move {
+// She sees only what the page shows: how many of a town's pennies are like her, and one penny of
+// each purse. If she hunts, she tries every arrest that she can.
+pub fn fair_player(reign: Reign, hunts: Bool) -> Move {
   match reign.stage {
     :on_the_road => :travel(
       Town.all
@@ -157,7 +143,7 @@ pub fn fair_move(reign: Reign, hunts: Bool) -> Move {
         Habit.all.max_by(habit => appeal(reign.meeting(reign.town, errand, habit))) else :earner
       if errand == :arrest { :arrest(habit) } else { :approach(habit) }
     }
-    else => next_move(reign, 0)
+    else => visitor(reign, reign.town)
   }
 }
 
@@ -186,4 +172,34 @@ fn appeal(meeting: Encounter) -> Int {
     :command | :arrest => yours
     :dispute => yours - face.likeness(glimpsed, meeting.impostor)
   }
+}
+
+// Seed 7 to the point in 1508 where she has come to Tinhollow. If she's honest, its widow will tell
+// her of its forger.
+pub fn moves_to_tinhollow(portrait: Face? = none) -> List<Move> {
+  moves_of(
+    7,
+    reign => {
+      town: Town = match reign.year() {
+        1501..=1506 => :crownbridge
+        1507 => :fleecing
+        else => :tinhollow
+      }
+
+      visitor(reign, town, portrait: portrait)
+    },
+    until: reign => has_arrived(reign, 1508),
+  )
+}
+
+// Seed 7 to the point in 1511 where a goddess has come to overhear a truth in Fleecing.
+pub fn moves_to_fleecing() -> List<Move> {
+  moves_of(
+    7,
+    reign => {
+      town: Town = if reign.year() <= 1505 { :crownbridge } else { :fleecing }
+      visitor(reign, town, portrait: Face.even(0))
+    },
+    until: reign => has_arrived(reign, 1511),
+  )
 }

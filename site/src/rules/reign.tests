@@ -1,5 +1,5 @@
 import ./face
-import ./players { next_move, whole_reign }
+import ./players { flatterer, play_on, reign_of, stay, visitor }
 
 const plain = Face.even(3)
 
@@ -36,7 +36,7 @@ test "a year in the capital fills the chest, which can be scattered once" {
 }
 
 test "a reign has six issues, thirty years and nine witnesses" (seed: u32, flattery: face.Percent) {
-  reign = whole_reign(seed, flattery)
+  reign = reign_of(seed, it => flatterer(it, flattery))
   expect reign.own_coins().map(coin => coin.year) == [1501, 1506, 1511, 1516, 1521, 1526]
   expect reign.year() == 1531
   expect reign.witnesses.map(witness => witness.purse.town) == Town.all
@@ -49,7 +49,7 @@ test "a town is a friend if her last errand there went well, and she answered th
   var reign = Reign(seed), friends = Set<Town>()
   while reign.stage != :at_assize {
     before = copy reign
-    reign.play(next_move(reign, 20))
+    reign.play(flatterer(reign, 20))
     if reign.stage == :met {
       outcome = reign.encounters[reign.encounters.size - 1].outcome()
       if outcome == :won { friends.add(reign.town) }
@@ -65,7 +65,7 @@ test "a town is a friend if her last errand there went well, and she answered th
 }
 
 test "a friendly town sends the queen's best witness, and any other her worst" (seed: u32) {
-  reign = whole_reign(seed, 25)
+  reign = reign_of(seed, it => flatterer(it, 25))
   for witness in reign.witnesses {
     town = witness.purse.town
     outcomes = Habit.all.map(habit => reign.meeting(town, :dispute, habit).outcome())
@@ -79,7 +79,7 @@ test "a friendly town sends the queen's best witness, and any other her worst" (
 
 fn crowns_kept(flattery: face.Percent) -> Size {
   List
-    .filled_by(20, seed => whole_reign(u32(seed), flattery))
+    .filled_by(20, seed => reign_of(u32(seed), it => flatterer(it, flattery)))
     .count(reign => reign.tally().keeps_crown())
 }
 
@@ -88,20 +88,11 @@ test "honesty usually keeps the crown, and unbroken vanity loses it" {
   expect crowns_kept(70) <= 1
 }
 
-// Spends a year in each of these towns, and strikes a plain penny whenever the mint asks.
-fn Reign.tour(edit self, towns: [Town]) {
-  for town in towns {
-    if @stage == :minting { @play(:strike(plain)) }
-    for move in [Move.travel(town), :approach(:earner), :ride_on] { @play(move) }
-    expect @town == town
-  }
-}
-
 test "an old chest keeps its issue on the road, and is emptied only where she is" {
   var reign = Reign(1)
-  reign.tour([:crownbridge; 6])
-  reign.tour([:saltmouth; 7])
-  reign.play(:travel(:fleecing))
+  stay(edit reign, :crownbridge, 1506, portrait: plain)
+  stay(edit reign, :saltmouth, 1513, portrait: plain)
+  stay(edit reign, :fleecing, 1514, portrait: plain)
   expect reign.year() == 1514 and reign.chest == 2 and reign.money.newest().number == 3
 
   var expected = copy reign.money.issues
@@ -112,11 +103,15 @@ test "an old chest keeps its issue on the road, and is emptied only where she is
 
 test "years spent anywhere but the capital leave the chest empty, until an order is obeyed" {
   var reign = Reign(1)
-  for town in [
+  for years, town in [
     Town.saltmouth, :fleecing, :tinhollow, :high_cold, :ravenscar, :eelmarsh, :barleywick,
     :nunsford, :ravenscar, :ravenscar,
   ] {
-    reign.tour([town])
+    _ = play_on(
+      edit reign,
+      it => visitor(it, town, portrait: plain),
+      until: it => it.year() > 1501 + years,
+    )
     was_obeyed = reign.encounters.any(it => it.errand == :command and it.outcome() == :won)
     expect (reign.chest is none) == not was_obeyed
   }
@@ -126,10 +121,9 @@ test "years spent anywhere but the capital leave the chest empty, until an order
 
 test "a year in the capital changes an older penny in the chest for the newest" {
   var reign = Reign(1)
-  reign.tour([:crownbridge; 5])
-  reign.play(:strike(plain))
+  stay(edit reign, :crownbridge, 1506, portrait: plain)
   expect reign.chest == 1
-  reign.tour([:crownbridge])
+  stay(edit reign, :crownbridge, 1507)
   expect reign.chest == 2
 }
 
@@ -139,7 +133,7 @@ test "the penny bears the portrait that she approved" (portrait: Face) {
 }
 
 test "a witness who backs neither is counted for nobody" {
-  reign = whole_reign(7, 33)
+  reign = reign_of(7, it => flatterer(it, 33))
   expect reign.witnesses[Int(each(Town.crownbridge, :fleecing))].outcome() == :drawn
   expect reign.tally() == Tally { queen: 0, impostor: 7 }
 }
@@ -147,14 +141,14 @@ test "a witness who backs neither is counted for nobody" {
 test "the queen ages as the years pass, and the impostor is still young" {
   var reign = Reign(7)
   expect reign.queen() == Face { hair: 4, eyes: 2, nose: 4, mouth: 4, chin: 4 }
-  reign.tour([:crownbridge; 10])
+  stay(edit reign, :crownbridge, 1511, portrait: plain)
   expect reign.queen() == Face { hair: 9, eyes: 5, nose: 7, mouth: 8, chin: 7 }
   expect reign.impostor() == Face { hair: 1, eyes: 1, nose: 1, mouth: 1, chin: 0 }
 }
 
 // A save is only a seed and moves, so if these figures change, `current_edition` has to go up.
 test "a seed deals the same reign that it always has" {
-  reign = whole_reign(7, 25)
+  reign = reign_of(7, it => flatterer(it, 25))
   expect reign.renown().total() == 368
   expect reign.witnesses.map(witness => witness.purse.coins.map(coin => "{coin.number}").join(""))
     == ["666", "664", "646", "610", "465", "546", "113", "641", "111"]
@@ -162,10 +156,11 @@ test "a seed deals the same reign that it always has" {
 
 test "scattering pennies that look like her doesn't make someone forget her" {
   var reign = Reign(2174)
-  reign.tour([:crownbridge; 20])
-  reign.play(:strike(reign.queen()))
-  reign.tour([:crownbridge, :fleecing, :tinhollow])
-  reign.play(:travel(:high_cold))
+  stay(edit reign, :crownbridge, 1520, portrait: plain)
+  stay(edit reign, :crownbridge, 1521)
+  stay(edit reign, :fleecing, 1522)
+  stay(edit reign, :tinhollow, 1523)
+  stay(edit reign, :high_cold, 1524)
 
   // The hermit knows her by three of her mother's pennies, and the chest's are more like her still.
   expect reign.meeting(:high_cold, :command, :hoarder).purse.coins == [coinage.mothers_coin; 3]

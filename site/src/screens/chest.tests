@@ -1,6 +1,6 @@
 import test_tabs { css }
 import ../pages { open_reign, text_of, true_penny }
-import ../rules/players { moves_by_plan }
+import ../rules/players { has_arrived, moves_of, visitor }
 import ../rules/realm { Town }
 
 with test_tabs
@@ -22,11 +22,10 @@ test "pennies carried from the capital make a town know her" {
 
 test "the first penny can be scattered in High Cold under the last, and the page reloads" {
   way = [Town.crownbridge, :fleecing, :tinhollow]
-  moves = moves_by_plan(
+  moves = moves_of(
     7,
-    reign => reign.queen(),
-    year => way.get(year - 1501) else :high_cold,
-    reign => reign.year() == 1526 and reign.stage == :in_town,
+    reign => visitor(reign, way.get(reign.year() - 1501) else :high_cold),
+    until: reign => has_arrived(reign, 1526),
   )
 
   tab = open_reign(7, moves)

@@ -3,7 +3,7 @@
 import test_tabs { css }
 import ../pages { open_played, open_reign, standing, stored, text_of }
 import ../rules/face { Face }
-import ../rules/players { moves_at_home, moves_by_plan, moves_on_tour, moves_until }
+import ../rules/players { flatterer, homebody, moves_of, seeker, visitor }
 import ../rules/realm { Town }
 
 with test_tabs
@@ -45,7 +45,7 @@ test "a tied assize leaves the queen her crown" {
 
 test "a deposed queen sees her renown, and that it sets no record" {
   record = each(some(150), none)
-  tab = open_reign(7, moves_at_home(_ => Face.even(0)), record: record)
+  tab = open_reign(7, moves_of(7, it => homebody(it, portrait: Face.even(0))), record: record)
   expect text_of(tab, ".verdict") == "Nan Simnel takes the crown, 9 to 0"
   expect text_of(tab, ".total dd") == "313"
   expect tab.is_visible("A reign that loses the crown sets no record.")
@@ -54,7 +54,7 @@ test "a deposed queen sees her renown, and that it sets no record" {
 }
 
 test "a kept crown sets the record" {
-  tab = open_reign(7, moves_on_tour(reign => reign.queen()))
+  tab = open_reign(7, moves_of(7, seeker))
   expect text_of(tab, ".verdict") == "You keep the crown, 6 to 3"
   expect text_of(tab, ".total dd") == "430" and not tab.screen().contains("no record")
   tab.click("Reign again")
@@ -62,7 +62,7 @@ test "a kept crown sets the record" {
 }
 
 test "a crown that's kept on a tie sets the record too" {
-  tab = open_reign(16, moves_until(16, 20, _ => false), record: 150)
+  tab = open_reign(16, moves_of(16, it => flatterer(it, 20)), record: 150)
   expect text_of(tab, ".verdict") == "You keep the crown, 4 to 4"
   expect not tab.screen().contains("no record")
   total = text_of(tab, ".total dd")
@@ -71,26 +71,29 @@ test "a crown that's kept on a tie sets the record too" {
 }
 
 test "a queen who is a crone on every penny is the Venerable" {
-  tab = open_reign(7, moves_at_home(_ => Face.even(20)))
+  tab = open_reign(7, moves_of(7, it => homebody(it, portrait: Face.even(20))))
   expect text_of(tab, ".verdict") == "You keep the crown, 9 to 0"
   expect text_of(tab, ".total dd") == "−287"
   expect text_of(tab, "h2") == "Aldith the Venerable"
 }
 
 test "a queen who loses with four true pennies and two that are too old is the Untimely" {
-  tab = open_reign(7, moves_at_home(it => if it.year() < 1521 {
-    it.queen()
-  } else {
-    Face.even(20)
-  }))
+  moves = moves_of(7, it => {
+    homebody(it, portrait: if it.year() < 1521 { it.queen() } else { Face.even(20) })
+  })
 
+  tab = open_reign(7, moves)
   expect text_of(tab, ".verdict") == "Nan Simnel takes the crown, 8 to 1"
   expect text_of(tab, ".total dd") == "−43"
   expect text_of(tab, "h2") == "Aldith the Untimely"
 }
 
 test "a queen who loses as a crone once and a goddess after that is still the Ever-Young" {
-  tab = open_reign(7, moves_at_home(it => Face.even(if it.year() == 1501 { 20 } else { 0 })))
+  moves = moves_of(7, it => {
+    homebody(it, portrait: Face.even(if it.year() == 1501 { 20 } else { 0 }))
+  })
+
+  tab = open_reign(7, moves)
   expect text_of(tab, ".verdict") == "Nan Simnel takes the crown, 9 to 0"
   expect text_of(tab, ".total dd") == "183"
   expect text_of(tab, "h2") == "Aldith the Ever-Young"
@@ -98,11 +101,12 @@ test "a queen who loses as a crone once and a goddess after that is still the Ev
 
 test "a queen who is only a little older on her pennies is still the Plain" {
   (notches, likeness, renown, title) = each((3, 85, 42, "Venerable"), (2, 90, 78, "Plain"))
-  tab = open_reign(
-    7,
-    moves_at_home(reign => Face.from(feature => reign.queen().wear(feature) + notches)),
-  )
+  moves = moves_of(7, it => {
+    if it.stage != :minting { return homebody(it) }
+    :strike(Face.from(feature => it.queen().wear(feature) + notches))
+  })
 
+  tab = open_reign(7, moves)
   expect tab.texts(css(".cabinet span")).all(text => text.ends_with(": {likeness}% true"))
   expect text_of(tab, ".total dd") == "{renown}" and text_of(tab, "h2") == "Aldith the {title}"
 }
@@ -110,18 +114,20 @@ test "a queen who is only a little older on her pennies is still the Plain" {
 test "one more notch of age in all makes her the Venerable, whatever the court made of it" {
   (first_eyes, portraits, renown, title) =
     each((6, "+3", 373, "Well-Preserved"), (7, "+2", 372, "Venerable"))
-  tab = open_reign(7, moves_on_tour(reign => {
+  moves = moves_of(7, reign => {
+    if reign.stage != :minting { return seeker(reign) }
     face = reign.queen()
     eyes = face.eyes + (if reign.year() == 1501 { first_eyes } else { 6 })
-    Face { ..face, eyes, nose: face.nose - 3, mouth: face.mouth - 3 }
-  }))
+    :strike(Face { ..face, eyes, nose: face.nose - 3, mouth: face.mouth - 3 })
+  })
 
+  tab = open_reign(7, moves)
   expect tab.texts(css(".figures dd"))[0] == portraits
   expect text_of(tab, ".total dd") == "{renown}" and text_of(tab, "h2") == "Aldith the {title}"
 }
 
 test "a negative total has a true minus sign, wherever it's shown" {
-  tab = open_reign(7, moves_at_home(_ => Face.even(20)), record: -300)
+  tab = open_reign(7, moves_of(7, it => homebody(it, portrait: Face.even(20))), record: -300)
   expect text_of(tab, ".total dd") == "−287" and standing(tab)[3] == "−287"
   expect text_of(tab, ".record") == "−300"
 }
@@ -130,16 +136,15 @@ test "five goddesses and the face of 1531 make her the Great, down to 480 renown
   (hair_in_1506, renown, title) =
     each((0, 492, "Great"), (12, 480, "Great"), (13, 479, "Well-Preserved"))
   round = [Town.crownbridge, :barleywick, :eelmarsh, :ravenscar, :nunsford, :fleecing]
-  moves = moves_by_plan(
-    7,
-    reign => match reign.year() {
+  moves = moves_of(7, reign => {
+    portrait = match reign.year() {
       1506 => Face.even(0).retouched(:hair, hair_in_1506)
       1526 => Face { hair: 19, eyes: 13, nose: 13, mouth: 16, chin: 14 }
       else => Face.even(0)
-    },
-    year => round[(year - 1501) % 6],
-    _ => false,
-  )
+    }
+
+    visitor(reign, round[(reign.year() - 1501) % 6], portrait: portrait)
+  })
 
   tab = open_reign(7, moves)
   expect text_of(tab, ".verdict") == "You keep the crown, 6 to 3"

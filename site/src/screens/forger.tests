@@ -2,7 +2,9 @@ import test_tabs { BrowserTab, css, role }
 import ../rules/face { Face }
 import ../rules/reign { Move }
 import ../pages { open_reign, standing, text_of }
-import ../rules/players { moves_at_home, moves_by_plan, moves_to_fleecing, moves_to_tinhollow }
+import ../rules/players {
+  has_arrived, homebody, moves_of, moves_to_fleecing, moves_to_tinhollow, seeker, visitor,
+}
 
 with test_tabs
 
@@ -66,12 +68,12 @@ test "every town's gossip says where the forger is, and no forger's tale names N
 
 // She has heard the widow in 1508, and come back to Tinhollow each year until this one.
 fn open_in_tinhollow(year: Int) -> BrowserTab {
-  var moves = moves_to_tinhollow() + [Move.approach(:hoarder)]
-  for next in 1509..=year {
-    moves.push(:ride_on)
-    if next == 1511 { moves.push(:strike(Reign.replay(7, moves).queen())) }
-    moves.push(:travel(:tinhollow))
-  }
+  moves = moves_of(
+    7,
+    reign => visitor(reign, :tinhollow),
+    until: reign => has_arrived(reign, year),
+    opening: moves_to_tinhollow() + [Move.approach(:hoarder)],
+  )
 
   open_reign(7, moves)
 }
@@ -132,14 +134,7 @@ test "scattering first doesn't change what she's about to try" {
 }
 
 test "a forger may copy her mother's penny, and after a reload his town opens on its errand" {
-  moves = moves_by_plan(
-    7,
-    _ => Face.even(20),
-    year => if year <= 1506 { :crownbridge } else if year == 1507 { :fleecing } else { :tinhollow },
-    reign => reign.year() == 1508 and reign.stage == :in_town,
-  )
-
-  tab = open_reign(7, moves)
+  tab = open_reign(7, moves_to_tinhollow(portrait: Face.even(20)))
   expect text_of(tab, ".forgery p").ends_with("copying the penny of 1488.")
   expect tab.attribute(css(".forgery .penny"), "aria-label") == "Your mother’s penny"
   tab.click("Arrest the forger")
@@ -199,7 +194,7 @@ test "on the narrowest phone, the choice and the arrest fit" {
 test "a queen who overhears nothing is shown no forger until the verdict, and then all six" {
   set_time_limit(2m)
   tab = open_reign(7)
-  for move in moves_at_home(reign => reign.queen()) {
+  for move in moves_of(7, homebody) {
     expect not tab.screen().lower_ascii().contains("forg")
       and tab.count(css(".forger-mark, .arrest")) == 0
     expect standing(tab)[0] >= "1511" or not tab.screen().contains("Nan")
@@ -219,26 +214,24 @@ test "a queen who overhears nothing is shown no forger until the verdict, and th
 }
 
 test "a town that was claimed twice has one forger at the end" {
-  tab = open_reign(10, moves_by_plan(10, reign => reign.queen(), _ => :crownbridge, _ => false))
+  tab = open_reign(10, moves_of(10, homebody))
   expect tab.texts(css(".reckoning li"))
     == ["Fleecing", "Nunsford", "Tinhollow", "Ravenscar"].map(town => "At large in {town}")
 }
 
 test "the ending says where a forger was caught, and counts the arrest among her travels" {
   // She catches Tinhollow's forger in 1509, and never leaves the town.
-  var moves = moves_to_tinhollow()
-    + [Move.approach(:hoarder), :ride_on, :travel(:tinhollow), :arrest(:earner)]
-  var reign = Reign.replay(7, moves)
-  while reign.stage != :ended {
-    moves.push(
-      if reign.stage == :on_the_road { :travel(:tinhollow) } else { players.next_move(reign, 0) }
-    )
-    reign.play(moves[moves.size - 1])
-  }
+  moves = moves_of(
+    7,
+    it => if it.stage == :on_the_road { :travel(:tinhollow) } else { seeker(it) },
+    opening: moves_to_tinhollow()
+      + [Move.approach(:hoarder), :ride_on, :travel(:tinhollow), :arrest(:earner)],
+  )
 
   tab = open_reign(7, moves)
   expect tab.texts(css(".caught")) == ["Caught in Tinhollow, 1509"]
     and tab.count(css(".at-large")) == 5
+  reign = Reign.replay(7, moves)
   errands = reign.encounters.filter(it => it.errand != :arrest).sum(it => it.renown())
   expect tab.texts(css(".figures dd"))[1] == "+{errands + 20}"
 }

@@ -1,7 +1,7 @@
 import test_tabs { BrowserTab, css }
 import ../pages { best_figure, figures, open_played, open_reign, standing, text_of }
 import ../rules/face { Percent }
-import ../rules/players { moves_by_plan }
+import ../rules/players { moves_of, visitor }
 import ../rules/realm { Town }
 
 with test_tabs
@@ -38,11 +38,10 @@ test "a witness backs whoever has the highest figure on the screen" {
 
 test "a witness who backs neither costs her nothing, and Nan's claim is answered" {
   round = [Town.fleecing, :crownbridge, :barleywick, :nunsford]
-  moves = moves_by_plan(
+  moves = moves_of(
     7,
-    reign => reign.queen(),
-    year => round[(year - 1501) % 4],
-    reign => reign.year() == 1523,
+    reign => visitor(reign, round[(reign.year() - 1501) % 4]),
+    until: reign => reign.year() == 1523,
   )
 
   tab = open_reign(7, moves)

@@ -1,6 +1,6 @@
 import test_tabs { BrowserTab, css }
 import ../pages { open_reign, standing, text_of, true_penny }
-import ../rules/players { fair_move, moves_by_plan, moves_of, moves_to_tinhollow, next_move }
+import ../rules/players { fair_player, has_arrived, moves_of, moves_to_tinhollow, seeker, visitor }
 import ../rules/realm { Town }
 import ../rules/reign { Reign }
 
@@ -18,15 +18,13 @@ fn has_empty_chest(tab: BrowserTab) -> Bool {
 
 // She has spent 1501 and 1506 in Saltmouth and the rest in Fleecing, where she has just come again.
 fn open_in_fleecing(year: Int) -> BrowserTab {
-  open_reign(
+  moves = moves_of(
     7,
-    moves_by_plan(
-      7,
-      reign => reign.queen(),
-      it => if it is 1501 | 1506 { :saltmouth } else { :fleecing },
-      reign => reign.year() == year and reign.stage == :in_town,
-    ),
+    reign => visitor(reign, if reign.year() is 1501 | 1506 { :saltmouth } else { :fleecing }),
+    until: reign => has_arrived(reign, year),
   )
+
+  open_reign(7, moves)
 }
 
 test "Fleecing obeys her and pays, and the pennies are in her chest the next year" {
@@ -93,16 +91,15 @@ test "she's told why she isn't paid in a penny that's still on its way" {
 }
 
 test "in High Cold, it's plain that the pennies to scatter are those that she was paid" {
-  moves = moves_by_plan(
+  moves = moves_of(
     7,
-    reign => reign.queen(),
-    year => match year {
+    reign => visitor(reign, match reign.year() {
       1501..=1504 => :saltmouth
       1505 | 1506 => :fleecing
       1507 => :tinhollow
       else => :high_cold
-    },
-    reign => reign.year() == 1508 and reign.stage == :in_town,
+    }),
+    until: reign => has_arrived(reign, 1508),
   )
 
   tab = open_reign(7, moves + [:scatter, :approach(:earner)])
@@ -117,8 +114,8 @@ test "at every payment, the last penny named before “them” is the one that's
     // She scatters whatever she has, so that there's room for taxes.
     moves = moves_of(
       seed,
-      it => if it.allows(:scatter) { :scatter } else { next_move(it, 0) },
-      it => it.year() == 1530,
+      it => if it.allows(:scatter) { :scatter } else { seeker(it) },
+      until: it => it.year() == 1530,
     )
 
     var reign = Reign(seed)
@@ -157,7 +154,8 @@ test "nothing is said of taxes for a truth, an arrest or a witness who backs her
 }
 
 test "in the last year, she isn't promised another to scatter them in" {
-  moves = moves_of(2, it => fair_move(it, true), it => it.year() == 1530 and it.stage == :met)
+  moves =
+    moves_of(2, it => fair_player(it, true), until: it => it.year() == 1530 and it.stage == :met)
   expect text_of(open_reign(2, moves), ".payment p").ends_with("% like you.")
 }
 

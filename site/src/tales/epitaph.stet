@@ -3,7 +3,7 @@ must not panic
 
 import ../rules/court { flattery }
 import ../rules/face { Face, Feature, likeness }
-import ../rules/reign { Move, Reign }
+import ../rules/reign { Reign }
 
 pub data Epitaph { title: Text, words: Text }
 
@@ -122,14 +122,3 @@ expect remembered_as(true, 480, 89, true).0 == "the Great"
 expect remembered_as(true, 479, 90, each(false, true)).0 == "the Plain"
 expect remembered_as(true, 479, 89, false).0 == "the Well-Preserved"
 expect remembered_as(true, 479, 89, true).0 == "the Venerable"
-
-test "candor sets each penny against the face that sat for it" {
-  var reign = Reign(7)
-  while reign.stage != :at_assize {
-    reign.play(:strike(Face.even(0)))
-    for move in [Move.travel(:crownbridge), :approach(:earner), :ride_on] { reign.play(move) }
-  }
-
-  // Her wear adds up to 18, 25, 36, 45, 55 and 64 at the six sittings.
-  expect candor(reign) == (82 + 75 + 64 + 55 + 45 + 36) / 6
-}
