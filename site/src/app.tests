@@ -1,6 +1,8 @@
 import json
 import test_tabs { css, open_blank_tab, open_tab, wait }
-import ./pages { open_played, open_reign, play_to_the_end, save_of, standing, text_of, true_penny }
+import ./pages {
+  click_through, open_played, open_reign, play_to_the_end, save_of, standing, text_of, true_penny,
+}
 import ./rules/players { moves_of, seeker }
 import ./rules/reign { Stage }
 
@@ -109,7 +111,7 @@ test "on a phone, each screen fits and starts at the top" {
 
 test "on the narrowest phone, nothing spills out of any screen's panels" {
   set_time_limit(2m)
-  stage = each(Stage.minting, :on_the_road, :in_town, :met, :at_assize, :ended)
+  stage = each(Stage.all)
   tab = open_played(7, 25, reign => reign.year() >= 1526 and reign.stage == stage)
   tab.resize(320, 568)
   expect not tab.overflows_horizontally(css("html, .panel"))
@@ -123,16 +125,14 @@ test "no run of clicks breaks the page" {
 
 test "each move is saved, in the words that earlier saves use" {
   tab = open_reign(7)
-  for step in [
+  click_through(tab, [
     "Strike this penny",
     "Stay in Crownbridge",
     "Approach the pawnbroker",
     "Let the year pass",
     "Ride to Saltmouth",
     "Scatter them here",
-  ] {
-    tab.click(step)
-  }
+  ])
 
   expect tab.stored(:local, "penny")
     == `{"edition":3,"seed":7,"moves":[{"strike":{"hair":4,"eyes":2,"nose":4,"mouth":4,"chin":4}},`

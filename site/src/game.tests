@@ -1,22 +1,20 @@
 // What happens to the save when the page and the storage disagree.
 import json
-import test_tabs { BrowserTab, css, open_tab, role }
-import ./pages { move_on, open_played, open_reign, open_save, save_of, standing, stored, text_of }
+import test_tabs { css, open_tab, role }
+import ./pages {
+  click_through, miss_a_save, move_on, open_played, open_reign, open_save, save_of, standing,
+  stored, text_of,
+}
 import ./rules/face { Feature }
 import ./rules/players { homebody, moves_of, seeker }
 import ./rules/reign { Stage }
 
 with test_tabs
 
-// Another tab saves, and this one doesn't hear of it, as happens while a tab is frozen.
-fn miss_a_save(tab: BrowserTab, saved: Saved) {
-  tab.store(:local, "penny", json.encode(saved), is_heard: false)
-}
-
 test "a first screen that was left open doesn't erase a reign and a record from another tab" {
   tab = open_tab("/")
   newer = save_of(7, moves_of(7, seeker, until: it => it.year() == 1520), record: 500)
-  miss_a_save(tab, newer)
+  miss_a_save(tab, json.encode(newer))
   tab.click("Take the crown")
   expect stored(tab) == newer and standing(tab)[0] == "1520"
 }
@@ -24,7 +22,7 @@ test "a first screen that was left open doesn't erase a reign and a record from 
 test "a mint that was left open in 1501 doesn't strike the penny of 1526" {
   tab = open_reign(7)
   newer = save_of(7, moves_of(7, seeker, until: it => it.year() == 1526))
-  miss_a_save(tab, newer)
+  miss_a_save(tab, json.encode(newer))
   tab.click("Strike this penny")
   expect stored(tab) == newer and standing(tab)[0] == "1526"
 }
@@ -33,7 +31,7 @@ test "agreeing to abdicate doesn't end a reign that began after the question was
   first = open_played(7, 0, reign => reign.year() == 1504)
   first.click("Abdicate")
   second = open_tab("/")
-  for step in ["Abdicate", "Give up the crown", "Strike this penny"] { second.click(step) }
+  click_through(second, ["Abdicate", "Give up the crown", "Strike this penny"])
   newer = stored(second)
   first.click("Give up the crown")
   expect stored(second) == newer and second.is_visible("Ride to Saltmouth")
@@ -41,7 +39,7 @@ test "agreeing to abdicate doesn't end a reign that began after the question was
 
 test "whichever screen a tab was left on, pressing it only shows the newer save" {
   set_time_limit(2m)
-  stage = each(Stage.minting, :on_the_road, :in_town, :met, :at_assize, :ended)
+  stage = each(Stage.all)
   seen = moves_of(7, seeker, until: reign => reign.stage == stage)
   tab = open_reign(7, seen)
 
@@ -58,7 +56,7 @@ test "whichever screen a tab was left on, pressing it only shows the newer save"
     save_of(8, another, record: 500)
   }
 
-  miss_a_save(tab, newer)
+  miss_a_save(tab, json.encode(newer))
   move_on(tab)
   expect stored(tab) == newer
   expect tab.screen() == open_tab("/").screen()
@@ -67,7 +65,7 @@ test "whichever screen a tab was left on, pressing it only shows the newer save"
 test "a reign can begin and go on while storage is full, and is saved whole once there's room" {
   tab = open_tab("/")
   tab.set_storage_full(true)
-  for step in ["Take the crown", "Strike this penny", "Ride to Saltmouth"] { tab.click(step) }
+  click_through(tab, ["Take the crown", "Strike this penny", "Ride to Saltmouth"])
   expect stored(tab) is none
   tab.set_storage_full(false)
   tab.click("Approach the fishwife")
@@ -76,7 +74,7 @@ test "a reign can begin and go on while storage is full, and is saved whole once
 
 test "whatever has been done on a screen is still there after a reload, and in another tab" {
   set_time_limit(2m)
-  stage = each(Stage.minting, :on_the_road, :in_town, :met, :at_assize, :ended)
+  stage = each(Stage.all)
   tab = open_played(7, 0, reign => reign.year() > 1510 and reign.stage == stage)
 
   // This uses every slider, and the buttons that leave the player on the same screen.
@@ -93,7 +91,7 @@ test "whatever has been done on a screen is still there after a reload, and in a
 test "a slider at a mint that was left open doesn't touch a later die" {
   tab = open_reign(7)
   newer = save_of(7, moves_of(7, seeker, until: it => it.year() == 1526))
-  miss_a_save(tab, newer)
+  miss_a_save(tab, json.encode(newer))
   tab.type("Nose", "20")
   expect stored(tab) == newer and standing(tab)[0] == "1526"
 }
@@ -196,7 +194,7 @@ test "whatever stops a reign from being played back, she's told why, and what be
 
 test "whichever screen a tab was left on, a press leaves a save that it can't play as it is" {
   set_time_limit(2m)
-  stage = each(none, some(Stage.minting), :on_the_road, :in_town, :met, :at_assize, :ended)
+  stage = if each(true, false) { none } else { some(each(Stage.all)) }
   seen = moves_of(7, seeker, until: reign => reign.stage == stage)
   tab = if stage is none { open_tab("/") } else { open_reign(7, seen) }
   newer = each(
@@ -204,7 +202,7 @@ test "whichever screen a tab was left on, a press leaves a save that it can't pl
     "\{\"edition\":1,\"seed\":7,\"moves\":{json.encode(seen)},\"earlier_best\":500}",
   )
 
-  tab.store(:local, "penny", newer, is_heard: false)
+  miss_a_save(tab, newer)
   if stage == :minting and each(true, false) { tab.type("Nose", "20") } else { move_on(tab) }
   expect tab.stored(:local, "penny") == newer
   expect tab.has_text(role(:alert), "your record of 500 is kept")

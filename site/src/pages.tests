@@ -14,16 +14,30 @@ pub fn save_of(seed: u32, moves: [Move], record: Int? = none) -> Saved {
 }
 
 // Opens the page on a saved reign.
-pub fn open_reign(seed: u32, moves: [Move] = [], record: Int? = none) -> BrowserTab {
-  open_save(json.encode(save_of(seed, moves, record: record)))
+pub fn open_reign(
+  seed: u32,
+  moves: [Move] = [],
+  record: Int? = none,
+  on_phone: Bool = false,
+) -> BrowserTab {
+  open_save(json.encode(save_of(seed, moves, record: record)), on_phone: on_phone)
 }
 
-pub fn open_save(text: Str) -> BrowserTab {
+// Opens the page with any text at all as its save.
+pub fn open_save(text: Str, on_phone: Bool = false) -> BrowserTab {
   tab = open_blank_tab()
+  if on_phone {
+    tab.add_touch_screen()
+    tab.resize(375, 667)
+  }
+
   tab.store(:local, "penny", text)
   tab.visit("/")
   tab
 }
+
+// Another tab saves, and this one doesn't hear of it, as happens while a tab is frozen.
+pub fn miss_a_save(tab: BrowserTab, text: Str) { tab.store(:local, "penny", text, is_heard: false) }
 
 pub fn stored(tab: BrowserTab) -> Saved? { json.try_decode<Saved>(try tab.stored(:local, "penny")) }
 
@@ -49,6 +63,10 @@ pub fn figures(tab: BrowserTab, selector: Str) -> List<Int> {
 
 pub fn best_figure(tab: BrowserTab, selector: Str) -> Int {
   figures(tab, selector).max() else panic("nothing matches")
+}
+
+pub fn click_through(tab: BrowserTab, steps: [Str]) {
+  for step in steps { tab.click(step) }
 }
 
 // Presses the first thing that moves the game on.

@@ -2,7 +2,10 @@
 import json
 import random
 import test_tabs { BrowserTab, css, open_tab, role }
-import ./pages { move_on, open_reign, save_of, says_unsaved, standing, stored, text_of, true_penny }
+import ./pages {
+  click_through, miss_a_save, move_on, open_reign, save_of, says_unsaved, standing, stored, text_of,
+  true_penny,
+}
 import ./rules/face { Face, Feature }
 import ./rules/players { homebody, moves_of, seeker }
 import ./rules/reign { Stage }
@@ -59,7 +62,7 @@ test "a reign that's unsaved and has a forbidden move says both, until there's r
 
 test "on any screen, the notice is in sight and covers nothing" {
   set_time_limit(2m)
-  stage = each(Stage.minting, :on_the_road, :in_town, :met, :at_assize, :ended)
+  stage = each(Stage.all)
   moves = moves_of(7, seeker, until: reign => reign.year() > 1501 and reign.stage == stage)
   tab = open_reign(7, moves[..moves.size - 1])
   tab.set_storage_full(true)
@@ -93,7 +96,7 @@ fn expect_saved_in_1505(tab: BrowserTab, renown: Str) {
 test "a tab with unsaved moves catches up with another that has saved since" {
   first = open_with_unsaved_crone()
   second = open_tab("/")
-  for step in ["A goddess", "Strike this penny"] { second.click(step) }
+  click_through(second, ["A goddess", "Strike this penny"])
   second.close()
   expect standing(first)[3] == "22" and not says_unsaved(first)
   expect_saved_in_1505(first, "32")
@@ -112,14 +115,14 @@ test "clearing the site's data makes room, and doesn't cost her the unsaved reig
 
 test "on any screen, a press in an unsaved tab that has missed a save only shows that save" {
   set_time_limit(2m)
-  stage = each(Stage.minting, :on_the_road, :in_town, :met, :at_assize, :ended)
+  stage = each(Stage.all)
   moves = moves_of(7, seeker, until: reign => reign.year() > 1501 and reign.stage == stage)
   tab = open_reign(7, moves[..moves.size - 1])
   tab.set_storage_full(true)
   move_on(tab)
   tab.set_storage_full(each(true, false))
   newer = each(json.encode(save_of(7, [:strike(Face.even(0))])), `{"edition":4,"seed":7}`)
-  tab.store(:local, "penny", newer, is_heard: false)
+  miss_a_save(tab, newer)
   move_on(tab)
   expect tab.stored(:local, "penny") == newer
   expect tab.screen() == open_tab("/").screen()
@@ -136,7 +139,7 @@ fn moved_at_home(saved: Saved) -> Saved {
 
 // Makes a move, or sets the hair if that's asked at the mint. Returns what she has then made of
 // `seen`.
-fn press(tab: BrowserTab, seen: Saved, act: Act) -> Saved {
+fn act_in(tab: BrowserTab, seen: Saved, act: Act) -> Saved {
   reign = seen.reign() else panic("no reign has begun")
   if act is :slide(notches) and reign.stage == :minting {
     face = seen.portrait else reign.queen()
@@ -169,7 +172,7 @@ test "whenever storage fills, each of two tabs is saved, catches up or says that
     tab.set_storage_full(is_full)
     match act {
       :move | :slide(_) => {
-        made = press(tab, models[who].shown, act)
+        made = act_in(tab, models[who].shown, act)
         if models[who].looked_at != kept {
           models[who] = Model(kept)
         } else if is_full or made == kept {
@@ -187,7 +190,7 @@ test "whenever storage fills, each of two tabs is saved, catches up or says that
       :miss_a_save => {
         kept = moved_at_home(kept)
         tab.set_storage_full(false)
-        tab.store(:local, "penny", json.encode(kept), is_heard: false)
+        miss_a_save(tab, json.encode(kept))
         models[1 - who] = Model(kept)
       }
     }

@@ -1,19 +1,23 @@
-fn counts(coinage: Coinage, number: Size) -> List<Int> {
-  Town.all.map(town => Int(coinage.issues[number].spread.at(town)))
+// How many pennies one issue has in each town, or one town has of each issue.
+pub fn counts(money: Coinage, issue: Size? = none, town: Town? = none) -> List<Int> {
+  towns = Town.all.filter(it => town is none or it == town)
+  money.issues
+    .filter(it => issue is none or it.coin.number == issue)
+    .flat_map(it => towns.map(place => Int(it.spread.at(place))))
 }
 
 test "a new penny starts in the capital alone, in place of old ones" {
   var coinage = Coinage()
   coinage.strike(Face.even(3))
-  expect counts(coinage, 1) == [550, 0, 0, 0, 0, 0, 0, 0, 0]
-  expect counts(coinage, 0) == [150, 300, 300, 300, 300, 300, 300, 300, 300]
+  expect counts(coinage, issue: 1) == [550, 0, 0, 0, 0, 0, 0, 0, 0]
+  expect counts(coinage, issue: 0) == [150, 300, 300, 300, 300, 300, 300, 300, 300]
 }
 
 test "a new penny goes one road further each year" {
   var coinage = Coinage()
   coinage.strike(Face.even(3))
   coinage.pass_year()
-  expect counts(coinage, 1) == [683, 132, 132, 132, 0, 0, 0, 0, 0]
+  expect counts(coinage, issue: 1) == [683, 132, 132, 132, 0, 0, 0, 0, 0]
   for years in 1..=5 {
     for town in Town.all {
       if town.roads_from_mint < 3 {
@@ -41,8 +45,8 @@ test "scattered pennies are added to one issue in one town" {
   var coinage = Coinage()
   coinage.strike(Face.even(3))
   coinage.pass_year()
-  mothers = counts(coinage, 0)
+  mothers = counts(coinage, issue: 0)
   coinage.scatter(1, :barleywick, 50)
-  expect counts(coinage, 1) == [683, 132, 182, 132, 0, 0, 0, 0, 0]
-  expect counts(coinage, 0) == mothers
+  expect counts(coinage, issue: 1) == [683, 132, 182, 132, 0, 0, 0, 0, 0]
+  expect counts(coinage, issue: 0) == mothers
 }

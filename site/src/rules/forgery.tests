@@ -1,6 +1,7 @@
+import ./coinage { counts }
 import ./outlook { share_like_queen }
 import ./players {
-  counts_in, fair_player, homebody, hunter, make, moves_to_fleecing, moves_to_tinhollow, reign_of,
+  crowns_kept, fair_player, homebody, hunter, make, moves_to_fleecing, moves_to_tinhollow, reign_of,
   seeker, stay,
 }
 import ./purse { Habit }
@@ -24,7 +25,7 @@ test "a town that's claimed twice running has only one forger" {
   stay(edit reign, :crownbridge, 1511)
   expect reign.errands.get(:tinhollow) == :dispute
   stay(edit reign, :crownbridge, 1515)
-  expect counts_in(reign, :tinhollow)[1] == 842
+  expect counts(reign.money, town: :tinhollow)[1] == 842
   stay(edit reign, :crownbridge, 1516)
   expect reign.errands.get(:tinhollow) == :dispute
   expect reign_of(10, homebody).forgers_at_large() == [:fleecing, :nunsford, :tinhollow, :ravenscar]
@@ -59,7 +60,7 @@ test "the widow names the forger in her own town, who works on if he's left alon
   expect reign.known_forgers == Set.of([Town.tinhollow]) and reign.gossip is none
   expect copied(reign, :tinhollow) == 1501
   stay(edit reign, :tinhollow, 1510)
-  expect counts_in(reign, :tinhollow) == [255, 551, 77]
+  expect counts(reign.money, town: :tinhollow) == [255, 551, 77]
 }
 
 test "a forger turns to a younger penny only once it has reached his town" {
@@ -68,7 +69,8 @@ test "a forger turns to a younger penny only once it has reached his town" {
     (1511, 1501, 0), (1512, 1501, 0), (1513, 1511, 22), (1514, 1511, 184),
   ] {
     stay(edit reign, :tinhollow, year, portrait: Face.even(0))
-    expect copied(reign, :tinhollow) == copy_of and counts_in(reign, :tinhollow)[3] == goddesses
+    expect copied(reign, :tinhollow) == copy_of
+      and counts(reign.money, town: :tinhollow)[3] == goddesses
   }
 }
 
@@ -91,10 +93,10 @@ test "an arrest turns the town's copied pennies into those most like her" {
   stay(edit reign, :tinhollow, 1509)
   make(edit reign, [:arrest(:earner)])
   expect reign.encounters.last()?.purse.coins.map(coin => coin.year) == [1501, 1501, 1506]
-  expect reign.renown().total() == 50 and counts_in(reign, :tinhollow)[1] == 462
+  expect reign.renown().total() == 50 and counts(reign.money, town: :tinhollow)[1] == 462
   expect reign.restrike() is some(it) and (it.from.year, it.to.year) == (1501, 1506)
   stay(edit reign, :tinhollow, 1510)
-  expect counts_in(reign, :tinhollow) == [255, 35, 465] and reign.known_forgers.is_empty()
+  expect counts(reign.money, town: :tinhollow) == [255, 35, 465] and reign.known_forgers.is_empty()
 }
 
 test "an arrest wins a claimed town's friendship, but doesn't answer Nan" {
@@ -138,20 +140,14 @@ test "striking an issue again as itself changes nothing" {
   expect money == Coinage()
 }
 
-fn crowns_in_200(choose: fn(Reign) -> Move) -> Size {
-  List
-    .filled_by(200, seed => reign_of(u32(seed), choose))
-    .count(reign => reign.tally().keeps_crown())
-}
-
 // The aim is about nine in ten for a hunter, and six or seven for a queen who ignores forgers. A
 // player who can see into every purse does somewhat better than one who sees only the page.
 test "hunting forgers makes an honest queen's crown much safer" {
   set_time_limit(2m)
-  expect 160 <= crowns_in_200(reign => fair_player(reign, true)) <= 180
-  expect 130 <= crowns_in_200(reign => fair_player(reign, false)) <= 150
-  expect 170 <= crowns_in_200(hunter) <= 190
-  expect 140 <= crowns_in_200(seeker) <= 160
+  expect 160 <= crowns_kept(200, reign => fair_player(reign, true)) <= 180
+  expect 130 <= crowns_kept(200, reign => fair_player(reign, false)) <= 150
+  expect 170 <= crowns_kept(200, hunter) <= 190
+  expect 140 <= crowns_kept(200, seeker) <= 160
 }
 
 test "a town that was cleared can get another forger, whom she has to hear of afresh" {

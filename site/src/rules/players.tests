@@ -62,6 +62,11 @@ pub fn reign_of(
   reign
 }
 
+// How often a player keeps the crown, in this many reigns with seeds from 0 up.
+pub fn crowns_kept(reigns: Size, player: fn(Reign) -> Move) -> Size {
+  List.filled_by(reigns, seed => reign_of(u32(seed), player)).count(it => it.tally().keeps_crown())
+}
+
 // Plays on as a visitor to one town, until she has arrived there in this year.
 pub fn stay(edit reign: Reign, town: Town, year: Int, portrait: Face? = none) {
   _ = play_on(
@@ -69,10 +74,6 @@ pub fn stay(edit reign: Reign, town: Town, year: Int, portrait: Face? = none) {
     it => visitor(it, town, portrait: portrait),
     until: it => has_arrived(it, year),
   )
-}
-
-pub fn counts_in(reign: Reign, town: Town) -> List<Int> {
-  reign.money.issues.map(issue => Int(issue.spread.at(town)))
 }
 
 // She spends the year in the town that she's given, and tries its errand with whoever takes

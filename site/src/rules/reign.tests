@@ -1,5 +1,5 @@
 import ./face
-import ./players { flatterer, play_on, reign_of, stay, visitor }
+import ./players { crowns_kept, flatterer, play_on, reign_of, stay, visitor }
 
 const plain = Face.even(3)
 
@@ -77,15 +77,9 @@ test "a friendly town sends the queen's best witness, and any other her worst" (
   }
 }
 
-fn crowns_kept(flattery: face.Percent) -> Size {
-  List
-    .filled_by(20, seed => reign_of(u32(seed), it => flatterer(it, flattery)))
-    .count(reign => reign.tally().keeps_crown())
-}
-
 test "honesty usually keeps the crown, and unbroken vanity loses it" {
-  expect 12 <= crowns_kept(0) <= 15
-  expect crowns_kept(70) <= 1
+  expect 12 <= crowns_kept(20, it => flatterer(it, 0)) <= 15
+  expect crowns_kept(20, it => flatterer(it, 70)) <= 1
 }
 
 test "an old chest keeps its issue on the road, and is emptied only where she is" {

@@ -1,5 +1,6 @@
+import ./coinage { counts }
 import ./outlook { share_like_queen }
-import ./players { counts_in, make, moves_to_tinhollow, stay }
+import ./players { make, moves_to_tinhollow, stay }
 import ./purse { Habit }
 import ./realm { Town }
 import ./reign { Move, Reign }
@@ -40,7 +41,7 @@ test "a town that obeys her fills her empty chest, and keeps its own pennies" {
   expect not reign.allows(:scatter)
   stay(edit reign, :fleecing, 1503)
   expect reign.taxes is none and reign.chest == 1 and reign.allows(:scatter)
-  expect counts_in(reign, :fleecing) == [240, 233]
+  expect counts(reign.money, town: :fleecing) == [240, 233]
 }
 
 test "one town's taxes can buy the next town's obedience, and its taxes too" {
@@ -85,7 +86,7 @@ test "a chest that she has just scattered is filled with the newest penny, and n
   }
 
   make(edit reign, [:ride_on])
-  expect counts_in(reign, :fleecing) == [160, 610, 364]
+  expect counts(reign.money, town: :fleecing) == [160, 610, 364]
 }
 
 test "neither a truth, an arrest nor a witness who backs her fills the chest" {

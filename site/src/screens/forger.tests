@@ -1,7 +1,7 @@
 import test_tabs { BrowserTab, css, role }
 import ../rules/face { Face }
 import ../rules/reign { Move }
-import ../pages { open_reign, standing, text_of }
+import ../pages { click_through, open_reign, standing, text_of }
 import ../rules/players {
   has_arrived, homebody, moves_of, moves_to_fleecing, moves_to_tinhollow, seeker, visitor,
 }
@@ -152,16 +152,12 @@ test "a goddess is ignored, and the errand is still there the next year" {
   expect text_of(tab, ".speech").contains("he says you’re nothing like")
   expect standing(tab)[3] == "113" and tab.count(css(".restrike")) == 0
 
-  for step in ["Let the year pass", "Stay in Saltmouth", "Approach the fishwife"] {
-    tab.click(step)
-  }
+  click_through(tab, ["Let the year pass", "Stay in Saltmouth", "Approach the fishwife"])
 
   expect text_of(tab, ".reward") == "+10 renown. Saltmouth is your friend."
   expect text_of(tab, ".gossip b") == "Tinhollow"
 
-  for step in ["Let the year pass", "Stay in Saltmouth", "Order the fishwife to arrest him"] {
-    tab.click(step)
-  }
+  click_through(tab, ["Let the year pass", "Stay in Saltmouth", "Order the fishwife to arrest him"])
 
   expect text_of(tab, ".reward") == "Saltmouth is not your friend." and standing(tab)[3] == "123"
 }

@@ -1,9 +1,8 @@
 // With seed 7, the queen's hair, eyes, nose, mouth and chin go from 4, 2, 4, 4 and 4 in 1501 to 19,
 // 13, 13, 16 and 14 in 1531. Mouths are in fashion at the first issue.
-import json
 import random
-import test_tabs { BrowserTab, css, open_blank_tab }
-import ../pages { open_reign, save_of, standing, stored, text_of }
+import test_tabs { BrowserTab, css }
+import ../pages { open_reign, standing, stored, text_of }
 
 with test_tabs
 
@@ -99,19 +98,10 @@ test "each sitting starts from the truth, whatever was struck at the last" {
   expect tab.texts(css(".figures dd")) == ["100%", "+0"]
 }
 
-fn open_on_phone() -> BrowserTab {
-  tab = open_blank_tab()
-  tab.add_touch_screen()
-  tab.resize(375, 667)
-  tab.store(:local, "penny", json.encode(save_of(7, [])))
-  tab.visit("/")
-  tab
-}
-
 fn scrolled(tab: BrowserTab) -> F64 { -tab.bounding_box(css(".top-bar")).y }
 
 test "a swipe up from the Hair slider scrolls the page, and leaves the portrait alone" {
-  tab = open_on_phone()
+  tab = open_reign(7, on_phone: true)
   x = tab.bounding_box("Hair").width * 0.9
   tab.finger_down("Hair", x, 13.0)
   tab.finger_move("Hair", x, 13.0 - 300.0)
@@ -122,7 +112,7 @@ test "a swipe up from the Hair slider scrolls the page, and leaves the portrait 
 }
 
 test "a tap on a slider sets it" {
-  tab = open_on_phone()
+  tab = open_reign(7, on_phone: true)
   tab.finger_down("Hair", tab.bounding_box("Hair").width * 0.9, 13.0)
   tab.finger_up()
   if each(false, true) { tab.reload() }
@@ -130,7 +120,7 @@ test "a tap on a slider sets it" {
 }
 
 test "a sideways drag redraws and saves the penny as it goes, by finger or by mouse" {
-  tab = open_on_phone()
+  tab = open_reign(7, on_phone: true)
   width = tab.bounding_box("Hair").width
   knob = 9.0 + (width - 18.0) * 0.2
   if each(true, false) {
@@ -182,7 +172,7 @@ test "wherever a swipe starts and however it leans, scrolling never changes the 
   set_time_limit(2m)
   control = each("Hair", "Eyes", "Nose", "Mouth", "Chin", css(".segmented"))
   var rng = random.new(control.size + Int(control[0]))
-  tab = open_on_phone()
+  tab = open_reign(7, on_phone: true)
   if each(false, true) { tab.click("Kindly") }
   for place in 0..6 {
     // This leaves room for the finger and the page to go either way.
@@ -211,7 +201,7 @@ test "wherever a swipe starts and however it leans, scrolling never changes the 
 }
 
 test "a drag that the browser takes over is undone, and the next tap counts" {
-  tab = open_on_phone()
+  tab = open_reign(7, on_phone: true)
   tab.finger_down("Hair", 100.0, 13.0)
   tab.finger_move("Hair", 200.0, 13.0)
   expect tab.value("Hair") == "13"
@@ -222,7 +212,7 @@ test "a drag that the browser takes over is undone, and the next tap counts" {
 }
 
 test "a finger that lands on a slider while another is scrolling changes nothing" {
-  tab = open_on_phone()
+  tab = open_reign(7, on_phone: true)
   before = portrait_in(tab)
   tab.finger_down(css(".die"), 50.0, 150.0)
   tab.finger_move(css(".die"), 50.0, 50.0)

@@ -1,14 +1,10 @@
 import test_tabs { BrowserTab, css }
-import ../pages { open_reign, standing, text_of, true_penny }
+import ../pages { click_through, open_reign, standing, text_of, true_penny }
 import ../rules/players { fair_player, has_arrived, moves_of, moves_to_tinhollow, seeker, visitor }
 import ../rules/realm { Town }
 import ../rules/reign { Reign }
 
 with test_tabs
-
-fn press(tab: BrowserTab, steps: [Str]) {
-  for step in steps { tab.click(step) }
-}
 
 fn mentions_taxes(tab: BrowserTab) -> Bool { tab.screen().lower_ascii().contains("tax") }
 
@@ -32,7 +28,7 @@ test "Fleecing obeys her and pays, and the pennies are in her chest the next yea
   expect not mentions_taxes(tab)
   tab.click("Let the year pass")
   expect has_empty_chest(tab)
-  press(tab, ["Ride to Fleecing", "Approach the weaver"])
+  click_through(tab, ["Ride to Fleecing", "Approach the weaver"])
   if each(false, true) { tab.reload() }
   expect text_of(tab, ".reward") == "+10 renown. Fleecing is your friend."
   expect tab.texts(css(".taxes p")) == [
@@ -48,7 +44,7 @@ test "Fleecing obeys her and pays, and the pennies are in her chest the next yea
 
 test "she scatters Fleecing's taxes in Tinhollow, which pays her again" {
   tab = open_in_fleecing(1502)
-  press(tab, ["Approach the weaver", "Let the year pass", "Ride to Tinhollow"])
+  click_through(tab, ["Approach the weaver", "Let the year pass", "Ride to Tinhollow"])
   expect text_of(tab, ".local-money b") == "3 in 100"
   tab.click("Scatter them here")
   expect text_of(tab, ".local-money b") == "67 in 100"
@@ -76,14 +72,16 @@ test "nothing is said of taxes when her chest isn't empty" {
 
 test "if she scatters first, she's paid in the newest penny" {
   tab = open_in_fleecing(1507)
-  press(tab, ["Scatter them here", "Approach the weaver"])
+  click_through(tab, ["Scatter them here", "Approach the weaver"])
   expect text_of(tab, ".payment p")
     == "The reeve pays the town’s taxes: 600 pennies of 1506, 97% like you. You can scatter them from next year on."
 }
 
 test "she's told why she isn't paid in a penny that's still on its way" {
   tab = open_in_fleecing(1505)
-  press(tab, ["Let the year pass", "Strike this penny", "Stay in Fleecing", "Scatter them here"])
+  click_through(tab, [
+    "Let the year pass", "Strike this penny", "Stay in Fleecing", "Scatter them here",
+  ])
   tab.click("Approach the weaver")
   expect text_of(tab, ".payment p")
     == "The reeve pays the town’s taxes: 600 pennies of 1501, 93% like you. You can scatter them from next year on. The penny of 1506 hasn’t come this far yet."
@@ -144,7 +142,7 @@ test "nothing is said of taxes for a truth, an arrest or a witness who backs her
   ]
 
   for steps in meetings {
-    press(tab, steps)
+    click_through(tab, steps)
     expect tab.count(css(".outcome.won")) == 1 and not mentions_taxes(tab)
     tab.click(pass)
     expect has_empty_chest(tab)
