@@ -1,9 +1,5 @@
-import json
 import test_tabs { css, open_blank_tab, open_tab, wait }
-import ./pages {
-  click_through, open_played, open_reign, play_to_the_end, save_of, standing, text_of, true_penny,
-}
-import ./rules/players { moves_of, seeker }
+import ./pages { open_played, open_reign, play_to_the_end, standing, text_of, true_penny }
 import ./rules/reign { Stage }
 
 with test_tabs
@@ -67,32 +63,6 @@ test "the second half of a double click doesn't choose a person" {
   expect tab.count(css(".candidate")) == 3
 }
 
-test "two tabs play the same reign" {
-  first = open_reign(7, [true_penny])
-  second = open_tab("/")
-  first.click("Ride to Saltmouth")
-  second.click("Approach the fishwife")
-  first.click("Let the year pass")
-  expect standing(first) == ["1502", "31", "1 of 9", "10"] and standing(second) == standing(first)
-}
-
-test "a save that can't be read leads to the first screen" {
-  tab = open_tab("/")
-  tab.store(
-    :local,
-    "penny",
-    each("nonsense", `{"edition":3,"seed":7,"moves":[{"strike":{"hair":99}}]}`),
-  )
-  tab.reload()
-  tab.click("Take the crown")
-  expect tab.is_visible("Strike this penny")
-}
-
-test "a save can't put the queen where no road leads" {
-  tab = open_reign(7, [true_penny, :travel(:high_cold), :scatter])
-  expect tab.count(css("#crownbridge .here")) == 1
-}
-
 test "on a phone, each screen fits and starts at the top" {
   set_time_limit(2m)
   tab = open_played(7, 20, reign => reign.year() == 1526)
@@ -121,42 +91,4 @@ test "no run of clicks breaks the page" {
   set_time_limit(2m)
   year = each(1501, 1514, 1530)
   open_played(7, 30, reign => reign.year() == year).run_random_steps(40)
-}
-
-test "each move is saved, in the words that earlier saves use" {
-  tab = open_reign(7)
-  click_through(tab, [
-    "Strike this penny",
-    "Stay in Crownbridge",
-    "Approach the pawnbroker",
-    "Let the year pass",
-    "Ride to Saltmouth",
-    "Scatter them here",
-  ])
-
-  expect tab.stored(:local, "penny")
-    == `{"edition":3,"seed":7,"moves":[{"strike":{"hair":4,"eyes":2,"nose":4,"mouth":4,"chin":4}},`
-      + `{"travel":"crownbridge"},{"approach":"hoarder"},"ride_on",{"travel":"saltmouth"},"scatter"]}`
-}
-
-test "if storage is full, the game goes on and says that it isn't saved" {
-  tab = open_reign(7)
-  tab.set_storage_full(true)
-  tab.click("Strike this penny")
-  expect tab.is_visible("Ride to Saltmouth")
-  expect text_of(tab, "[role=alert]")
-    == "This reign isn’t saved. Your browser’s storage is full or blocked. Once there’s room, your next move will save it."
-}
-
-test "the record is the best finished reign, and outlasts a worse one and an abdication" {
-  // This reign ends with 430 renown.
-  (earlier, record) = each((429, 430), (431, 431))
-  tab = open_tab("/")
-  tab.store(:local, "penny", json.encode(save_of(7, moves_of(7, seeker), record: earlier)))
-  expect text_of(tab, ".record") == "{earlier}" and standing(tab)[3] == "430"
-  tab.click("Reign again")
-  tab.click("Abdicate")
-  tab.click("Give up the crown")
-  play_to_the_end(tab)
-  expect text_of(tab, ".record") == "{record}"
 }

@@ -1,6 +1,6 @@
 // Helpers for page tests.
 import json
-import test_tabs { BrowserTab, css, open_blank_tab, role }
+import test_tabs { BrowserTab, css, open_blank_tab }
 import ./rules/face { Face, Percent }
 import ./rules/players { flatterer, moves_of }
 import ./rules/reign { Move, Reign }
@@ -76,9 +76,4 @@ pub fn move_on(tab: BrowserTab) {
 
 pub fn play_to_the_end(tab: BrowserTab) {
   while not tab.is_visible("Reign again") { move_on(tab) }
-}
-
-// Whether there's an alert that speaks of saving.
-pub fn says_unsaved(tab: BrowserTab) -> Bool {
-  tab.texts(role(:alert)).any(text => text.contains("saved"))
 }
