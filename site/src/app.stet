@@ -5,6 +5,7 @@ import ./game
 import ./rules/calendar { queens_age }
 import ./rules/realm { town_count }
 import ./rules/reign { Reign }
+import ./saving
 import ./screens/assize { Assize }
 import ./screens/ending { Ending }
 import ./screens/help { Help }
@@ -20,7 +21,7 @@ view Page() {
     <SharedShapes/>
     if game.current is some(reign) {
       <TopBar reign={reign}/>
-      if game.is_unsaved {
+      if saving.is_unsaved {
         <p class="unsaved" role="alert">
           <b>"This reign isn’t saved."</b>
           " Your browser’s storage is full or blocked. Once there’s room, your next move will save it."

@@ -1,8 +1,5 @@
 // What's kept between visits. A reign is saved as its seed and its moves, and is played again from
 // those, so nothing in storage can put the realm in a state that the rules wouldn't reach.
-//
-// Every tab shares the one save, and a tab may be behind. So each change says what the player was
-// looking at, and is dropped if the save has gone on from there.
 import json { Json }
 import ./face { Face }
 import ./reign { Move, Reign }
@@ -66,8 +63,7 @@ pub fn Saved.reign(self) -> Reign? {
   @seed.map(seed => Reign.replay(seed, @moves))
 }
 
-// A replay skips a move that the rules forbid. Only damage puts one in a save now, but a tab that
-// was behind once could, and such a reign still plays on.
+// A replay skips any move that the rules forbid, which only damage can put in a save.
 pub fn Saved.has_forbidden_move(self) -> Bool {
   var reign = Reign(@seed else return false)
   for move in @moves {
@@ -78,51 +74,62 @@ pub fn Saved.has_forbidden_move(self) -> Bool {
   false
 }
 
-fn Saved.is_still_at(self, seen: Saved) -> Bool { @seed == seen.seed and @moves == seen.moves }
+// What a press asks of the save. `after` is the seed of the reign that she chose to leave.
+pub type Change = play(Move) | engrave(Face) | begin(seed: u32, after: u32?)
 
-pub fn Saved.play(edit self, move: Move, seen: Saved) {
-  claim if old @is_still_at(seen) {
-    identical(self, Saved { ..old self, moves: old @moves + [move], portrait: none })
-  } else {
-    identical(self, old self)
+// `seen` is the save that the player was looking at, and another tab may have gone on from there.
+pub fn Saved.apply(edit self, change: Change, seen: Saved) {
+  spec before = old self
+
+  // A move or a portrait is added exactly when the save still has the seed and moves that she saw.
+  spec is_as_seen = before.seed == seen.seed and before.moves == seen.moves
+  claim if change is :play(move) {
+    identical(
+      self,
+      if is_as_seen { Saved { ..before, moves: before.moves + [move], portrait: none } } else { before },
+    )
   }
 
-  if not @is_still_at(seen) { return }
-  @moves.push(move)
-  @portrait = none
-}
+  claim if change is :engrave(portrait) {
+    identical(self, if is_as_seen { Saved { ..before, portrait } } else { before })
+  }
 
-pub fn Saved.engrave(edit self, portrait: Face, seen: Saved) {
-  claim identical(
-    self,
-    if old @is_still_at(seen) { Saved { ..old self, portrait } } else { old self },
-  )
-
-  if @is_still_at(seen) { @portrait = portrait }
-}
-
-// Begins a new reign in place of the one whose seed is `after`, or of the unplayable save she saw.
-pub fn Saved.begin(edit self, seed: u32, after: u32?, told_of: Unplayable?) {
-  spec is_chosen = old @seed == after and old @unplayable == told_of
-  claim if is_chosen {
-    @seed == seed
-      and @moves.is_empty()
-      and @portrait is none
-      and @edition == current_edition
-      and @unplayable is none
-  } else {
-    identical(self, old self)
+  // A new reign replaces only the one that she chose to leave, however far it has gone, or the
+  // unplayable save that she was told of.
+  spec is_replaced =
+    change is :begin(_, after) and before.seed == after and before.unplayable == seen.unplayable
+  claim if change is :begin(seed, _) {
+    if is_replaced {
+      @seed == seed
+        and @moves.is_empty()
+        and @portrait is none
+        and @edition == current_edition
+        and @unplayable is none
+    } else {
+      identical(self, before)
+    }
   }
 
   // The record is never lost or lowered.
-  claim if old @earlier_best is some(before) { @earlier_best is some(best) and best >= before }
+  claim if before.earlier_best is some(record) { @earlier_best is some(best) and best >= record }
 
   // Only a kept crown changes the record, and then to that reign's renown. None is overlooked.
-  spec earned = (old self).renown_with_crown()
-  claim @earlier_best == old @earlier_best or (earned is not none and @earlier_best == earned)
-  claim if is_chosen and earned is some(renown) { @earlier_best is some(best) and best >= renown }
+  spec earned = before.renown_with_crown()
+  claim @earlier_best == before.earlier_best or (earned is not none and @earlier_best == earned)
+  claim if is_replaced and earned is some(renown) { @earlier_best is some(best) and best >= renown }
 
-  if @seed != after or @unplayable != told_of { return }
+  is_same_moment = @seed == seen.seed and @moves == seen.moves
+  match change {
+    :play(move) => if is_same_moment {
+      @moves.push(move)
+      @portrait = none
+    }
+    :engrave(portrait) => if is_same_moment { @portrait = portrait }
+    :begin(seed, after) => if @seed == after and @unplayable == seen.unplayable { @begin(seed) }
+  }
+}
+
+fn Saved.begin(edit self, seed: u32) {
   if @reign() is some(reign) and reign.stage == :ended and reign.tally().keeps_crown() {
     @earlier_best = max(reign.renown().total(), @earlier_best else Int.min_value())
   }
