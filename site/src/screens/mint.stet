@@ -1,16 +1,16 @@
 // The mint, where the queen decides how she should look.
-import browser
 import ../art/curves
 import ../art/penny { Cameo, Disc, Impostor }
 import ../game
 import ../rules/calendar { issue_count, queens_age }
 import ../rules/coinage { Coin }
 import ../rules/court
-import ../rules/face { Face, Feature, Percent, Wear, likeness, most_wear }
+import ../rules/face { Face, Feature, Percent, likeness }
 import ../rules/judgment { recognition }
 import ../rules/outlook { Forecast }
 import ../rules/reign { Reign }
 import ./parts { Desertions, MoveButton, Title, signed }
+import ./slider { Slider }
 
 table Manner | label: Str  | flattery: Percent {
   honest     | "As I am"   | 0
@@ -107,77 +107,6 @@ view Warning(impostor: Face, portrait: Face) {
       " like her."
     </p>
   </aside>
-}
-
-// A browser moves a slider as soon as a finger lands on it, before it knows whether that's a
-// scroll. So the notch is held back until the finger lifts or goes sideways.
-type Touch = undecided(x: F64, y: F64, notch: Wear?) | sliding(from: Wear) | scrolling
-
-// A browser has chosen whether to scroll by the time that a finger has gone this many pixels.
-const touch_slop = 15.0
-
-view Slider(feature: Feature, wear: Wear, truth: Wear, is_in_fashion: Bool, on.slide: Wear) {
-  var touch: Touch? = none
-  live change = if wear < truth {
-    "{truth - wear} younger"
-  } else if wear > truth {
-    "{wear - truth} older"
-  } else {
-    "true"
-  }
-
-  fn accept_touch() {
-    some(:undecided(_, _, held)) = @touch else return
-    @touch = :sliding(wear)
-    if held is some(notch) { on.slide(notch) }
-  }
-
-  <div class="slider">
-    <span class="name">
-      {feature.label}
-      if is_in_fashion { <small class="fashion">"in fashion"</small> }
-    </span>
-    <span class="change">{@change}</span>
-    <span class="track" style.--truth={F64(truth) / F64(most_wear)}>
-      <input
-        type="range"
-        min="0"
-        max={most_wear}
-        aria-label={feature.label}
-        aria-valuetext={@change}
-        value={wear}
-        on.input={match @touch {
-          none | some(:sliding(_)) => on.slide(value)
-          some(:undecided(x, y, _)) => @touch = :undecided(x, y, value)
-          some(:scrolling) => {}
-        }}
-        on.pointerdown={
-          is_touch = event.touch or event.pen
-          @touch = if is_touch { :undecided(event.client_x, event.client_y, none) } else { none }
-        }
-        on.pointermove={
-          some(:undecided(x, y, _)) = @touch else return
-          (across, down) = (event.client_x - x, event.client_y - y)
-          if across.abs() > max(down.abs(), touch_slop) { accept_touch() }
-        }
-        on.pointerup={
-          accept_touch()
-          @touch = none
-        }
-        on.pointercancel={
-          if @touch is some(:sliding(from)) { on.slide(from) }
-          if @touch is not none { @touch = :scrolling }
-        }
-        // A touch can't be canceled if it lands while the page is already scrolling or coasting.
-        on.touchstart={
-          if browser.event_of(event.handle)?.cancelable == false { @touch = :scrolling }
-        }
-        on.touchend={@touch = none}
-        on.touchcancel={@touch = none}
-        on.keydown={@touch = none}
-      />
-    </span>
-  </div>
 }
 
 // A bar for each year that's left, as high as the penny's likeness will be.
