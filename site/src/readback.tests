@@ -5,7 +5,7 @@ import test_tabs { BrowserTab, css }
 import ./art/curves
 import ./pages { figures, open_reign, standing, text_of }
 import ./rules/coinage { Coin }
-import ./rules/encounter { Encounter, Errand }
+import ./rules/encounter { Encounter, Purpose }
 import ./rules/face { Face, Feature, likeness }
 import ./rules/forgery
 import ./rules/outlook
@@ -41,7 +41,7 @@ test "every screen shows the reign as the rules have it, and every control makes
   }
 
   // The first reign has to show taxes, and the second both ways that an arrest can go.
-  arrests = reign.encounters.filter(it => it.errand == :arrest).map(it => it.outcome())
+  arrests = reign.encounters.filter(it => it.purpose == :arrest).map(it => it.outcome())
   expect seed == 2 or was_paid
   expect seed == 1 or (arrests.has(:won) and arrests.has(:lost))
 
@@ -125,15 +125,16 @@ fn visit(tab: BrowserTab, reign: Reign, edit rng: random.Rng) -> Move {
 
   is_arresting = reign.known_forgers.has(reign.town) and rng.chance(0.6)
   if is_arresting and reign.errands.has(reign.town) { tab.click("Arrest the forger") }
-  errand = (if is_arresting { some(Errand.arrest) } else { reign.errands.get(reign.town) }) else {
+  chosen: Purpose? = if is_arresting { :arrest } else { reign.errands.get(reign.town) }
+  purpose = chosen else {
     tab.click("Let the year pass")
     return :ride_on
   }
 
   // A penny glows if she'd be known by it, except in a dispute, where that counts for nothing.
-  glimpsed = Habit.all.map(habit => reign.meeting(reign.town, errand, habit).purse.coins[0])
+  glimpsed = Habit.all.map(habit => reign.meeting(reign.town, purpose, habit).purse.coins[0])
   passing = glimpsed.count(coin => likeness(coin.portrait, reign.queen()) >= 80)
-  expect tab.count(css(".passes")) == if errand == :dispute { 0 } else { passing }
+  expect tab.count(css(".passes")) == if purpose == :dispute { 0 } else { passing }
 
   for place, habit in Habit.all {
     candidate = ".candidate:nth-of-type({place + 1})"
@@ -179,7 +180,7 @@ fn hear(tab: BrowserTab, reign: Reign) -> Move {
 }
 
 fn expect_encounter(tab: BrowserTab, encounter: Encounter) {
-  is_dispute = encounter.errand == :dispute
+  is_dispute = encounter.purpose == :dispute
   expect_face(tab, ".claimant:first-child", encounter.queen)
   if is_dispute {
     expect_face(tab, ".claimant:nth-child(2)", encounter.impostor)
@@ -205,9 +206,9 @@ fn expect_marker(tab: BrowserTab, reign: Reign, town: Town) {
   expect tab.count(css("{marker} .forger-mark")) == Int(reign.known_forgers.has(town))
   expect tab.count(css("{marker} .friend")) == Int(reign.friends.has(town))
   if reign.errands.get(town) is some(errand) {
-    expect tab.count(css("{marker} .errand.{errand.name}")) == 1
+    expect tab.count(css("{marker} .purpose.{errand.name}")) == 1
   } else {
-    expect tab.count(css("{marker} .errand")) == 0
+    expect tab.count(css("{marker} .purpose")) == 0
   }
 }
 

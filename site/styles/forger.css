@@ -33,7 +33,7 @@
 .business { display: grid; align-content: start; gap: 12px; }
 .business [role="tablist"] { justify-content: center; }
 .business [role="tab"] { gap: 8px; font-size: 1.1rem; }
-.business [role="tab"] .errand { flex: none; width: 28px; }
+.business [role="tab"] .purpose { flex: none; width: 28px; }
 .business .pass { justify-self: center; border-color: var(--gold); color: var(--gold); }
 .arresting .candidate { border-color: var(--forger); box-shadow: 0 0 0 1px var(--forger); }
 .waiting { display: block; color: var(--faded); }

@@ -84,7 +84,7 @@
 .here { position: absolute; top: -22%; left: -42%; width: 62%; }
 .marker .here .cameo { width: 100%; height: auto; }
 
-.errand {
+.purpose {
   display: grid;
   place-items: center;
   width: 38px;
@@ -94,12 +94,12 @@
   color: #fff;
 }
 
-.errand svg { width: 58%; height: 58%; }
-.errand.overhear { background: #34639c; }
-.errand.command { background: #a96d08; }
-.errand.dispute { background: #b3223c; }
-.errand.arrest { background: var(--forger); }
-.marker .errand { position: absolute; top: -10%; right: -22%; width: 44%; box-shadow: 0 0 0 2px #fffbe9; }
+.purpose svg { width: 58%; height: 58%; }
+.purpose.overhear { background: #34639c; }
+.purpose.command { background: #a96d08; }
+.purpose.dispute { background: #b3223c; }
+.purpose.arrest { background: var(--forger); }
+.marker .purpose { position: absolute; top: -10%; right: -22%; width: 44%; box-shadow: 0 0 0 2px #fffbe9; }
 
 .choices { display: grid; align-content: start; gap: 7px; }
 .choices .screen-title { font-size: 1.6rem; }
@@ -118,7 +118,7 @@
 }
 
 .choices .destination:hover { border-color: var(--gold); }
-.destination .errand { grid-row: span 2; }
+.destination .purpose { grid-row: span 2; }
 .destination .about { display: flex; justify-content: space-between; gap: 8px; color: var(--faded); font-size: 0.92rem; }
 .destination b { color: var(--cream); }
 

@@ -47,7 +47,7 @@ pub data Tally { queen: Size, impostor: Size }
 
 // Each witness counts for the one that they back, and one who backs neither counts for nobody.
 pub fn tally(witnesses: [Encounter]) -> Tally {
-  proved require every witness in witnesses { witness.errand == :dispute }
+  proved require every witness in witnesses { witness.purpose == :dispute }
   claim result.queen == witnesses.count(witness => vote(witness) == :queen)
   claim result.impostor == witnesses.count(witness => vote(witness) == :impostor)
 

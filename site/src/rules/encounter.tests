@@ -2,10 +2,10 @@ import random
 import ./coinage { Coinage, mothers_coin }
 
 // Everyone in Saltmouth starts with the late queen's pennies and no others.
-fn meeting(errand: Errand, queen: Face, impostor: Face = Face.even(0)) -> (Outcome, Int) {
+fn meeting(purpose: Purpose, queen: Face, impostor: Face = Face.even(0)) -> (Outcome, Int) {
   var rng = random.new(1)
   purse = Purse(Coinage(), :saltmouth, :earner, edit rng)
-  encounter = Encounter { errand, habit: :earner, purse, queen, impostor }
+  encounter = Encounter { purpose, habit: :earner, purse, queen, impostor }
   (encounter.outcome(), encounter.renown())
 }
 

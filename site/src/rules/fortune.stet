@@ -49,11 +49,10 @@ pub fn Fortune.fashion(self, issue: Size) -> Feature { @fashions[issue % @fashio
 // What each town needs of the queen under one issue, in the order of `Town.all`.
 pub fn Fortune.errands(self, issue: Size) -> List<Errand> {
   claim result.size == town_count and result.has(:dispute) == (issue >= impostors_debut)
-  claim not result.has(:arrest)
 
   disputes = if issue < impostors_debut { 0 } else if issue < impostors_debut + 2 { 1 } else { 2 }
-  var errands = List.filled_by(town_count, place => {
-    if place < disputes { Errand.dispute } else if place % 2 == 0 { :command } else { :overhear }
+  var errands: List<Errand> = List.filled_by(town_count, place => {
+    if place < disputes { :dispute } else if place % 2 == 0 { :command } else { :overhear }
   })
 
   var rng = random.stream(@seed, 1000 + issue)

@@ -1,7 +1,7 @@
 // Computer players, for tests that need a reign played to some point. A player is a function that
 // gives the queen's next move, and each is honest unless it's given a portrait.
 import ./court { flattered }
-import ./encounter { Encounter, Errand }
+import ./encounter { Encounter, Purpose }
 import ./face { Face, Percent }
 import ./outlook
 import ./purse { Habit }
@@ -138,24 +138,24 @@ pub fn fair_player(reign: Reign, hunts: Bool) -> Move {
           .max_by(town => promise(reign, town, hunts))
         else reign.town
     )
-    :in_town if purpose(reign, reign.town, hunts) is some(errand) => {
-      if errand != :overhear and reign.allows(:scatter) { return :scatter }
+    :in_town if purpose_in(reign, reign.town, hunts) is some(purpose) => {
+      if purpose != :overhear and reign.allows(:scatter) { return :scatter }
       habit =
-        Habit.all.max_by(habit => appeal(reign.meeting(reign.town, errand, habit))) else :earner
-      if errand == :arrest { :arrest(habit) } else { :approach(habit) }
+        Habit.all.max_by(habit => appeal(reign.meeting(reign.town, purpose, habit))) else :earner
+      if purpose == :arrest { :arrest(habit) } else { :approach(habit) }
     }
     else => visitor(reign, reign.town)
   }
 }
 
-fn purpose(reign: Reign, town: Town, hunts: Bool) -> Errand? {
+fn purpose_in(reign: Reign, town: Town, hunts: Bool) -> Purpose? {
   if hunts and reign.known_forgers.has(town) { return :arrest }
   reign.errands.get(town)
 }
 
 fn promise(reign: Reign, town: Town, hunts: Bool) -> Int {
   share = outlook.share_like_queen(reign, town)
-  worth = match purpose(reign, town, hunts) {
+  worth = match purpose_in(reign, town, hunts) {
     some(:overhear) => 100 - share
     some(:command) => share
     some(:dispute | :arrest) => 100 + share
@@ -168,7 +168,7 @@ fn promise(reign: Reign, town: Town, hunts: Bool) -> Int {
 fn appeal(meeting: Encounter) -> Int {
   glimpsed = meeting.purse.coins[0].portrait
   yours = face.likeness(glimpsed, meeting.queen)
-  match meeting.errand {
+  match meeting.purpose {
     :overhear => -yours
     :command | :arrest => yours
     :dispute => yours - face.likeness(glimpsed, meeting.impostor)

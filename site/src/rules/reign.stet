@@ -5,7 +5,7 @@ import ./assize { Tally, choose_witness, crown_renown, suits_the_caller, tally, 
 import ./calendar { Year, assize_year, coronation, issue_count, years_per_issue }
 import ./coinage { Coin, Coinage }
 import ./court
-import ./encounter { Encounter, Errand }
+import ./encounter { Encounter, Errand, Purpose }
 import ./face { Face, likeness }
 import ./forgery { after_forging, forged_each_year, most_like, nearest_unknown }
 import ./fortune { Fortune, impostors_debut }
@@ -71,7 +71,7 @@ pub type Reign {
     town = witness.purse.town
     Int(town) == place
       and witness == Encounter {
-        errand: :dispute,
+        purpose: :dispute,
         habit: witness.habit,
         purse: @fortune.purse(@money, town, witness.habit),
         queen: @fortune.queen_in(assize_year),
@@ -102,7 +102,6 @@ pub type Reign {
   // No errand is left over at the mint or the assize, and the impostor claims no town before 1511.
   claim if @stage is :minting | :at_assize | :ended { @errands.is_empty() }
   claim every _, errand in @errands { errand != :dispute or @money.year >= 1511 }
-  claim every _, errand in @errands { errand != :arrest }
   // What she has heard of forgers is true.
   claim every town: Town {
     if @known_forgers.has(town) { @forgers.has(town) }
@@ -120,7 +119,7 @@ pub type Reign {
       and @chest == coin.number
       and @money.issues[coin.number].coin == coin
       and @encounters.last() is some(met)
-      and met.errand == :command
+      and met.purpose == :command
       and met.outcome() == :won
   }
   claim if @scattering is some(it) {
@@ -192,14 +191,14 @@ fn Reign.purse(self, town: Town, habit: Habit) -> Purse {
 }
 
 // What would come of approaching this person now.
-pub fn Reign.meeting(self, town: Town, errand: Errand, habit: Habit) -> Encounter {
+pub fn Reign.meeting(self, town: Town, purpose: Purpose, habit: Habit) -> Encounter {
   claim never panics
   claim result.purse.town == town and result.purse.year == @money.year
-  claim result.queen == @queen() and result.impostor == @impostor() and result.errand == errand
+  claim result.queen == @queen() and result.impostor == @impostor() and result.purpose == purpose
   claim result.habit == habit and result.purse == @purse(town, habit)
 
   purse = @purse(town, habit)
-  Encounter { errand, habit, purse, queen: @queen(), impostor: @impostor() }
+  Encounter { purpose, habit, purse, queen: @queen(), impostor: @impostor() }
 }
 
 // Whether this person, in the town where she is, has a penny that passes for her today.
@@ -488,7 +487,7 @@ fn Reign.arrest(edit self, habit: Habit) {
   }
 }
 
-fn Reign.meet(edit self, errand: Errand, habit: Habit) {
+fn Reign.meet(edit self, purpose: Purpose, habit: Habit) {
   proved require @stage == :in_town
 
   // She is judged as she looks today, by a purse from the town where she is.
@@ -498,7 +497,7 @@ fn Reign.meet(edit self, errand: Errand, habit: Habit) {
     and met.purse.town == @town
     and met.purse.year == @money.year
 
-  encounter = @meeting(@town, errand, habit)
+  encounter = @meeting(@town, purpose, habit)
   match encounter.outcome() {
     :won => @friends.add(@town)
     :lost => @friends.swap_remove(@town)
@@ -510,10 +509,10 @@ fn Reign.meet(edit self, errand: Errand, habit: Habit) {
 }
 
 // Whether this year's meeting was about this, and went her way.
-fn Reign.just_won(self, errand: Errand) -> Bool {
+fn Reign.just_won(self, purpose: Purpose) -> Bool {
   @stage == :met
     and @encounters.last() is some(met)
-    and met.errand == errand
+    and met.purpose == purpose
     and met.outcome() == :won
 }
 
@@ -603,7 +602,7 @@ pub fn Reign.tally(self) -> Tally {
 
 // The meetings at which a forger was caught.
 pub fn Reign.arrests(self) -> List<Encounter> {
-  @encounters.filter(met => met.errand == :arrest and met.outcome() == :won)
+  @encounters.filter(met => met.purpose == :arrest and met.outcome() == :won)
 }
 
 // The towns whose forgers were never caught, which only the verdict reveals.

@@ -106,7 +106,7 @@ test "years spent anywhere but the capital leave the chest empty, until an order
       it => visitor(it, town, portrait: plain),
       until: it => it.year() > 1501 + years,
     )
-    was_obeyed = reign.encounters.any(it => it.errand == :command and it.outcome() == :won)
+    was_obeyed = reign.encounters.any(it => it.purpose == :command and it.outcome() == :won)
     expect (reign.chest is none) == not was_obeyed
   }
 

@@ -86,7 +86,11 @@ pub fn Saved.apply(edit self, change: Change, seen: Saved) {
   claim if change is :play(move) {
     identical(
       self,
-      if is_as_seen { Saved { ..before, moves: before.moves + [move], portrait: none } } else { before },
+      if is_as_seen {
+        Saved { ..before, moves: before.moves + [move], portrait: none }
+      } else {
+        before
+      },
     )
   }
 

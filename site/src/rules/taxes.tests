@@ -60,7 +60,7 @@ test "one town's taxes can buy the next town's obedience, and its taxes too" {
 test "a town that ignores her pays nothing" {
   var reign = first_visit(:fleecing)
   make(edit reign, [:approach(:earner)])
-  expect reign.encounters.map(it => (it.errand, it.outcome())) == [(:command, :lost)]
+  expect reign.encounters.map(it => (it.purpose, it.outcome())) == [(:command, :lost)]
   expect reign.taxes is none
   make(edit reign, [:ride_on])
   expect reign.chest is none
@@ -69,7 +69,7 @@ test "a town that ignores her pays nothing" {
 test "a chest that isn't empty keeps its older pennies" {
   var reign = back_in_fleecing()
   make(edit reign, [:approach(:earner)])
-  expect reign.encounters.last() is some(it) and (it.errand, it.outcome()) == (:command, :won)
+  expect reign.encounters.last() is some(it) and (it.purpose, it.outcome()) == (:command, :won)
   expect reign.renown().total() == 30 and reign.taxes is none and reign.chest == 1
 }
 

@@ -228,7 +228,7 @@ test "the ending says where a forger was caught, and counts the arrest among her
   expect tab.texts(css(".caught")) == ["Caught in Tinhollow, 1509"]
     and tab.count(css(".at-large")) == 5
   reign = Reign.replay(7, moves)
-  errands = reign.encounters.filter(it => it.errand != :arrest).sum(it => it.renown())
+  errands = reign.encounters.filter(it => it.purpose != :arrest).sum(it => it.renown())
   expect tab.texts(css(".figures dd"))[1] == "+{errands + 20}"
 }
 

@@ -6,7 +6,7 @@ import ../rules/encounter { renown_for }
 import ../rules/forgery { forged_each_year }
 import ../rules/judgment { recognition }
 import ../rules/reign { chest_size }
-import ./parts { ErrandIcon }
+import ./parts { PurposeIcon }
 
 pub view Help(on.close) {
   <Dialog class="help" aria-label="How to reign" on.close={on.close()}>
@@ -21,20 +21,20 @@ pub view Help(on.close) {
     </p>
     <ul>
       <li>
-        <ErrandIcon errand={:overhear}/>
+        <PurposeIcon purpose={:overhear}/>
         <span>
           <b>"Overhear the truth"</b>
           " by going unrecognized, for {renown_for(:overhear, :won)} renown."
         </span>
       </li>
       <li>
-        <ErrandIcon errand={:command}/>
+        <PurposeIcon purpose={:command}/>
         <span>
           <b>"Give an order"</b> " by being recognized, for {renown_for(:command, :won)} renown."
         </span>
       </li>
       <li>
-        <ErrandIcon errand={:dispute}/>
+        <PurposeIcon purpose={:dispute}/>
         <span>
           <b>"Face the impostor"</b>
           " before a witness, who backs the closer likeness. You win {renown_for(:dispute, :won)} "
@@ -42,7 +42,7 @@ pub view Help(on.close) {
         </span>
       </li>
       <li>
-        <ErrandIcon errand={:arrest}/>
+        <PurposeIcon purpose={:arrest}/>
         <span>
           <b>"Arrest a forger"</b>
           " by being recognized in his town, for {renown_for(:arrest, :won)} renown. The town’s own "

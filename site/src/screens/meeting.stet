@@ -1,7 +1,7 @@
 // The purse is opened, and its pennies are held up to the queen's face.
 import ../art/penny { Cameo, Impostor, Penny }
 import ../art/subject { Subject }
-import ../rules/encounter { Encounter, Errand, Outcome }
+import ../rules/encounter { Encounter, Outcome, Purpose }
 import ../rules/face { likeness }
 import ../rules/judgment { closest, passes_for }
 import ../rules/reign { Reign }
@@ -21,11 +21,11 @@ pub view Meeting(reign: Reign, encounter: Encounter) {
   }
 
   <main class="meeting">
-    <Scene reign={reign} errand={encounter.errand}/>
+    <Scene reign={reign} purpose={encounter.purpose}/>
     <Comparison encounter={encounter}/>
     <section class="outcome {@outcome.name}">
-      <h3>{headline(encounter.errand, @outcome)}</h3>
-      <p class="speech">"“{tale_for(reign, reign.town, encounter.errand).reply(@outcome)}”"</p>
+      <h3>{headline(encounter.purpose, @outcome)}</h3>
+      <p class="speech">"“{tale_for(reign, reign.town, encounter.purpose).reply(@outcome)}”"</p>
       <p class="reward">
         if encounter.renown() != 0 { "{signed(encounter.renown())} renown. " }
         "{reign.town.title} {@standing}."
@@ -39,7 +39,7 @@ pub view Meeting(reign: Reign, encounter: Encounter) {
   </main>
 }
 
-pub table headline(errand: Errand, outcome: Outcome) -> Str {
+pub table headline(purpose: Purpose, outcome: Outcome) -> Str {
   :overhear | :won   => "Taken for nobody, and told the truth"
   :overhear | _      => "Recognized, and told nothing"
   :command  | :won   => "Recognized, and obeyed"
@@ -53,13 +53,13 @@ pub table headline(errand: Errand, outcome: Outcome) -> Str {
 
 pub view Comparison(encounter: Encounter) {
   live coins = encounter.purse.coins
-  live is_dispute = encounter.errand == :dispute
+  live is_dispute = encounter.purpose == :dispute
   live yours = closest(@coins, encounter.queen)?.position
   live hers = if @is_dispute { closest(@coins, encounter.impostor)?.position } else { none }
 
   <div class="comparison">
     <figure class="claimant">
-      <Cameo face={encounter.queen} label="Your face" headwear={headwear_for(encounter.errand)}/>
+      <Cameo face={encounter.queen} label="Your face" headwear={headwear_for(encounter.purpose)}/>
       <figcaption>"You"</figcaption>
     </figure>
     if @is_dispute {

@@ -2,7 +2,7 @@
 import icons { Icon }
 import ../game
 import ../rules/calendar { assize_year, years_per_issue }
-import ../rules/encounter { Errand }
+import ../rules/encounter { Purpose }
 import ../rules/realm { Town }
 import ../rules/reign { Move, Reign }
 
@@ -31,15 +31,15 @@ pub view MoveButton(move: Move, children: view(), ...button) {
 }
 
 // What she could spend a year's meeting on in a town, with its own errand first.
-pub fn purposes(reign: Reign, town: Town) -> List<Errand> {
-  var found = List<Errand>()
+pub fn purposes(reign: Reign, town: Town) -> List<Purpose> {
+  var found = List<Purpose>()
   if reign.errands.get(town) is some(errand) { found.push(errand) }
   if reign.known_forgers.has(town) { found.push(:arrest) }
   found
 }
 
-pub fn need(errand: Errand?) -> Str {
-  match errand {
+pub fn need(purpose: Purpose?) -> Str {
+  match purpose {
     some(:overhear) => "Overhear the truth"
     some(:command) => "Give an order"
     some(:dispute) => "Face the impostor"
@@ -48,13 +48,13 @@ pub fn need(errand: Errand?) -> Str {
   }
 }
 
-pub view ErrandIcon(errand: Errand?) {
-  match errand {
-    some(:overhear) => <span class="errand overhear"><Icon name={icons.ear}/></span>
-    some(:command) => <span class="errand command"><Icon name={icons.crown}/></span>
-    some(:dispute) => <span class="errand dispute"><Icon name={icons.swords}/></span>
-    some(:arrest) => <span class="errand arrest"><Icon name={icons.gavel}/></span>
-    none => <span class="errand"><Icon name={icons.check}/></span>
+pub view PurposeIcon(purpose: Purpose?) {
+  match purpose {
+    some(:overhear) => <span class="purpose overhear"><Icon name={icons.ear}/></span>
+    some(:command) => <span class="purpose command"><Icon name={icons.crown}/></span>
+    some(:dispute) => <span class="purpose dispute"><Icon name={icons.swords}/></span>
+    some(:arrest) => <span class="purpose arrest"><Icon name={icons.gavel}/></span>
+    none => <span class="purpose"><Icon name={icons.check}/></span>
   }
 }
 

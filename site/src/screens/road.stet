@@ -11,7 +11,7 @@ import ../rules/reign { Reign }
 import ./chest { Chest }
 import ./forger { ForgerMark }
 import ./money { Issues, Till }
-import ./parts { ErrandIcon, MoveButton, Title, need, next_event, purposes }
+import ./parts { MoveButton, PurposeIcon, Title, need, next_event, purposes }
 
 pub view Road(reign: Reign) {
   var pointed_at: Town? = none
@@ -86,15 +86,15 @@ fn deadline(year: Int) -> Text {
 }
 
 view Destination(reign: Reign, town: Town) {
-  live errand = purposes(reign, town).first()
+  live purpose = purposes(reign, town).first()
 
-  <ErrandIcon errand={@errand}/>
+  <PurposeIcon purpose={@purpose}/>
   <strong>
     if town == reign.town { "Stay in {town.title}" } else { {town.title} }
   </strong>
   <span class="about" id="about-{town.name}">
     if reign.known_forgers.has(town) { <ForgerMark/> }
-    <span class="need">{need(@errand)}</span>
+    <span class="need">{need(@purpose)}</span>
     <span class="share"><b>"{share_like_queen(reign, town)} in 100"</b> " like you"</span>
   </span>
 }
@@ -119,7 +119,7 @@ view Marker(reign: Reign, town: Town, is_pointed_at: Bool) {
     on.click={game.play(:travel(town))}
   >
     <Till money={reign.money} town={town}/>
-    if @errand is not none { <ErrandIcon errand={@errand}/> }
+    if @errand is not none { <PurposeIcon purpose={@errand}/> }
     if town == reign.town {
       <span class="here"><Cameo face={reign.queen()} label="You are here"/></span>
     }

@@ -3,7 +3,7 @@ import widgets/tabs
 import ../art/penny { Cameo, Impostor, Penny }
 import ../art/portrait { Headwear }
 import ../art/subject { Subject }
-import ../rules/encounter { Encounter, Errand }
+import ../rules/encounter { Encounter, Purpose }
 import ../rules/face { likeness }
 import ../rules/judgment { passes_for }
 import ../rules/outlook { share_like_queen }
@@ -14,16 +14,16 @@ import ../tales/tale { tale_for }
 import ./chest { Chest }
 import ./forger { Forgery }
 import ./money { Issues, Till }
-import ./parts { ErrandIcon, MoveButton, Title, need, next_event, purposes }
+import ./parts { MoveButton, PurposeIcon, Title, need, next_event, purposes }
 
 pub view Arrival(reign: Reign) {
-  var chosen: Errand? = none
+  var chosen: Purpose? = none
   live errand = reign.errands.get(reign.town)
   live choices = purposes(reign, reign.town)
   live purpose = @choices.first_where(it => it == @chosen) else @choices.first()
 
   <main class="town">
-    <Scene reign={reign} errand={@purpose}/>
+    <Scene reign={reign} purpose={@purpose}/>
     <aside class="panel stake">
       <div class="faces">
         <Cameo face={reign.queen()} label="Your face today" headwear={headwear_for(@purpose)}/>
@@ -50,7 +50,7 @@ pub view Arrival(reign: Reign) {
           selected={purpose}
           on.select={@chosen = value}
         >
-          view label(choice) { <ErrandIcon errand={choice}/> {need(choice)} }
+          view label(choice) { <PurposeIcon purpose={choice}/> {need(choice)} }
         </tabs.Tabs>
         <tabs.Panel id="purpose"><Folk reign={reign} purpose={purpose}/></tabs.Panel>
       </div>
@@ -62,7 +62,7 @@ pub view Arrival(reign: Reign) {
   </main>
 }
 
-view Folk(reign: Reign, purpose: Errand) {
+view Folk(reign: Reign, purpose: Purpose) {
   <section class="folk" class.arresting={purpose == :arrest} aria-label="Whom will you approach?">
     <p class="goal">
       {goal(purpose)}
@@ -90,12 +90,12 @@ view Rivalry(reign: Reign) {
   </div>
 }
 
-pub view Scene(reign: Reign, errand: Errand?) {
+pub view Scene(reign: Reign, purpose: Purpose?) {
   <header class="scene">
-    <ErrandIcon errand={errand}/>
+    <PurposeIcon purpose={purpose}/>
     <Title>"{reign.town.title}, {reign.year()}"</Title>
     <p class="setting">
-      if errand is some(kind) {
+      if purpose is some(kind) {
         {tale_for(reign, reign.town, kind).setting}
       } else {
         "Nobody here needs a queen until {next_event(reign.year())}. You admire the drains."
@@ -104,11 +104,11 @@ pub view Scene(reign: Reign, errand: Errand?) {
   </header>
 }
 
-pub fn headwear_for(errand: Errand?) -> Headwear {
-  if errand == :overhear { :hood } else { :crown }
+pub fn headwear_for(purpose: Purpose?) -> Headwear {
+  if purpose == :overhear { :hood } else { :crown }
 }
 
-table goal(errand: Errand) -> Str {
+table goal(purpose: Purpose) -> Str {
   :overhear => "Nobody tells a queen the truth. Pick someone whose pennies don’t look like you."
   :command  => "Only a queen will be obeyed. Pick someone with a penny that looks like you."
   :dispute  => "You both claim the crown. Each is matched to her best penny in the purse, and the closer match wins."
@@ -117,7 +117,7 @@ table goal(errand: Errand) -> Str {
 
 view Candidate(meeting: Encounter) {
   live trade = person(meeting.purse.town, meeting.habit).trade
-  live is_arrest = meeting.errand == :arrest
+  live is_arrest = meeting.purpose == :arrest
 
   <MoveButton
     class="plain candidate"
@@ -136,7 +136,7 @@ view Candidate(meeting: Encounter) {
       if meeting.purse.coins.first() is some(coin) {
         <span
           class="glimpse"
-          class.passes={meeting.errand != :dispute and passes_for(coin, meeting.queen)}
+          class.passes={meeting.purpose != :dispute and passes_for(coin, meeting.queen)}
         >
           <Penny coin={coin}/>
           for _ in 1..meeting.purse.coins.size {
@@ -145,7 +145,7 @@ view Candidate(meeting: Encounter) {
         </span>
         <span class="seen">
           "You glimpse one that’s " <b>"{likeness(coin.portrait, meeting.queen)}%"</b> " like you"
-          if meeting.errand == :dispute {
+          if meeting.purpose == :dispute {
             <span class="hers">", and {likeness(coin.portrait, meeting.impostor)}% like her"</span>
           }
         </span>

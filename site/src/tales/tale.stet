@@ -1,5 +1,5 @@
 // The words of an encounter. They follow what the rules decide, and have no effect on it.
-import ../rules/encounter { Errand, Outcome }
+import ../rules/encounter { Outcome, Purpose }
 import ../rules/face
 import ../rules/realm { Town }
 import ../rules/reign { Reign }
@@ -20,12 +20,12 @@ pub fn Tale.reply(self, outcome: Outcome) -> Text {
 }
 
 // A town's tales take turns, so that the queen doesn't hear the same one twice running.
-pub fn tale_for(reign: Reign, town: Town, errand: Errand) -> Tale {
+pub fn tale_for(reign: Reign, town: Town, purpose: Purpose) -> Tale {
   times_before = reign.encounters.count(past => {
-    past.purse.town == town and past.errand == errand and past.purse.year < reign.year()
+    past.purse.town == town and past.purpose == purpose and past.purse.year < reign.year()
   })
 
-  match errand {
+  match purpose {
     :overhear => rumors.in_town(town)[times_before % 2]
     :command => orders.in_town(town)[times_before % 2]
     :dispute => claims.in_town(town)
