@@ -133,12 +133,12 @@ pub fn Coinage.pass_year(edit self) {
 }
 
 // Puts pennies that the queen has brought with her, or that a forger has made, into a town's hands.
-pub fn Coinage.scatter(edit self, number: Size, town: Town, pennies: Pennies) {
+pub fn Coinage.add_pennies(edit self, number: Size, town: Town, pennies: Pennies) {
   proved require number < @issues.size and @issues[number].coin.can_reach(town, @year)
   proved require @total() + pennies <= most_pennies
   claim @total() == old @total() + pennies
   claim @year == old @year and @coins() == old @coins()
-  claim @follows_a_scattering(old self, number, town, pennies)
+  claim @follows_an_addition(old self, number, town, pennies)
   claim every place: Town {
     @pennies_in(place) == (old self).pennies_in(place) + (if place == town { pennies } else { 0 })
   }
@@ -221,7 +221,7 @@ pub spec fn Coinage.follows_a_year(self, before: Coinage) -> Bool {
 }
 
 // One town gains pennies of one issue, and every other count is as it was.
-pub spec fn Coinage.follows_a_scattering(
+pub spec fn Coinage.follows_an_addition(
   self,
   before: Coinage,
   number: Size,

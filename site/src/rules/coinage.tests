@@ -41,12 +41,12 @@ test "after thirty years the old queen lingers in the hills, and no penny has go
   expect Town.all.sum(town => coinage.pennies_in(town)) == 9 * 300 + 36 * 400
 }
 
-test "scattered pennies are added to one issue in one town" {
+test "added pennies go to one issue in one town" {
   var coinage = Coinage()
   coinage.strike(Face.even(3))
   coinage.pass_year()
   mothers = counts(coinage, issue: 0)
-  coinage.scatter(1, :barleywick, 50)
+  coinage.add_pennies(1, :barleywick, 50)
   expect counts(coinage, issue: 1) == [683, 132, 182, 132, 0, 0, 0, 0, 0]
   expect counts(coinage, issue: 0) == mothers
 }

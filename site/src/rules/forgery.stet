@@ -57,7 +57,7 @@ pub fn after_forging(money: Coinage, forgers: Set<Town>, impostor: Face) -> Coin
     }
 
     if forgers.has(town) {
-      next.scatter(most_like(money, town, impostor).number, town, forged_each_year)
+      next.add_pennies(most_like(money, town, impostor).number, town, forged_each_year)
     }
   }
 

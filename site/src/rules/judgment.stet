@@ -9,9 +9,9 @@ pub const recognition = 80
 pub fn passes_for(coin: Coin, face: Face) -> Bool { likeness(coin.portrait, face) >= recognition }
 
 // Which coin someone holds up beside a face, and how like the face it is.
-pub data Comparison { position: Size, likeness: Percent }
+pub data Match { position: Size, likeness: Percent }
 
-pub fn closest(coins: [Coin], face: Face) -> Comparison? {
+pub fn closest(coins: [Coin], face: Face) -> Match? {
   claim (result is none) == coins.is_empty()
   claim if result is some(best) {
     best.position < coins.size
@@ -19,9 +19,9 @@ pub fn closest(coins: [Coin], face: Face) -> Comparison? {
       and every coin in coins { likeness(coin.portrait, face) <= best.likeness }
   }
 
-  var best: Comparison? = none
+  var best: Match? = none
   for position, coin in coins {
-    next = Comparison { position, likeness: likeness(coin.portrait, face) }
+    next = Match { position, likeness: likeness(coin.portrait, face) }
     if best is some(held) and held.likeness >= next.likeness { continue }
     best = next
   }

@@ -25,4 +25,4 @@ test "a tie, or an empty purse, backs nobody" {
   expect not recognizes([], Face.even(16))
 }
 
-expect closest(pennies([0, 9, 9, 20]), Face.even(10)) == Comparison { position: 1, likeness: 95 }
+expect closest(pennies([0, 9, 9, 20]), Face.even(10)) == Match { position: 1, likeness: 95 }

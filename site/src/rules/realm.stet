@@ -20,10 +20,10 @@ pub const capital = Town.crownbridge
 pub const town_count = 9
 
 // `traffic` is the percentage of a town's pennies that leave by such a road each year.
-pub table Grade | label: Str   | traffic: Int {
-  highway       | "highway"    | 24
-  lane          | "lane"       | 16
-  track         | "hill track" | 8
+pub table Grade | traffic: Int {
+  highway | 24
+  lane | 16
+  track | 8
 }
 
 pub data Road { from: Town, to: Town, grade: Grade }

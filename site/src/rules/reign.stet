@@ -127,7 +127,7 @@ pub type Reign {
       and (@chest is none or @taxes is not none)
       and @money.year == it.before.year
       and @money.coins() == it.before.coins()
-      and @money.follows_a_scattering(it.before, it.number, @town, chest_size)
+      and @money.follows_an_addition(it.before, it.number, @town, chest_size)
   }
 
 // The year in which she sits for an issue.
@@ -277,7 +277,7 @@ pub fn Reign.play(edit self, move: Move) {
       :strike(_) => @money.follows_a_strike(before.money)
       :ride_on => @money.follows_a_year(before.money_before_trade())
       :scatter => before.chest is some(number)
-        and @money.follows_a_scattering(before.money, number, @town, chest_size)
+        and @money.follows_an_addition(before.money, number, @town, chest_size)
       else => identical(@money, before.money)
     }
   }
@@ -456,7 +456,7 @@ fn Reign.scatter(edit self) {
 
   number = @chest else panic("the chest is empty")
   @scattering = Scattering { number, before: @money }
-  @money.scatter(number, @town, chest_size)
+  @money.add_pennies(number, @town, chest_size)
   @chest = none
 }
 

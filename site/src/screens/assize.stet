@@ -82,13 +82,13 @@ view Bench(witnesses: List<Encounter>) {
       outcome = witnesses.get(place)?.outcome()
       <li class="seat-{outcome?.name else "empty"}">
         <small>{town.title}</small>
-        <strong>{vote(outcome)}</strong>
+        <strong>{seat_label(outcome)}</strong>
       </li>
     }
   </ol>
 }
 
-fn vote(outcome: Outcome?) -> Str {
+fn seat_label(outcome: Outcome?) -> Str {
   match outcome {
     some(:won) => "You"
     some(:lost) => "Nan"

@@ -18,7 +18,7 @@ import ./parts { MoveButton, PurposeIcon, Title, need, next_event, purposes }
 
 pub view Arrival(reign: Reign) {
   var chosen: Purpose? = none
-  live errand = reign.errands.get(reign.town)
+  live is_claimed = reign.errands.get(reign.town) == :dispute
   live choices = purposes(reign, reign.town)
   live purpose = @choices.first_where(it => it == @chosen) else @choices.first()
 
@@ -27,39 +27,52 @@ pub view Arrival(reign: Reign) {
     <aside class="panel stake">
       <div class="faces">
         <Cameo face={reign.queen()} label="Your face today" headwear={headwear_for(@purpose)}/>
-        if @errand == :dispute { <Impostor face={reign.impostor()}/> }
+        if @is_claimed { <Impostor face={reign.impostor()}/> }
       </div>
       <div class="local-money">
         <Till money={reign.money} town={reign.town}/>
         <p><b>"{share_like_queen(reign, reign.town)} in 100"</b> " pennies here look like you."</p>
       </div>
-      if @errand == :dispute { <Rivalry reign={reign}/> }
+      if @is_claimed { <Rivalry reign={reign}/> }
       <Forgery reign={reign}/>
       <Chest reign={reign}/>
     </aside>
-    match @purpose {
-      some(purpose) if @errand is none => <div class="business">
+    if @purpose is some(purpose) {
+      <Alternatives choices={@choices} purpose={purpose} on.choose={@chosen = value}>
         <Folk reign={reign} purpose={purpose}/>
-        <MoveButton class="pass" move={:ride_on}>"Let the year pass"</MoveButton>
-      </div>
-      some(purpose) if @choices.size > 1 => <div class="business">
-        <tabs.Tabs
-          id="purpose"
-          aria-label="This year’s meeting"
-          items={@choices}
-          selected={purpose}
-          on.select={@chosen = value}
-        >
-          view label(choice) { <PurposeIcon purpose={choice}/> {need(choice)} }
-        </tabs.Tabs>
-        <tabs.Panel id="purpose"><Folk reign={reign} purpose={purpose}/></tabs.Panel>
-      </div>
-      some(purpose) => <Folk reign={reign} purpose={purpose}/>
-      none => <section class="quiet">
+      </Alternatives>
+    } else {
+      <section class="quiet">
         <MoveButton class="primary" move={:ride_on}>"Let the year pass"</MoveButton>
       </section>
     }
   </main>
+}
+
+// Puts whatever else she could do with the year around the people that she may approach. An errand
+// has to be tried, unless there's an arrest to make instead, but an arrest can always wait.
+view Alternatives(choices: List<Purpose>, purpose: Purpose, children: view(), on.choose: Purpose) {
+  if choices.size > 1 {
+    <div class="business">
+      <tabs.Tabs
+        id="purpose"
+        aria-label="This year’s meeting"
+        items={choices}
+        selected={purpose}
+        on.select={on.choose(value)}
+      >
+        view label(choice) { <PurposeIcon purpose={choice}/> {need(choice)} }
+      </tabs.Tabs>
+      <tabs.Panel id="purpose">children()</tabs.Panel>
+    </div>
+  } else if purpose == :arrest {
+    <div class="business">
+      children()
+      <MoveButton class="pass" move={:ride_on}>"Let the year pass"</MoveButton>
+    </div>
+  } else {
+    children()
+  }
 }
 
 view Folk(reign: Reign, purpose: Purpose) {
