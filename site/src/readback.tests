@@ -37,7 +37,7 @@ test "every screen shows the reign as the rules have it, and every control makes
     }
 
     reign.play(move)
-    if reign.taxes is not none { was_paid = true }
+    if reign.news() is some(:taxes(_)) { was_paid = true }
   }
 
   // The first reign has to show taxes, and the second both ways that an arrest can go.
@@ -150,18 +150,22 @@ fn visit(tab: BrowserTab, reign: Reign, edit rng: random.Rng) -> Move {
 fn leave(tab: BrowserTab, reign: Reign) -> Move {
   expect_encounter(tab, reign.encounters[reign.encounters.size - 1])
   expect_forgery(tab, reign)
-  expect tab.texts(css(".gossip b")).first() == reign.gossip?.title
-  expect tab.count(css(".restrike")) == Int(reign.restrike() is not none)
-  if reign.restrike() is some(restrike) {
-    expect_penny(tab, ".restrike .penny:first-child", restrike.from)
-    expect_penny(tab, ".restrike .penny:last-child", restrike.to)
-  }
-
-  expect tab.count(css(".taxes")) == Int(reign.taxes is not none)
-  if reign.taxes is some(coin) {
-    expect_penny(tab, ".taxes", coin)
-    expect text_of(tab, ".payment p")
-      .contains("600 pennies of {coin.year}, {likeness(coin.portrait, reign.queen())}% like you.")
+  news = reign.news()
+  expect tab.count(css(".gossip")) == Int(news is some(:gossip(_)))
+  expect tab.count(css(".restrike")) == Int(news is some(:restrike(_)))
+  expect tab.count(css(".taxes")) == Int(news is some(:taxes(_)))
+  match news {
+    some(:gossip(town)) => expect text_of(tab, ".gossip b") == town.title
+    some(:restrike(restrike)) => {
+      expect_penny(tab, ".restrike .penny:first-child", restrike.from)
+      expect_penny(tab, ".restrike .penny:last-child", restrike.to)
+    }
+    some(:taxes(coin)) => {
+      expect_penny(tab, ".taxes", coin)
+      expect text_of(tab, ".payment p")
+        .contains("600 pennies of {coin.year}, {likeness(coin.portrait, reign.queen())}% like you.")
+    }
+    none => {}
   }
 
   tab.click("Let the year pass")

@@ -55,9 +55,9 @@ fn copied(reign: Reign, town: Town) -> Int { most_like(reign.money, town, reign.
 test "the widow names the forger in her own town, who works on if he's left alone" {
   expect Reign.replay(7, moves_to_tinhollow()).known_forgers.is_empty()
   var reign = after_the_widow()
-  expect reign.gossip == :tinhollow and reign.renown().total() == 30
+  expect reign.news() == :gossip(:tinhollow) and reign.renown().total() == 30
   stay(edit reign, :tinhollow, 1509)
-  expect reign.known_forgers == Set.of([Town.tinhollow]) and reign.gossip is none
+  expect reign.known_forgers == Set.of([Town.tinhollow]) and reign.news() is none
   expect copied(reign, :tinhollow) == 1501
   stay(edit reign, :tinhollow, 1510)
   expect counts(reign.money, town: :tinhollow) == [255, 551, 77]
@@ -94,7 +94,7 @@ test "an arrest turns the town's copied pennies into those most like her" {
   make(edit reign, [:arrest(:earner)])
   expect reign.encounters.last()?.purse.coins.map(coin => coin.year) == [1501, 1501, 1506]
   expect reign.renown().total() == 50 and counts(reign.money, town: :tinhollow)[1] == 462
-  expect reign.restrike() is some(it) and (it.from.year, it.to.year) == (1501, 1506)
+  expect reign.news() is some(:restrike(it)) and (it.from.year, it.to.year) == (1501, 1506)
   stay(edit reign, :tinhollow, 1510)
   expect counts(reign.money, town: :tinhollow) == [255, 35, 465] and reign.known_forgers.is_empty()
 }
@@ -115,12 +115,12 @@ test "an arrest that's ignored costs her the town's friendship, and leaves the e
   var reign = Reign.replay(7, moves_to_fleecing())
   stay(edit reign, :saltmouth, 1512)
   make(edit reign, [:arrest(:earner)])
-  expect reign.restrike() is none and reign.renown().total() == 113
+  expect reign.news() is none and reign.renown().total() == 113
   stay(edit reign, :saltmouth, 1513)
   make(edit reign, [:approach(:earner)])
   expect reign.renown().total() == 123
     and reign.friends.has(:saltmouth)
-    and reign.gossip == :tinhollow
+    and reign.news() == :gossip(:tinhollow)
   stay(edit reign, :saltmouth, 1514)
   make(edit reign, [:arrest(:earner)])
   expect reign.renown().total() == 123 and not reign.friends.has(:saltmouth)

@@ -176,8 +176,10 @@ fn Model.expect_to_match(self, reign: Reign) {
   expect Town.all.map(town => reign.errands.get(town)) == @errands
   expect Town.all.map(town => reign.friends.has(town)) == @is_friend
   expect Town.all.map(town => reign.known_forgers.has(town)) == @knows_forger
-  expect reign.gossip.map(town => Int(town)) == @gossip
-  expect reign.taxes.map(coin => Int(coin.number)) == @taxes
+  news = reign.news()
+  expect (if news is some(:gossip(town)) { some(Int(town)) } else { none }) == @gossip
+  expect (if news is some(:taxes(coin)) { some(Int(coin.number)) } else { none }) == @taxes
+  expect (news is some(:restrike(_))) == @has_just_caught_one
   expect reign.renown().total() == @renown
 }
 

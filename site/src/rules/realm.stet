@@ -21,9 +21,9 @@ pub const town_count = 9
 
 // `traffic` is the percentage of a town's pennies that leave by such a road each year.
 pub table Grade | traffic: Int {
-  highway | 24
-  lane | 16
-  track | 8
+  highway       | 24
+  lane          | 16
+  track         | 8
 }
 
 pub data Road { from: Town, to: Town, grade: Grade }

@@ -34,6 +34,10 @@ data Scattering { number: Size, before: Coinage }
 // What an arrest does to a town's money at the year's end.
 pub data Restrike { from: Coin, to: Coin }
 
+// What a meeting can bring her besides renown and friendship: the penny that she's paid in, the
+// town of a forger, or the restriking that follows his arrest.
+pub type News = taxes(Coin) | gossip(Town) | restrike(Restrike)
+
 pub type Reign {
   pub readonly fortune: Fortune,
   pub readonly money: Coinage = Coinage(),
@@ -41,8 +45,6 @@ pub type Reign {
   pub readonly town: Town = capital,
   // The number of the issue that fills the queen's chest, unless it's empty.
   pub readonly chest: Size? = none,
-  // The penny that she was paid in at this year's meeting.
-  pub readonly taxes: Coin? = none,
   // This lasts until the end of the year, since people keep what was already in their purses.
   scattering: Scattering? = none,
   // What each town still needs of her before the next issue.
@@ -53,9 +55,9 @@ pub type Reign {
   // The towns that have a forger. It's private, so that no screen can give one away.
   forgers: Set<Town> = Set(),
   pub readonly known_forgers: Set<Town> = Set(),
-  // The town whose forger she heard of in this year's meeting.
-  pub readonly gossip: Town? = none,
   pub readonly encounters: List<Encounter> = [],
+  // What the last of those brought. Each meeting replaces it, so read it by `news`.
+  last_news: News? = none,
   pub readonly witnesses: List<Encounter> = [],
 }
   // Nobody is heard before the assize, and the verdict waits for every town.
@@ -106,7 +108,12 @@ pub type Reign {
   claim every town: Town {
     if @known_forgers.has(town) { @forgers.has(town) }
   }
-  claim if @gossip is some(town) { @stage == :met and @known_forgers.has(town) }
+  claim if @stage == :met and @last_news is some(:gossip(town)) { @known_forgers.has(town) }
+  // A restriking turns the town's issue that's most like the impostor into the one most like her.
+  claim if @stage == :met and @last_news is some(:restrike(it)) {
+    it.from == most_like(@money, @town, @fortune.impostor_in(@money.year))
+      and it.to == most_like(@money, @town, @fortune.queen_in(@money.year))
+  }
   // The chest goes by road like any other penny. Until she has made the year's journey, it's a road
   // short of where it could be.
   claim if @chest is some(number) {
@@ -114,9 +121,8 @@ pub type Reign {
       and @money.issues[number].coin.can_reach(@town, @money.year - journeys_left(@stage))
   }
   // Taxes follow an order that was obeyed, and stay in the chest for the rest of that year.
-  claim if @taxes is some(coin) {
-    @stage == :met
-      and @chest == coin.number
+  claim if @stage == :met and @last_news is some(:taxes(coin)) {
+    @chest == coin.number
       and @money.issues[coin.number].coin == coin
       and @encounters.last() is some(met)
       and met.purpose == :command
@@ -124,7 +130,7 @@ pub type Reign {
   }
   claim if @scattering is some(it) {
     @stage is :in_town | :met
-      and (@chest is none or @taxes is not none)
+      and (@chest is none or (@stage == :met and @last_news is some(:taxes(_))))
       and @money.year == it.before.year
       and @money.coins() == it.before.coins()
       and @money.follows_an_addition(it.before, it.number, @town, chest_size)
@@ -299,7 +305,11 @@ pub fn Reign.play(edit self, move: Move) {
     and before.is_known_to(habit)
     and before.chest is none
   claim if is_played {
-    @taxes == (if is_paid { some(before.money.newest_in_reach(@town)) } else { none })
+    if is_paid {
+      @news() == :taxes(before.money.newest_in_reach(@town))
+    } else {
+      @news() is not some(:taxes(_))
+    }
   }
 
   // No meeting costs her the pennies that she carried, or changes one in any town or purse.
@@ -319,7 +329,8 @@ pub fn Reign.play(edit self, move: Move) {
     match move {
       :ride_on if @town == capital => @chest == before.money.issues.size - 1
       :scatter => @chest is none
-      else => @chest == (if @taxes is some(coin) { some(coin.number) } else { before.chest })
+      else =>
+        @chest == (if @news() is some(:taxes(coin)) { some(coin.number) } else { before.chest })
     }
   }
 
@@ -365,7 +376,7 @@ pub fn Reign.play(edit self, move: Move) {
   // be. None comes at any other time. An arrest removes one, and brings a restriking, exactly when
   // she's recognized.
   spec catches_one = is_played and move is :arrest(habit) and before.is_known_to(habit)
-  claim if is_played { (@restrike() is not none) == catches_one }
+  claim if is_played { (@news() is some(:restrike(_))) == catches_one }
   claim every town: Town {
     settles = is_played
       and move is :strike(_)
@@ -391,17 +402,17 @@ pub fn Reign.play(edit self, move: Move) {
     and before.errands.get(before.town) == :overhear
     and not before.is_known_to(habit)
   claim if is_played {
-    @gossip
-      == (if hears_a_truth {
-        nearest_unknown(before.forgers, before.known_forgers, @town)
-      } else {
-        none
-      })
+    if hears_a_truth
+        and nearest_unknown(before.forgers, before.known_forgers, @town) is some(town) {
+      @news() == :gossip(town)
+    } else {
+      @news() is not some(:gossip(_))
+    }
   }
 
   claim every town: Town {
     @known_forgers.has(town)
-      == (@forgers.has(town) and (before.known_forgers.has(town) or @gossip == town))
+      == (@forgers.has(town) and (before.known_forgers.has(town) or @news() == :gossip(town)))
   }
 
   // Testimony stands once it's given.
@@ -466,25 +477,35 @@ fn Reign.approach(edit self, habit: Habit) {
   errand = @errands.swap_remove(@town) else panic("the town has no errand")
   @meet(errand, habit)
   prove @just_won(:command) == (errand == :command and (old self).is_known_to(habit))
-  if @just_won(:overhear) {
-    @gossip = nearest_unknown(@forgers, @known_forgers, @town)
-    if @gossip is some(town) { @known_forgers.add(town) }
-  }
+  if @just_won(:overhear) { @hear_gossip() }
+  if @just_won(:command) and @chest is none { @collect_taxes() }
+}
 
-  if @just_won(:command) and @chest is none {
-    coin = @money.newest_in_reach(@town)
-    (@chest, @taxes) = (coin.number, coin)
-  }
+fn Reign.hear_gossip(edit self) {
+  proved require @just_won(:overhear) and @last_news is none
+
+  town = nearest_unknown(@forgers, @known_forgers, @town) else return
+  @known_forgers.add(town)
+  @last_news = :gossip(town)
+}
+
+fn Reign.collect_taxes(edit self) {
+  proved require @just_won(:command)
+
+  coin = @money.newest_in_reach(@town)
+  @chest = coin.number
+  @last_news = :taxes(coin)
 }
 
 fn Reign.arrest(edit self, habit: Habit) {
   proved require @allows(:arrest(habit))
 
   @meet(:arrest, habit)
-  if @just_won(:arrest) {
-    @forgers.swap_remove(@town)
-    @known_forgers.swap_remove(@town)
-  }
+  if not @just_won(:arrest) { return }
+  restrike = Restrike { from: @copied_penny(), to: most_like(@money, @town, @queen()) }
+  @forgers.swap_remove(@town)
+  @known_forgers.swap_remove(@town)
+  @last_news = :restrike(restrike)
 }
 
 fn Reign.meet(edit self, purpose: Purpose, habit: Habit) {
@@ -505,7 +526,15 @@ fn Reign.meet(edit self, purpose: Purpose, habit: Habit) {
   }
 
   @encounters.push(encounter)
+  @last_news = none
   @stage = :met
+}
+
+// What this year's meeting has brought.
+pub fn Reign.news(self) -> News? {
+  claim result is none or @stage == :met
+
+  if @stage == :met { @last_news } else { none }
 }
 
 // Whether this year's meeting was about this, and went her way.
@@ -519,26 +548,15 @@ fn Reign.just_won(self, purpose: Purpose) -> Bool {
 // What a forger in her town would copy, if the year ended now.
 pub fn Reign.copied_penny(self) -> Coin { most_like(@money, @town, @impostor()) }
 
-// What will be struck as what, if she has caught a forger this year.
-pub fn Reign.restrike(self) -> Restrike? {
-  claim (result is not none) == @just_won(:arrest)
-  claim if result is some(it) {
-    it.from == most_like(@money, @town, @impostor()) and it.to == most_like(@money, @town, @queen())
-  }
-
-  if not @just_won(:arrest) { return none }
-  Restrike { from: @copied_penny(), to: most_like(@money, @town, @queen()) }
-}
-
 // The money at the year's end, after the forging and any restriking.
 fn Reign.money_before_trade(self) -> Coinage {
   claim never panics
   claim result.year == @money.year and result.coins() == @money.coins()
   claim result.total() <= @money.total() + town_count * forged_each_year
   spec forged = after_forging(@money, @forgers, @impostor())
-  claim match @restrike() {
-    none => result == forged
-    some(it) => result.follows_a_restrike(forged, @town, it.from.number, it.to.number)
+  claim match @news() {
+    some(:restrike(it)) => result.follows_a_restrike(forged, @town, it.from.number, it.to.number)
+    else => result == forged
   }
 
   // Neither brings a town an issue that it didn't have, and only a forger changes how many pennies
@@ -554,7 +572,7 @@ fn Reign.money_before_trade(self) -> Coinage {
   }
 
   var money = after_forging(@money, @forgers, @impostor())
-  if @restrike() is some(it) { money.restrike(@town, it.from.number, it.to.number) }
+  if @news() is some(:restrike(it)) { money.restrike(@town, it.from.number, it.to.number) }
   money
 }
 
@@ -566,8 +584,6 @@ fn Reign.end_year(edit self) {
   @money = @money_before_trade()
   if @town == capital { @chest = @money.issues.size - 1 }
   @scattering = none
-  @gossip = none
-  @taxes = none
   @money.pass_year()
   @stage = :on_the_road
   if (@money.year - coronation) % years_per_issue != 0 { return }

@@ -5,6 +5,11 @@ import ./purse { Habit }
 import ./realm { Town }
 import ./reign { Move, Reign }
 
+// The year of the penny that she has just been paid in.
+fn taxes(reign: Reign) -> Int? {
+  if reign.news() is some(:taxes(coin)) { coin.year } else { none }
+}
+
 // An honest queen of seed 7, who has just come to this town in 1501.
 fn first_visit(town: Town) -> Reign {
   var reign = Reign(7)
@@ -32,15 +37,15 @@ fn back_in_fleecing() -> Reign {
 test "a truth that she overhears pays nothing" {
   var reign = first_visit(:saltmouth)
   make(edit reign, [:approach(:earner)])
-  expect reign.renown().total() == 10 and reign.taxes is none and reign.chest is none
+  expect reign.renown().total() == 10 and taxes(reign) is none and reign.chest is none
 }
 
 test "a town that obeys her fills her empty chest, and keeps its own pennies" {
   var reign = paid_in_fleecing()
-  expect reign.renown().total() == 20 and reign.taxes?.year == 1501 and reign.chest == 1
+  expect reign.renown().total() == 20 and taxes(reign) == 1501 and reign.chest == 1
   expect not reign.allows(:scatter)
   stay(edit reign, :fleecing, 1503)
-  expect reign.taxes is none and reign.chest == 1 and reign.allows(:scatter)
+  expect taxes(reign) is none and reign.chest == 1 and reign.allows(:scatter)
   expect counts(reign.money, town: :fleecing) == [240, 233]
 }
 
@@ -51,7 +56,7 @@ test "one town's taxes can buy the next town's obedience, and its taxes too" {
   make(edit reign, [:scatter])
   expect share_like_queen(reign, :tinhollow) == 67
   make(edit reign, [:approach(:earner)])
-  expect reign.renown().total() == 30 and reign.taxes?.year == 1501 and reign.chest == 1
+  expect reign.renown().total() == 30 and taxes(reign) == 1501 and reign.chest == 1
   expect not reign.allows(:scatter)
   make(edit reign, [:ride_on])
   expect share_like_queen(reign, :high_cold) == 14
@@ -61,7 +66,7 @@ test "a town that ignores her pays nothing" {
   var reign = first_visit(:fleecing)
   make(edit reign, [:approach(:earner)])
   expect reign.encounters.map(it => (it.purpose, it.outcome())) == [(:command, :lost)]
-  expect reign.taxes is none
+  expect taxes(reign) is none
   make(edit reign, [:ride_on])
   expect reign.chest is none
 }
@@ -70,7 +75,7 @@ test "a chest that isn't empty keeps its older pennies" {
   var reign = back_in_fleecing()
   make(edit reign, [:approach(:earner)])
   expect reign.encounters.last() is some(it) and (it.purpose, it.outcome()) == (:command, :won)
-  expect reign.renown().total() == 30 and reign.taxes is none and reign.chest == 1
+  expect reign.renown().total() == 30 and taxes(reign) is none and reign.chest == 1
 }
 
 test "a chest that she has just scattered is filled with the newest penny, and no purse changes" {
@@ -78,7 +83,7 @@ test "a chest that she has just scattered is filled with the newest penny, and n
   make(edit reign, [:scatter])
   before = copy reign
   make(edit reign, [:approach(:earner)])
-  expect reign.taxes?.year == 1506 and reign.chest == 2 and reign.money == before.money
+  expect taxes(reign) == 1506 and reign.chest == 2 and reign.money == before.money
   for town in Town.all {
     for habit in Habit.all {
       expect reign.meeting(town, :command, habit) == before.meeting(town, :command, habit)
@@ -98,7 +103,7 @@ test "neither a truth, an arrest nor a witness who backs her fills the chest" {
     stay(edit reign, :tinhollow, year)
     make(edit reign, [move])
     expect reign.encounters.last()?.outcome() == :won
-    expect reign.taxes is none and reign.chest is none
+    expect taxes(reign) is none and reign.chest is none
   }
 
   expect reign.renown().total() == 70
@@ -117,7 +122,7 @@ test "a town pays in the issue before until the newest could have reached it" {
   var reign = paid_in_fleecing()
   stay(edit reign, :fleecing, 1506)
   make(edit reign, [:scatter, :approach(:earner)])
-  expect reign.money.newest().year == 1506 and reign.taxes?.year == 1501 and reign.chest == 1
+  expect reign.money.newest().year == 1506 and taxes(reign) == 1501 and reign.chest == 1
 }
 
 test "the newest penny comes within reach at one road a year, even of a town that holds none" {

@@ -30,9 +30,12 @@ pub view Meeting(reign: Reign, encounter: Encounter) {
         if encounter.renown() != 0 { "{signed(encounter.renown())} renown. " }
         "{reign.town.title} {@standing}."
       </p>
-      if reign.taxes is some(coin) { <Taxes reign={reign} coin={coin}/> }
-      if reign.gossip is some(town) { <Gossip about={town}/> }
-      if reign.restrike() is some(restrike) { <Restriking reign={reign} restrike={restrike}/> }
+      match reign.news() {
+        some(:taxes(coin)) => <Taxes reign={reign} coin={coin}/>
+        some(:gossip(town)) => <Gossip about={town}/>
+        some(:restrike(restrike)) => <Restriking reign={reign} restrike={restrike}/>
+        none => {}
+      }
       <Forgery reign={reign}/>
     </section>
     <MoveButton class="primary" move={:ride_on}>"Let the year pass"</MoveButton>

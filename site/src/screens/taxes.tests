@@ -119,7 +119,7 @@ test "at every payment, the last penny named before “them” is the one that's
     var reign = Reign(seed)
     for place, move in moves {
       reign.play(move)
-      coin = reign.taxes else continue
+      some(:taxes(coin)) = reign.news() else continue
       if coin != reign.money.newest() { in_older_pennies += 1 }
       tab = open_reign(seed, moves[..place + 1])
       (before, promise) = text_of(tab, ".payment p").cut_text("scatter them")
