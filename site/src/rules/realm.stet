@@ -19,6 +19,12 @@ pub Town is Json
 pub const capital = Town.crownbridge
 pub const town_count = 9
 
+// The prover doesn't think of looking for a town at its own place in `Town.all`. So a proof about a
+// set or a map that's built from that list uses this to show that no town was left out.
+pub proof fn towns_are_listed_in_order() {
+  claim every town: Town { Town.all[Int(town)] == town }
+}
+
 // `traffic` is the percentage of a town's pennies that leave by such a road each year.
 pub table Grade | traffic: Int {
   highway       | 24

@@ -1,5 +1,8 @@
 // A whole reign, and the moves that play it. Each year the queen goes to a town, meets someone
 // there and rides on. Every fifth year begins at the mint.
+//
+// This file has the state, what's always true of it, and the order of a year. Each of its parts has
+// the code for one subject, followed by that subject's rules.
 import json { Json }
 import ./assize { Tally, choose_witness, crown_renown, suits_the_caller, tally, vote }
 import ./calendar { Year, assize_year, coronation, issue_count, years_per_issue }
@@ -10,9 +13,9 @@ import ./face { Face, likeness }
 import ./forgery { after_forging, forged_each_year, most_like, nearest_unknown }
 import ./fortune { Fortune, impostors_debut }
 import ./purse { Habit, Purse }
-import ./realm { Town, are_neighbors, capital, town_count }
+import ./realm { Town, are_neighbors, capital, town_count, towns_are_listed_in_order }
 
-pub const chest_size = 600
+part reign/chest, reign/forgers, reign/meetings, reign/renown, reign/witnesses
 
 pub type Stage = minting | on_the_road | in_town | met | at_assize | ended
 
@@ -27,16 +30,6 @@ pub type Move =
   | hear_verdict
 
 pub Move is Json
-
-// The issue that the queen has scattered, and the money as it was just before.
-data Scattering { number: Size, before: Coinage }
-
-// What an arrest does to a town's money at the year's end.
-pub data Restrike { from: Coin, to: Coin }
-
-// What a meeting can bring her besides renown and friendship: the penny that she's paid in, the
-// town of a forger, or the restriking that follows his arrest.
-pub type News = taxes(Coin) | gossip(Town) | restrike(Restrike)
 
 pub type Reign {
   pub readonly fortune: Fortune,
@@ -178,38 +171,12 @@ pub fn Reign.is_impostor_abroad(self) -> Bool {
   @year() >= coronation + (impostors_debut - 1) * years_per_issue
 }
 
-// What this person has in their purse now.
-fn Reign.purse(self, town: Town, habit: Habit) -> Purse {
-  claim never panics
-  claim result.town == town and result.year == @money.year
-  claim match @scattering {
-    none => result == @fortune.purse(@money, town, habit)
-    some(it) => result.gains_only(it.number, @fortune.purse(it.before, town, habit))
-  }
+// The queen's own pennies, without her mother's.
+pub fn Reign.own_coins(self) -> List<Coin> {
+  claim result.size == @money.issues.size - 1
+  claim every coin in result { coronation <= coin.year <= assize_year }
 
-  claim every coin in result.coins {
-    @money.issues.any(issue => issue.coin == coin and issue.spread.at(town) > 0)
-  }
-
-  drawn = @fortune.purse(@money, town, habit)
-  scattering = @scattering else return drawn
-  @fortune.purse(scattering.before, town, habit).after_scattering(scattering.number, drawn)
-}
-
-// What would come of approaching this person now.
-pub fn Reign.meeting(self, town: Town, purpose: Purpose, habit: Habit) -> Encounter {
-  claim never panics
-  claim result.purse.town == town and result.purse.year == @money.year
-  claim result.queen == @queen() and result.impostor == @impostor() and result.purpose == purpose
-  claim result.habit == habit and result.purse == @purse(town, habit)
-
-  purse = @purse(town, habit)
-  Encounter { purpose, habit, purse, queen: @queen(), impostor: @impostor() }
-}
-
-// Whether this person, in the town where she is, has a penny that passes for her today.
-spec fn Reign.is_known_to(self, habit: Habit) -> Bool {
-  any coin in @purse(@town, habit).coins { likeness(coin.portrait, @queen()) >= 80 }
+  @money.issues[1..].map(issue => issue.coin)
 }
 
 pub fn Reign.allows(self, move: Move) -> Bool {
@@ -242,183 +209,11 @@ pub proof fn there_is_always_a_move(reign: Reign, portrait: Face, town: Town, ha
 }
 
 pub fn Reign.play(edit self, move: Move) {
-  spec before = old self
-  spec is_played = before.allows(move)
-  claim if not is_played { identical(self, before) }
-
-  // No move deals her a new fortune, so none changes how anyone ages.
-  claim identical(@fortune, before.fortune)
-
-  // A year has one journey and at most one meeting, in that order, and ends when she rides on.
-  claim @money.year == before.money.year + (if is_played and move == :ride_on { 1 } else { 0 })
-  claim if is_played {
-    match move {
-      :strike(_) => before.stage == :minting and @stage == :on_the_road
-      :travel(_) => before.stage == :on_the_road and @stage == :in_town
-      :scatter => before.stage == :in_town and @stage == :in_town
-      :approach(_) | :arrest(_) => before.stage == :in_town and @stage == :met
-      :ride_on => before.stage is :in_town | :met and @stage is :on_the_road | :minting | :at_assize
-      :call_witness => before.stage == :at_assize and @stage == :at_assize
-      :hear_verdict => before.stage == :at_assize and @stage == :ended
-    }
-  }
-
-  // She goes where she was sent, and only along a road.
-  claim @town == (if is_played and move is :travel(town) { town } else { before.town })
-  claim @town == before.town or are_neighbors(before.town, @town)
-
-  // A new penny bears the very portrait that she approved, and no penny is ever redrawn.
-  claim if is_played and move is :strike(portrait) {
-    @money.coins()
-      == before.money.coins()
-        + [Coin { number: before.money.issues.size, year: before.money.year, portrait }]
+  claim if (old self).allows(move) {
+    @follows_from(old self, move)
   } else {
-    @money.coins() == before.money.coins()
+    identical(self, old self)
   }
-
-  // Only the mint, trade, the chest and the forgers move pennies. What she scatters is the issue
-  // that she carried, and it lands in the town where she is.
-  claim if is_played {
-    match move {
-      :strike(_) => @money.follows_a_strike(before.money)
-      :ride_on => @money.follows_a_year(before.money_before_trade())
-      :scatter => before.chest is some(number)
-        and @money.follows_an_addition(before.money, number, @town, chest_size)
-      else => identical(@money, before.money)
-    }
-  }
-
-  // Nobody is handed any penny but the chest's by a scattering, or loses one except for that.
-  claim if is_played and move == :scatter and before.chest is some(number) {
-    every habit: Habit {
-      if before.purse(@town, habit) returns held and @purse(@town, habit) returns holds {
-        holds.gains_only(number, held)
-      }
-    }
-  }
-
-  // A town pays exactly when it obeys her order and her chest is empty. It pays in the newest penny
-  // that could have reached it.
-  spec is_paid = is_played
-    and move is :approach(habit)
-    and before.errands.get(before.town) == :command
-    and before.is_known_to(habit)
-    and before.chest is none
-  claim if is_played {
-    if is_paid {
-      @news() == :taxes(before.money.newest_in_reach(@town))
-    } else {
-      @news() is not some(:taxes(_))
-    }
-  }
-
-  // No meeting costs her the pennies that she carried, or changes one in any town or purse.
-  claim if move is :approach(_) | :arrest(_) {
-    (before.chest is none or @chest == before.chest) and identical(@money, before.money)
-  }
-
-  claim if move is :approach(_) | :arrest(_) {
-    every town: Town {
-      every habit: Habit { @purse(town, habit) == before.purse(town, habit) }
-    }
-  }
-
-  // A year in the capital fills the chest with the newest penny, whatever it held. Taxes fill it
-  // too, scattering empties it, and nothing else touches it.
-  claim if is_played {
-    match move {
-      :ride_on if @town == capital => @chest == before.money.issues.size - 1
-      :scatter => @chest is none
-      else =>
-        @chest == (if @news() is some(:taxes(coin)) { some(coin.number) } else { before.chest })
-    }
-  }
-
-  // The one she approaches is the person on offer, about that town's errand or the arrest. Nothing
-  // else adds to her encounters, or changes an earlier one.
-  claim if is_played and move is :approach(habit) {
-    before.errands.get(@town) is some(errand)
-      and @encounters == before.encounters + [before.meeting(@town, errand, habit)]
-  } else if is_played and move is :arrest(habit) {
-    @encounters == before.encounters + [before.meeting(@town, :arrest, habit)]
-  } else {
-    @encounters == before.encounters
-  }
-
-  // Each issue gives every town one errand, which lasts until she tries it or the next is due.
-  claim every town: Town {
-    if is_played and move is :strike(_) {
-      @errands.get(town) == @fortune.errands(before.money.issues.size)[Int(town)]
-    } else if @stage is :minting | :at_assize
-        or (is_played and move is :approach(_) and town == @town) {
-      not @errands.has(town)
-    } else {
-      @errands.get(town) == before.errands.get(town)
-    }
-  }
-
-  // Success makes a friend and failure loses one. So does leaving the impostor unanswered until the
-  // next issue or the assize, and nothing else does.
-  claim every town: Town {
-    was_friend = before.friends.has(town)
-    if is_played and move is :approach(_) | :arrest(_) and town == @town {
-      outcome = @encounters[@encounters.size - 1].outcome()
-      @friends.has(town) == (outcome == :won or (outcome == :drawn and was_friend))
-    } else if is_played and move == :ride_on and @stage != :on_the_road {
-      deserts = was_friend and before.errands.get(town) == :dispute
-      @friends.has(town) == (was_friend and not deserts) and @deserters.has(town) == deserts
-    } else {
-      @friends.has(town) == was_friend and @deserters.has(town) == before.deserters.has(town)
-    }
-  }
-
-  // With each penny from 1506 to 1521, a forger settles wherever the impostor's next claims will
-  // be. None comes at any other time. An arrest removes one, and brings a restriking, exactly when
-  // she's recognized.
-  spec catches_one = is_played and move is :arrest(habit) and before.is_known_to(habit)
-  claim if is_played { (@news() is some(:restrike(_))) == catches_one }
-  claim every town: Town {
-    settles = is_played
-      and move is :strike(_)
-      and 1506 <= @money.year <= 1521
-      and @fortune.errands(before.money.issues.size + 1)[Int(town)] == :dispute
-    is_caught = catches_one and town == @town
-    @forgers.has(town) == ((before.forgers.has(town) or settles) and not is_caught)
-  }
-
-  // No forger is stopped unless she had heard of him, and someone in his town has just known her.
-  claim every town: Town {
-    if before.forgers.has(town) and not @forgers.has(town) {
-      before.known_forgers.has(town)
-        and before.town == town
-        and move is :arrest(habit)
-        and before.is_known_to(habit)
-    }
-  }
-
-  // Each truth that she overhears names the nearest forger that she didn't know of, if there is
-  // one. She learns of them in no other way, and knows of each until he's caught.
-  spec hears_a_truth = move is :approach(habit)
-    and before.errands.get(before.town) == :overhear
-    and not before.is_known_to(habit)
-  claim if is_played {
-    if hears_a_truth
-        and nearest_unknown(before.forgers, before.known_forgers, @town) is some(town) {
-      @news() == :gossip(town)
-    } else {
-      @news() is not some(:gossip(_))
-    }
-  }
-
-  claim every town: Town {
-    @known_forgers.has(town)
-      == (@forgers.has(town) and (before.known_forgers.has(town) or @news() == :gossip(town)))
-  }
-
-  // Testimony stands once it's given.
-  claim @witnesses.size
-    == before.witnesses.size + (if is_played and move == :call_witness { 1 } else { 0 })
-  claim @witnesses[..before.witnesses.size] == before.witnesses
 
   if not @allows(move) { return }
   match move {
@@ -434,7 +229,8 @@ pub fn Reign.play(edit self, move: Move) {
 }
 
 fn Reign.strike(edit self, portrait: Face) {
-  proved require @stage == :minting
+  proved require @allows(:strike(portrait))
+  claim @follows_from(old self, :strike(portrait))
 
   @money.strike(portrait)
 
@@ -443,143 +239,14 @@ fn Reign.strike(edit self, portrait: Face) {
     @money.issues[number].coin == (old @money).issues[number].coin
   }
 
-  errands = @fortune.errands(@money.newest().number)
-  @errands = Map.of(Town.all, town => (town, errands[Int(town)]))
-  prove every town: Town {
-    Town.all[Int(town)] == town and @errands.get(town) == errands[Int(town)]
-  }
-
-  if @money.newest().number < issue_count {
-    next_errands = @fortune.errands(@money.newest().number + 1)
-    @forgers =
-      Set.of(Town.all.filter(town => @forgers.has(town) or next_errands[Int(town)] == :dispute))
-    prove every town: Town {
-      Town.all[Int(town)] == town
-        and @forgers.has(town) == ((old @forgers).has(town) or next_errands[Int(town)] == :dispute)
-    }
-  }
-
   @stage = :on_the_road
-}
-
-fn Reign.scatter(edit self) {
-  proved require @allows(:scatter)
-
-  number = @chest else panic("the chest is empty")
-  @scattering = Scattering { number, before: @money }
-  @money.add_pennies(number, @town, chest_size)
-  @chest = none
-}
-
-fn Reign.approach(edit self, habit: Habit) {
-  proved require @allows(:approach(habit))
-
-  errand = @errands.swap_remove(@town) else panic("the town has no errand")
-  @meet(errand, habit)
-  prove @just_won(:command) == (errand == :command and (old self).is_known_to(habit))
-  if @just_won(:overhear) { @hear_gossip() }
-  if @just_won(:command) and @chest is none { @collect_taxes() }
-}
-
-fn Reign.hear_gossip(edit self) {
-  proved require @just_won(:overhear) and @last_news is none
-
-  town = nearest_unknown(@forgers, @known_forgers, @town) else return
-  @known_forgers.add(town)
-  @last_news = :gossip(town)
-}
-
-fn Reign.collect_taxes(edit self) {
-  proved require @just_won(:command)
-
-  coin = @money.newest_in_reach(@town)
-  @chest = coin.number
-  @last_news = :taxes(coin)
-}
-
-fn Reign.arrest(edit self, habit: Habit) {
-  proved require @allows(:arrest(habit))
-
-  @meet(:arrest, habit)
-  if not @just_won(:arrest) { return }
-  restrike = Restrike { from: @copied_penny(), to: most_like(@money, @town, @queen()) }
-  @forgers.swap_remove(@town)
-  @known_forgers.swap_remove(@town)
-  @last_news = :restrike(restrike)
-}
-
-fn Reign.meet(edit self, purpose: Purpose, habit: Habit) {
-  proved require @stage == :in_town
-
-  // She is judged as she looks today, by a purse from the town where she is.
-  claim @encounters.last() is some(met)
-    and met.queen == @queen()
-    and met.impostor == @impostor()
-    and met.purse.town == @town
-    and met.purse.year == @money.year
-
-  encounter = @meeting(@town, purpose, habit)
-  match encounter.outcome() {
-    :won => @friends.add(@town)
-    :lost => @friends.swap_remove(@town)
-    :drawn => {}
-  }
-
-  @encounters.push(encounter)
-  @last_news = none
-  @stage = :met
-}
-
-// What this year's meeting has brought.
-pub fn Reign.news(self) -> News? {
-  claim result is none or @stage == :met
-
-  if @stage == :met { @last_news } else { none }
-}
-
-// Whether this year's meeting was about this, and went her way.
-fn Reign.just_won(self, purpose: Purpose) -> Bool {
-  @stage == :met
-    and @encounters.last() is some(met)
-    and met.purpose == purpose
-    and met.outcome() == :won
-}
-
-// What a forger in her town would copy, if the year ended now.
-pub fn Reign.copied_penny(self) -> Coin { most_like(@money, @town, @impostor()) }
-
-// The money at the year's end, after the forging and any restriking.
-fn Reign.money_before_trade(self) -> Coinage {
-  claim never panics
-  claim result.year == @money.year and result.coins() == @money.coins()
-  claim result.total() <= @money.total() + town_count * forged_each_year
-  spec forged = after_forging(@money, @forgers, @impostor())
-  claim match @news() {
-    some(:restrike(it)) => result.follows_a_restrike(forged, @town, it.from.number, it.to.number)
-    else => result == forged
-  }
-
-  // Neither brings a town an issue that it didn't have, and only a forger changes how many pennies
-  // it has.
-  claim every town: Town {
-    every number, issue in @money.issues {
-      issue.spread.at(town) > 0 or result.issues[number].spread.at(town) == 0
-    }
-  }
-
-  claim every town: Town {
-    result.pennies_in(town) == @money.pennies_in(town) + (if @forgers.has(town) { 150 } else { 0 })
-  }
-
-  var money = after_forging(@money, @forgers, @impostor())
-  if @news() is some(:restrike(it)) { money.restrike(@town, it.from.number, it.to.number) }
-  money
+  @deal_errands()
+  @settle_forgers()
 }
 
 fn Reign.end_year(edit self) {
-  proved require @stage is :in_town | :met
-  claim @money.coins() == old @money.coins()
-  claim @money.follows_a_year((old self).money_before_trade())
+  proved require @allows(:ride_on)
+  claim @follows_from(old self, :ride_on)
 
   @money = @money_before_trade()
   if @town == capital { @chest = @money.issues.size - 1 }
@@ -588,81 +255,78 @@ fn Reign.end_year(edit self) {
   @stage = :on_the_road
   if (@money.year - coronation) % years_per_issue != 0 { return }
 
-  @deserters = Town.all.filter(town => @friends.has(town) and @errands.get(town) == :dispute)
-  @friends = Set.of(Town.all.filter(town => @friends.has(town) and not @deserters.has(town)))
-  prove every town: Town { Town.all[Int(town)] == town }
-  prove every town: Town {
-    @deserters.has(town) == ((old @friends).has(town) and @errands.get(town) == :dispute)
-  }
-
-  prove every town: Town {
-    @friends.has(town) == ((old @friends).has(town) and not @deserters.has(town))
-  }
-
-  @errands = Map()
+  untried = replace(edit @errands, Map())
   @stage = if @money.year == assize_year { :at_assize } else { :minting }
+  @lose_deserters(untried)
 }
 
-fn Reign.witness_from(self, town: Town) -> Encounter {
-  var candidates = List<Encounter>()
-  for habit in Habit.all { candidates.push(@meeting(town, :dispute, habit)) }
-  choose_witness(candidates, @friends.has(town))
+// Every rule that an allowed move keeps, grouped by the file that states it. The function for each
+// move claims this too, since the proof is too large to make in `play` all at once.
+spec fn Reign.follows_from(self, before: Reign, move: Move) -> Bool {
+  // No move deals her a new fortune, so none changes how anyone ages.
+  identical(@fortune, before.fortune)
+    // This file
+    and @follows_the_calendar(before, move)
+    and @follows_the_roads(before, move)
+    and @bears_her_portraits(before, move)
+    and @accounts_for_every_penny(before, move)
+    // reign/meetings.stet
+    and @meets_whom_she_chose(before, move)
+    and @leaves_purses_alone(before, move)
+    and @tries_each_errand_once(before, move)
+    and @wins_and_loses_friends(before, move)
+    // reign/chest.stet
+    and @fills_and_empties_the_chest(before, move)
+    and @pays_taxes(before, move)
+    and @swaps_only_scattered_pennies(before, move)
+    // reign/forgers.stet
+    and @settles_and_catches_forgers(before, move)
+    and @stops_forgers_only_by_arrest(before, move)
+    and @learns_of_forgers_by_gossip(before, move)
+    // reign/witnesses.stet
+    and @keeps_testimony(before, move)
 }
 
-pub fn Reign.tally(self) -> Tally {
-  claim result.queen == @witnesses.count(witness => vote(witness) == :queen)
-  claim result.impostor == @witnesses.count(witness => vote(witness) == :impostor)
+// A year has one journey and at most one meeting, in that order, and ends when she rides on.
+spec fn Reign.follows_the_calendar(self, before: Reign, move: Move) -> Bool {
+  is_in_order = match move {
+    :strike(_) => before.stage == :minting and @stage == :on_the_road
+    :travel(_) => before.stage == :on_the_road and @stage == :in_town
+    :scatter => before.stage == :in_town and @stage == :in_town
+    :approach(_) | :arrest(_) => before.stage == :in_town and @stage == :met
+    :ride_on => before.stage is :in_town | :met and @stage is :on_the_road | :minting | :at_assize
+    :call_witness => before.stage == :at_assize and @stage == :at_assize
+    :hear_verdict => before.stage == :at_assize and @stage == :ended
+  }
 
-  tally(@witnesses)
+  is_in_order and @money.year == before.money.year + (if move == :ride_on { 1 } else { 0 })
 }
 
-// The meetings at which a forger was caught.
-pub fn Reign.arrests(self) -> List<Encounter> {
-  @encounters.filter(met => met.purpose == :arrest and met.outcome() == :won)
+// She goes where she was sent, and only along a road.
+spec fn Reign.follows_the_roads(self, before: Reign, move: Move) -> Bool {
+  @town == (if move is :travel(town) { town } else { before.town })
+    and (@town == before.town or are_neighbors(before.town, @town))
 }
 
-// The towns whose forgers were never caught, which only the verdict reveals.
-pub fn Reign.forgers_at_large(self) -> List<Town> {
-  require @stage == :ended
-  claim every town: Town { result.has(town) == @forgers.has(town) }
-
-  Town.all.filter(town => @forgers.has(town))
+// A new penny bears the very portrait that she approved, and no penny is ever redrawn.
+spec fn Reign.bears_her_portraits(self, before: Reign, move: Move) -> Bool {
+  if move is :strike(portrait) {
+    @money.coins()
+      == before.money.coins()
+        + [Coin { number: before.money.issues.size, year: before.money.year, portrait }]
+  } else {
+    @money.coins() == before.money.coins()
+  }
 }
 
-// The queen's own pennies, without her mother's.
-pub fn Reign.own_coins(self) -> List<Coin> {
-  claim result.size == @money.issues.size - 1
-  claim every coin in result { coronation <= coin.year <= assize_year }
-
-  @money.issues[1..].map(issue => issue.coin)
-}
-
-pub fn Reign.delight_in(self, coin: Coin) -> Int {
-  proved require coronation <= coin.year <= assize_year
-  claim never panics
-  claim -120 <= result <= 120
-
-  court.delight(@fortune.queen_in(coin.year), coin.portrait, @fortune.fashion(coin.number))
-}
-
-pub type Renown { pub readonly portraits: Int, pub readonly errands: Int, pub readonly crown: Int }
-  // The total can't overflow.
-  claim @portraits.abs() + @errands.abs() + @crown.abs() <= Int.max_value()
-
-pub fn Renown.total(self) -> Int { @portraits + @errands + @crown }
-
-pub fn Reign.renown(self) -> Renown {
-  coins = @own_coins()
-  proof sum_bounds(coins, coin => @delight_in(coin), -120, 120)
-  portraits = coins.sum(coin => @delight_in(coin))
-  errands = @encounters.sum(encounter => encounter.renown())
-
-  // Without these bounds, the prover doesn't always find that the total fits.
-  prove -720 <= portraits <= 720
-  prove -10 * @encounters.size <= errands <= 20 * @encounters.size
-  Renown {
-    portraits,
-    errands,
-    crown: if @stage == :ended and @tally().keeps_crown() { crown_renown } else { 0 },
+// Only the mint, trade, the chest and the forgers move pennies. What she scatters is the issue that
+// she carried, and it lands in the town where she is.
+spec fn Reign.accounts_for_every_penny(self, before: Reign, move: Move) -> Bool {
+  match move {
+    :strike(_) => @money.follows_a_strike(before.money)
+    :ride_on => @money.follows_a_year(before.money_before_trade())
+    :scatter => before.chest is some(number)
+      and @money.follows_an_addition(before.money, number, @town, chest_size)
+    else => identical(@money, before.money)
   }
 }

@@ -37,6 +37,7 @@ pub fn Spread.set(edit self, town: Town, pennies: Pennies) {
 pub fn Spread.after_a_year(self) -> Spread {
   proved require @total() <= most_pennies
   claim never panics
+  claim terminates
 
   // Trade neither makes nor loses a penny.
   claim result.total() == @total()

@@ -37,7 +37,7 @@ pub view Ending(reign: Reign) {
     <Reckoning reign={reign}/>
     <dl class="figures">
       <div><dt>"Portraits"</dt><dd>{signed(@renown.portraits)}</dd></div>
-      <div><dt>"Travels"</dt><dd>{signed(@renown.errands)}</dd></div>
+      <div><dt>"Travels"</dt><dd>{signed(@renown.travels)}</dd></div>
       <div><dt>"The crown"</dt><dd>{signed(@renown.crown)}</dd></div>
       <div class="total"><dt>"Renown"</dt><dd>{figure(@renown.total())}</dd></div>
       if game.earlier_best is some(best) {
