@@ -1,13 +1,19 @@
 @import "stet/look";
-@import "./styles/figures.css";
+
+/* What screens share comes first, so that a screen's own styles win over it. */
+@import "./styles/portraits.css";
 @import "./styles/frame.css";
+@import "./styles/parts.css";
+@import "./styles/money.css";
+@import "./styles/forger.css";
+@import "./styles/welcome.css";
+@import "./styles/help.css";
 @import "./styles/mint.css";
 @import "./styles/road.css";
 @import "./styles/town.css";
-@import "./styles/forger.css";
+@import "./styles/meeting.css";
 @import "./styles/assize.css";
 @import "./styles/ending.css";
-@import "./styles/welcome.css";
 
 @palette { color: #d9a845; gray: warm }
 

@@ -255,7 +255,7 @@ fn expect_penny(tab: BrowserTab, within: Str, coin: Coin) {
 fn expect_face(tab: BrowserTab, within: Str, face: Face) {
   expect tab.attribute(css("{within} .head"), "d") == curves.outline(face)
   expect tab.attribute(css("{within} .white"), "d") == curves.eye(face.eyes)
-  expect (tab.attribute(css("{within} .figure"), "style") else "").contains(" {face.hair * 5}%")
+  expect (tab.attribute(css("{within} .portrait"), "style") else "").contains(" {face.hair * 5}%")
 }
 
 // The percentage of a town's pennies that pass for the queen, which is 0 or 100 only if that's

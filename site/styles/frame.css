@@ -35,9 +35,7 @@ dt { color: var(--faded); font-size: 0.78rem; font-weight: 400; letter-spacing: 
 .hint, figcaption { color: var(--faded); font-size: 0.92rem; }
 .hers { color: var(--bad); }
 .panel { padding: 16px 18px; border: 1px solid var(--edge); border-radius: 10px; background: var(--panel); }
-
-.figures { display: flex; justify-content: center; gap: 12px 28px; text-align: center; }
-.figures dd { font-size: 2.1rem; font-weight: 700; line-height: 1.15; }
+.page dialog { border: 1px solid var(--edge); background: #172c23; color: var(--cream); }
 
 .page main button.primary {
   min-height: 48px;
@@ -59,7 +57,6 @@ dt { color: var(--faded); font-size: 0.78rem; font-weight: 400; letter-spacing: 
   .top-bar dl { order: 1; width: 100%; justify-content: space-between; gap: 8px; }
   .top-bar dl div { display: block; text-align: center; line-height: 1.2; }
   .screen-title { font-size: 1.45rem; }
-  .figures dd { font-size: 1.6rem; }
 }
 
 @media (prefers-reduced-motion: reduce) {

@@ -59,8 +59,6 @@
 .map .till { display: block; width: 100%; height: 100%; }
 .just-struck .till { animation: stamp 0.7s cubic-bezier(0.6, 0, 0.9, 0.6); }
 @keyframes stamp { from { scale: 4; opacity: 0; } 25% { opacity: 1; } 85% { scale: 0.9; } }
-.till .backing { fill: #2f2110; }
-.till .arc { fill: none; stroke: var(--alloy); stroke-width: 52; }
 
 .plaque {
   position: absolute;
@@ -84,21 +82,6 @@
 .here { position: absolute; top: -22%; left: -42%; width: 62%; }
 .marker .here .cameo { width: 100%; height: auto; }
 
-.purpose {
-  display: grid;
-  place-items: center;
-  width: 38px;
-  aspect-ratio: 1;
-  border-radius: 50%;
-  background: #4b5f50;
-  color: #fff;
-}
-
-.purpose svg { width: 58%; height: 58%; }
-.purpose.overhear { background: #34639c; }
-.purpose.command { background: #a96d08; }
-.purpose.dispute { background: #b3223c; }
-.purpose.arrest { background: var(--forger); }
 .marker .purpose { position: absolute; top: -10%; right: -22%; width: 44%; box-shadow: 0 0 0 2px #fffbe9; }
 
 .choices { display: grid; align-content: start; gap: 7px; }
@@ -124,12 +107,6 @@
 
 .likenesses { display: grid; align-self: start; gap: 12px; padding: 14px; }
 .you { display: grid; grid-template-columns: 84px 1fr; align-items: center; gap: 14px; }
-.issues { display: grid; grid-template-columns: repeat(7, 1fr); gap: 6px; margin: 0; padding: 0; }
-.issues li { display: grid; margin: 0; color: var(--faded); line-height: 1.2; text-align: center; }
-.issues small { margin-top: 4px; font-size: 0.78rem; }
-.issues strong { font-weight: 400; }
-.passes > .penny { box-shadow: 0 0 0 2px var(--good), 0 0 10px var(--good); }
-.passes > strong { color: var(--good); font-weight: 700; }
 
 @media (max-width: 860px) {
   .road-screen { grid-template-columns: minmax(0, 1fr); grid-template-rows: none; }

@@ -1,7 +1,4 @@
-/* Arriving in a town, and the meeting that follows. */
-
-.scene { display: flex; flex-wrap: wrap; align-items: center; justify-content: center; gap: 6px 12px; text-align: center; }
-.setting { flex-basis: 100%; font-size: 1.25rem; }
+/* Arriving in a town, and choosing whom to approach. */
 
 .town { display: grid; grid-template-columns: var(--stake, 290px) minmax(0, 1fr); gap: 22px 26px; }
 .town:has(.rivalry) { --stake: 320px; }
@@ -10,10 +7,6 @@
 .faces { display: grid; grid-auto-flow: column; grid-auto-columns: minmax(0, 1fr); gap: 12px; }
 .local-money { display: grid; grid-template-columns: 76px 1fr; align-items: center; gap: 12px; line-height: 1.25; }
 .local-money .till { width: 100%; }
-.chest { display: grid; grid-template-columns: 38px 1fr; align-items: center; gap: 8px 12px; outline: none; line-height: 1.25; }
-.chest p { font-size: 0.92rem; }
-.chest > svg:not(.penny) { width: 28px; height: 28px; justify-self: center; color: var(--faded); }
-.chest button { grid-column: 1 / -1; border-color: var(--gold); color: var(--gold); }
 .rivalry { display: grid; grid-template-columns: auto minmax(0, 1fr); align-items: end; gap: 4px; font-size: 0.8rem; }
 .rivalry .labels { display: grid; font-weight: 700; line-height: 1.2; }
 .rivalry .issues { grid-template-columns: repeat(7, minmax(0, 1fr)); gap: 3px; }
@@ -53,46 +46,16 @@
   font-size: 1.4rem;
 }
 
-.meeting { display: grid; justify-items: center; gap: 22px; }
-.comparison { display: flex; align-items: center; justify-content: center; gap: 26px; width: 100%; }
-.comparison figure { display: grid; flex: 0 1 250px; min-width: 0; gap: 10px; text-align: center; }
-.comparison figcaption { color: var(--cream); font-size: 1.05rem; }
-
-.purse {
-  display: grid;
-  flex: 0 1 580px;
-  grid-template-columns: repeat(3, minmax(0, 1fr));
-  gap: 16px;
-  margin: 0;
-  padding: 30px 22px 16px;
-  border: 2px dashed #a67c48;
-  border-radius: 14px 14px 44px 44px;
-  background: radial-gradient(#5a3a20, #3a2413);
-  box-shadow: 0 0 0 7px #3a2413, 0 10px 24px rgb(0 0 0 / 0.6);
-}
-
-.purse li { display: grid; margin: 0; text-align: center; animation: flip 0.45s backwards; }
-.purse li:nth-child(2) { animation-delay: 0.2s; }
-.purse li:nth-child(3) { animation-delay: 0.4s; }
-.purse .penny { margin-bottom: 10px; }
-.purse strong { font-size: 1.1rem; font-weight: 400; line-height: 1.3; }
-.purse .held-up .penny { translate: 0 -12px; animation: lift 0.3s 0.8s backwards; }
-.purse .best { justify-self: center; padding-inline: 8px; border-radius: 12px; background: rgb(0 0 0 / 0.45); font-weight: 700; }
-
-.outcome { display: grid; gap: 6px; text-align: center; animation: appear 0.4s 0.8s backwards; }
-.outcome h3 { font-size: 1.6rem; }
-.outcome .speech { font-size: 1.3rem; }
-.won h3 { color: var(--good); }
-.lost h3 { color: var(--bad); }
-.reward { color: var(--faded); }
-.news.taxes { gap: 8px; border-color: var(--gold); }
-.payment { display: grid; grid-template-columns: 44px auto; align-items: center; justify-content: center; gap: 14px; text-align: start; }
-
-@keyframes flip { from { opacity: 0; transform: rotateY(90deg); } }
-@keyframes lift { from { translate: 0; } }
+/* The choice between a town's errand and an arrest. */
+.business { display: grid; align-content: start; gap: 12px; }
+.business [role="tablist"] { justify-content: center; }
+.business [role="tab"] { gap: 8px; font-size: 1.1rem; }
+.business [role="tab"] .purpose { flex: none; width: 28px; }
+.business .pass { justify-self: center; border-color: var(--gold); color: var(--gold); }
+.arresting .candidate { border-color: var(--forger); box-shadow: 0 0 0 1px var(--forger); }
+.waiting { display: block; color: var(--faded); }
 
 @media (max-width: 860px) {
-  .setting, .outcome .speech { font-size: 1.08rem; }
   .town { grid-template-columns: minmax(0, 1fr); gap: 14px; }
   .faces { grid-auto-columns: 68px; }
   .stake { display: flex; flex-wrap: wrap; align-items: center; gap: 12px; padding: 12px; }
@@ -104,9 +67,5 @@
   .trade { margin: 0; font-size: 1.1rem; }
   .clues { gap: 4px; }
   .glimpse { max-width: 160px; }
-  .comparison { flex-wrap: wrap; gap: 18px 14px; }
-  .comparison figure { flex: 1 1 0; max-width: 150px; }
-  .purse { flex-basis: calc(100% - 14px); order: 1; max-width: 580px; gap: 8px; padding: 24px 10px 12px; }
-  .purse strong { font-size: 1rem; }
-  .outcome h3 { font-size: 1.3rem; }
+  .business [role="tab"] { flex: 1; min-width: 0; height: auto; padding: 6px; font-size: 1rem; line-height: 1.15; text-align: start; white-space: normal; }
 }

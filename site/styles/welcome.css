@@ -1,4 +1,4 @@
-/* The first screen, and the rules. */
+/* The first screen. */
 
 .welcome { display: grid; align-content: center; justify-items: center; gap: 20px; min-height: 100dvh; text-align: center; }
 .welcome h1 { margin: 0; color: var(--gold); font-size: clamp(2rem, 6vw, 3.6rem); }
@@ -9,17 +9,6 @@
 .pair .gap:not(.hers) { color: var(--good); }
 .pair .gap b { font-size: 1.9rem; }
 .premise { max-width: 640px; font-size: 1.2rem; }
-
-.page dialog { border: 1px solid var(--edge); background: #172c23; color: var(--cream); }
-.page .help { display: grid; gap: 12px; width: min(800px, 100% - 24px); max-width: none; padding-bottom: 0; }
-.help > * { margin: 0; color: inherit; }
-.help h2 { outline: none; color: var(--gold); font-size: 1.6rem; }
-.help ul { display: grid; gap: 8px; padding: 0; }
-.help li { display: grid; grid-template-columns: auto 1fr; align-items: center; gap: 12px; margin: 0; }
-.help button { color: #2a1b05; }
-
-/* The rules scroll behind this, so that it's always in sight. */
-.way-out { position: sticky; bottom: 0; padding-block: 10px; border-top: 1px solid var(--edge); background: inherit; text-align: end; }
 
 @media (max-width: 860px) {
   .pair { grid-template-columns: 1fr 1fr; align-items: start; }

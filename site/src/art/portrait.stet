@@ -6,7 +6,7 @@ import ./curves { depth }
 pub type Headwear = crown | hood | garland
 
 pub view Portrait(face: Face, headwear: Headwear = :crown) {
-  <g class="figure wears-{headwear.name}" style.--gray="{face.hair * 5}%">
+  <g class="portrait wears-{headwear.name}" style.--gray="{face.hair * 5}%">
     if headwear != :hood { <Bun wear={face.hair}/> }
     <Head face={face}/>
     <Hair wear={face.hair}/>

@@ -19,7 +19,7 @@ pub view Subject(town: Town, habit: Habit) {
 
   <svg class="cameo subject" viewBox="-128 -134 256 256" role="img" aria-label="The {@who.trade}">
     <g
-      class="figure"
+      class="portrait"
       transform="scale(-1 1)"
       style.--gray="{@face.hair * 5}%"
       style.--skin={complexions[@number % complexions.size]}

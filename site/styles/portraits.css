@@ -2,7 +2,7 @@
 
 .shared-shapes { position: absolute; width: 0; height: 0; }
 
-.figure {
+.portrait {
   --skin: #f2cfae;
   --line: #5a3322;
   --locks: #74340f;
@@ -17,28 +17,28 @@
 }
 
 .wears-hood { --cloth: #6b6450; }
-.subject .figure { --locks: #3d2a1c; --lips: #a8604e; --line: #42261a; }
+.subject .portrait { --locks: #3d2a1c; --lips: #a8604e; --line: #42261a; }
 .wears-garland { --cloth: #4c6fa3; --locks: #c9892e; }
 
-.figure :is(.skin, .hair, .cloth, .gold, .linen) { stroke: var(--line); stroke-width: 1.6; }
-.figure :is(.line, .crease, .brow, .strand, .pearls) { fill: none; stroke: var(--line); }
-.figure .skin { fill: var(--skin); }
-.figure .hair { fill: var(--hair); }
-.figure .cloth { fill: var(--cloth); }
-.figure .linen { fill: #eee5d0; }
-.figure .gold { fill: var(--gilt); }
-.figure .lips { fill: var(--lips); }
-.figure .blush { fill: url(#blush); }
-.figure .white { fill: var(--pearl); stroke: var(--line); stroke-width: 0.7; }
-.figure .iris { fill: var(--line); }
-.figure .jewel { fill: var(--jewel); }
-.figure .pearl { fill: var(--pearl); stroke: var(--line); stroke-width: 1; }
-.figure .pearls { stroke: var(--pearl); stroke-width: 6; stroke-dasharray: 0 8; }
-.figure .line { stroke-width: 1.5; }
-.figure .bold { stroke-width: 2.2; }
-.figure .brow { stroke-width: 2.4; stroke-opacity: 0.8; }
-.figure .crease { stroke-width: 1.3; stroke-opacity: 0.65; }
-.figure .strand { stroke-width: 1.3; stroke-opacity: 0.45; }
+.portrait :is(.skin, .hair, .cloth, .gold, .linen) { stroke: var(--line); stroke-width: 1.6; }
+.portrait :is(.line, .crease, .brow, .strand, .pearls) { fill: none; stroke: var(--line); }
+.portrait .skin { fill: var(--skin); }
+.portrait .hair { fill: var(--hair); }
+.portrait .cloth { fill: var(--cloth); }
+.portrait .linen { fill: #eee5d0; }
+.portrait .gold { fill: var(--gilt); }
+.portrait .lips { fill: var(--lips); }
+.portrait .blush { fill: url(#blush); }
+.portrait .white { fill: var(--pearl); stroke: var(--line); stroke-width: 0.7; }
+.portrait .iris { fill: var(--line); }
+.portrait .jewel { fill: var(--jewel); }
+.portrait .pearl { fill: var(--pearl); stroke: var(--line); stroke-width: 1; }
+.portrait .pearls { stroke: var(--pearl); stroke-width: 6; stroke-dasharray: 0 8; }
+.portrait .line { stroke-width: 1.5; }
+.portrait .bold { stroke-width: 2.2; }
+.portrait .brow { stroke-width: 2.4; stroke-opacity: 0.8; }
+.portrait .crease { stroke-width: 1.3; stroke-opacity: 0.65; }
+.portrait .strand { stroke-width: 1.3; stroke-opacity: 0.45; }
 
 .issue-0 { --alloy: #7f9c8b; }
 .issue-1 { --alloy: #d98a56; }
@@ -54,7 +54,7 @@
   --dark: color-mix(in oklab, var(--alloy), #000 58%);
 }
 
-.metal .figure {
+.metal .portrait {
   --skin: var(--bright);
   --line: var(--dark);
   --hair: color-mix(in oklab, var(--dull), var(--bright) var(--gray));
