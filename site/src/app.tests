@@ -1,5 +1,7 @@
 import test_tabs { css, open_blank_tab, open_tab, wait }
-import ./pages { open_played, open_reign, play_to_the_end, standing, text_of, true_penny }
+import ./pages {
+  click_through, open_played, open_reign, play_to_the_end, standing, text_of, true_penny,
+}
 import ./rules/reign { Stage }
 
 with test_tabs
@@ -9,6 +11,29 @@ test "a reign begins at the mint in 1501" {
   tab.click("Take the crown")
   expect standing(tab) == ["1501", "30", "0 of 9", "0"]
   expect tab.is_visible("Strike this penny")
+}
+
+test "the first year goes as README.md shows it, whatever the seed" (seed: u32) {
+  set_time_limit(2m)
+  tab = open_reign(seed)
+
+  // "Kindly" is pressed too, if she's so young that it would change nothing.
+  expect tab.attribute("As I am", "aria-pressed") == "true"
+  expect tab.texts(css(".figures dd")) == ["100%", "+0"]
+  tab.click("Strike this penny")
+  expect tab.texts(css(".plaque small"))
+    == ["79 in 100 like you"] + List<Text>.filled(8, "0 in 100 like you")
+  (outcome, friends, renown) = if text_of(tab, "#about-saltmouth .need") == "Overhear the truth" {
+    ("Taken for nobody, and told the truth", "1 of 9", "10")
+  } else {
+    ("Taken for nobody, and ignored", "0 of 9", "0")
+  }
+
+  click_through(tab, ["Ride to Saltmouth", "Approach the fishwife"])
+  expect text_of(tab, ".outcome h3") == outcome
+  tab.click("Let the year pass")
+  expect standing(tab) == ["1502", "31", friends, renown]
+  expect text_of(tab, "#saltmouth small") == "33 in 100 like you"
 }
 
 test "on the first screen, the queen ages until her penny no longer passes" {
