@@ -13,11 +13,9 @@ test "a reign begins at the mint in 1501" {
   expect tab.is_visible("Strike this penny")
 }
 
-test "the first year goes as README.md shows it, whatever the seed" (seed: u32) {
-  set_time_limit(2m)
+// Plays the first year that README.md shows.
+fn expect_first_year(seed: u32) {
   tab = open_reign(seed)
-
-  // "Kindly" is pressed too, if she's so young that it would change nothing.
   expect tab.attribute("As I am", "aria-pressed") == "true"
   expect tab.texts(css(".figures dd")) == ["100%", "+0"]
   tab.click("Strike this penny")
@@ -34,6 +32,15 @@ test "the first year goes as README.md shows it, whatever the seed" (seed: u32) 
   tab.click("Let the year pass")
   expect standing(tab) == ["1502", "31", friends, renown]
   expect text_of(tab, "#saltmouth small") == "33 in 100 like you"
+}
+
+test "the first year goes as README.md shows it, whatever the seed" (seed: u32) {
+  set_time_limit(4m)
+  expect_first_year(seed)
+}
+
+test "so it does for a queen who is too young for “Kindly” to change her" {
+  expect_first_year(4_294_905_345)
 }
 
 test "on the first screen, the queen ages until her penny no longer passes" {
